@@ -1,0 +1,40 @@
+// The choices that a caller can make.
+
+import ./problem { Problem }
+import ./recording { max_magnitude }
+
+pub type Steps = Size where it >= 2
+pub type Amount = F64 where 0.0 <= it <= max_magnitude
+
+// Who gets a say in a step's value.
+pub type Votes =
+  // Each recording has one vote, however many of its samples are matched with the step.
+  | per_recording
+  // Each sample has one, as in classic barycenter averaging. This can reach a lower cost, but one
+  // tall recording then pulls the curve's peak up into a spike.
+  | per_sample
+
+pub data ChannelOptions {
+  // What this channel's squared differences are multiplied by in the cost. A channel with 0 is
+  // averaged, but has no say in the alignment.
+  weight: Amount = 1.0,
+}
+
+pub data Options {
+  // The curve's length. With none, it's the median of the recordings' lengths.
+  steps: Steps? = none,
+  // One for each channel, or empty for the defaults.
+  channels: List<ChannelOptions> = [],
+  // The most steps that a sample may be moved from where even pacing would put it.
+  max_shift: Size? = none,
+  votes: Votes = :per_recording,
+  max_rounds: Size = 30,
+  // The rounds end when one lowers the cost by no more than this share of it.
+  min_gain: Amount = 1e-4,
+}
+
+pub fn Options.for_channels(self, count: Size) -> List<ChannelOptions> fails Problem {
+  if @channels.is_empty() { return List.filled(count, ChannelOptions {}) }
+  if @channels.size != count { fail :channel_options(@channels.size, count) }
+  @channels
+}

@@ -1,0 +1,69 @@
+import typicalshape { ChannelOptions, Options, Recording, average }
+import ./helpers { bump, highest, single }
+
+fn shifted_bumps() -> List<Recording> {
+  [single("a", bump(50, 0.3)), single("b", bump(60, 0.5)), single("c", bump(80, 0.7))]
+}
+
+test "a peak keeps its height when its timing varies" {
+  curve = average(shifted_bumps()).curve[0]
+  expect highest(curve).is_near(1.0, 0.02)
+
+  // There's one peak, with low ground around.
+  expect curve.chunks_by(value => value > 0.1).size == 3
+}
+
+test "with no shift allowed, the peak is smeared as in a point-by-point mean" {
+  expect highest(average(shifted_bumps(), Options { max_shift: 0 }).curve[0]) < 0.35
+}
+
+test "copies of one recording average to exactly that recording" {
+  samples: List<F64> = [0.1, 0.1, 0.1, 0.7, -3.3, 0.2, 0.2]
+  shape = average(List.filled_by(each(1, 3, 11), at => single("{at}", samples)))
+  expect shape.curve == [samples]
+  expect shape.costs == [0.0, 0.0] and shape.ending == :settled
+}
+
+test "the curve is the mean of what's matched with each step" {
+  shape = average([single("a", [0.0, 10.0, 20.0]), single("b", [2.0, 12.0, 24.0])])
+  expect shape.curve == [[1.0, 11.0, 22.0]]
+  expect shape.reports.map(report => (report.name, report.cost)) == [("a", 6.0), ("b", 6.0)]
+}
+
+test "a recording that lingers has one vote, unless each sample is given one" {
+  recordings = [single("a", [0.0, 10.0, 0.0]), single("b", [0.0, 14.0, 14.0, 14.0, 0.0])]
+  expect average(recordings, Options { steps: 3 }).curve == [[0.0, 12.0, 0.0]]
+  expect average(recordings, Options { steps: 3, votes: :per_sample }).curve == [[0.0, 13.0, 0.0]]
+}
+
+test "one tall recording doesn't pull the peak up into a spike" {
+  recordings =
+    List.filled_by(10, at => single("{at}", bump(100, 0.5, if at == 0 { 1.5 } else { 1.0 })))
+  expect highest(average(recordings).curve[0]) < 1.06
+  expect highest(average(recordings, Options { votes: :per_sample }).curve[0]) > 1.15
+}
+
+test "the curve has the median length unless another is asked for" {
+  expect average(shifted_bumps()).curve[0].size == 60
+  steps = each(2, 25, 200)
+  expect average(shifted_bumps(), Options { steps }).curve[0].size == steps
+}
+
+test "the channels share one alignment, which their weights decide" {
+  recordings = [
+    Recording { name: "a", channels: [bump(60, 0.3), bump(60, 0.7)] },
+    Recording { name: "b", channels: [bump(60, 0.7), bump(60, 0.3)] },
+  ]
+
+  leader = each(0, 1)
+  channels =
+    List.filled_by(2, at => ChannelOptions { weight: if at == leader { 1.0 } else { 0.0 } })
+  curve = average(recordings, Options { channels }).curve
+  expect highest(curve[leader]) > 0.95 and highest(curve[1 - leader]) < 0.55
+}
+
+test "the rounds stop at max_rounds" {
+  max_rounds = each(0, 1)
+  shape = average(shifted_bumps(), Options { max_rounds, votes: :per_sample, min_gain: 0.0 })
+  expect shape.costs.size == max_rounds + 1 and shape.ending == :out_of_rounds
+}

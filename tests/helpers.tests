@@ -1,0 +1,14 @@
+import typicalshape { Recording }
+
+pub fn single(name: Str, samples: List<F64>) -> Recording {
+  Recording { name, channels: [samples] }
+}
+
+// A smooth peak. Its center is a share of the recording's duration.
+pub fn bump(length: Size, center: F64, height: F64 = 1.0) -> List<F64> {
+  List.filled_by(length, at => {
+    height * (-((F64(at) / F64(length - 1) - center) / 0.08).powi(2)).exp()
+  })
+}
+
+pub fn highest(values: [F64]) -> F64 { values.max() else panic("there are no values") }

@@ -1,0 +1,49 @@
+import typicalshape { Amount, ChannelOptions, Options, Recording, average }
+import ./helpers { single }
+
+fn refusal(recordings: [Recording], options: Options = Options {}) -> Text {
+  _ = average(recordings, options) catch problem { return "{problem}" }
+  "accepted"
+}
+
+fn after_a_good_one(channels: List<List<F64>>) -> Text {
+  refusal([
+    Recording { name: "a", channels: [[1.0, 2.0], [3.0, 4.0]] },
+    Recording { name: "b", channels },
+  ])
+}
+
+expect refusal([]) == "there are no recordings to average"
+
+test "a recording of the wrong form is rejected by name" {
+  expect after_a_good_one([]) == `recording "b" has no channels`
+  expect after_a_good_one([[1.0, 2.0]])
+    == `recording "b" has 1 channel, but the first recording has 2`
+  expect after_a_good_one([[1.0, 2.0], [1.0]]) == `recording "b" has channels of different lengths`
+  expect after_a_good_one([[1.0], [1.0]]) == `recording "b" has fewer than 2 samples`
+  expect after_a_good_one([[], []]) == `recording "b" has fewer than 2 samples`
+}
+
+test "two recordings can't share a name" {
+  twin = single("a", [1.0, 2.0])
+  expect refusal([twin, twin]) == `recording "a" has the same name as another`
+}
+
+test "a value that would spoil the cost is rejected" {
+  value = each(F64.nan(), F64.infinity(), -1.1e90)
+  expect after_a_good_one([[1.0, 2.0, 3.0], [1.0, 2.0, value]])
+    == `recording "b" has a value that isn't a number from -1e90 to 1e90, at sample 2 of channel 1`
+}
+
+test "the largest values and weights give a finite cost" {
+  recordings = [single("a", List.filled(50, 1e90)), single("b", List.filled(70, -1e90))]
+  shape = average(recordings, Options { channels: [ChannelOptions { weight: 1e90 }] })
+  expect shape.costs.all(cost => cost.is_finite())
+  expect Amount.of(each(1.1e90, -1.0, F64.nan())) is none
+}
+
+test "options for channels have to match the recordings" {
+  options = Options { channels: [ChannelOptions {}, ChannelOptions {}] }
+  expect refusal([single("a", [1.0, 2.0])], options)
+    == "the options describe 2 channels, but the recordings have 1"
+}
