@@ -5,6 +5,7 @@ pub module
 
 import ./src/barycenter { Track }
 import ./src/options as choices
+import ./src/order { Order }
 import ./src/path
 import ./src/problem
 import ./src/recording as input
@@ -13,6 +14,7 @@ import ./src/series { Series }
 import ./src/start
 
 pub type Recording = input.Recording
+pub type Landmark = input.Landmark
 pub type Options = choices.Options
 pub type ChannelOptions = choices.ChannelOptions
 pub type Votes = choices.Votes
@@ -22,6 +24,7 @@ pub type Pair = path.Pair
 pub type Ending = barycenter.Ending
 pub type Problem = problem.Problem
 pub type Flaw = problem.Flaw
+pub type Precedence = problem.Precedence
 
 // What the recordings have in common, and how each differs from it.
 pub data Shape {
@@ -46,6 +49,7 @@ pub data Report {
 // Finds the recordings' typical shape.
 pub fn average(recordings: [Recording], options: Options = Options {}) -> Shape fails Problem {
   input.check_all(recordings)
+  _ = Order(recordings)
   channels = options.for_channels(recordings[0].channels.size)
   warping = Warping {
     weights: channels.map(channel => channel.weight),

@@ -4,6 +4,11 @@ pub type Problem =
   | no_recordings
   | bad_recording(name: Text, flaw: Flaw)
   | channel_options(given: Size, channels: Size)
+  // Each link's later landmark is the next one's earlier, and the last leads back to the first.
+  | conflicting_landmarks(circle: List<Precedence>)
+
+// All the recordings in which one landmark comes before another.
+pub data Precedence { earlier: Text, later: Text, recordings: List<Text> }
 
 pub type Flaw =
   | repeated_name
@@ -12,6 +17,8 @@ pub type Flaw =
   | uneven_channels
   | too_short
   | bad_value(channel: Size, sample: Size)
+  | landmark_outside(landmark: Text)
+  | repeated_landmark(landmark: Text)
 
 Problem is Shown {
   fn text(self) -> Text {
@@ -21,7 +28,17 @@ Problem is Shown {
       :channel_options(given, channels) => {
         "the options describe {given.with_noun("channel", "channels")}, but the recordings have {channels}"
       }
+      :conflicting_landmarks(circle) => {
+        "landmarks come in conflicting orders: {circle.map(link => link.text()).join("; ")}"
+      }
     }
+  }
+}
+
+Precedence is Shown {
+  fn text(self) -> Text {
+    names = @recordings.map(name => "\"{name}\"").join(", ")
+    "\"{@earlier}\" is before \"{@later}\" in {names}"
   }
 }
 
@@ -38,6 +55,8 @@ Flaw is Shown {
       :bad_value(channel, sample) => {
         "has a value that isn't a number from -1e90 to 1e90, at sample {sample} of channel {channel}"
       }
+      :landmark_outside(landmark) => "has the landmark \"{landmark}\" outside its samples"
+      :repeated_landmark(landmark) => "marks \"{landmark}\" more than once"
     }
   }
 }

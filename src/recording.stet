@@ -5,12 +5,17 @@ import ./problem { Flaw, Problem }
 // Values and weights up to this size can be squared, multiplied and added up without overflow.
 pub const max_magnitude = 1e90
 
+// A moment that the caller has identified. Landmarks correspond if they have the same name.
+pub data Landmark { name: Text, sample: Int }
+
 // One repetition, sampled at even intervals.
 pub data Recording {
   // Identifies the recording in results and failures.
   name: Text,
   // One list of samples for each channel, all of the same length.
   channels: List<List<F64>>,
+  // These may be listed in any order, since their samples say which comes first.
+  landmarks: List<Landmark> = [],
 }
 
 // Fails unless the recordings can be averaged together.
@@ -39,6 +44,13 @@ fn Recording.flaw(self, channel_count: Size) -> Flaw? {
     if samples.find_where(value => not (value.abs() <= max_magnitude)) is some(sample) {
       return :bad_value(channel, sample)
     }
+  }
+
+  var names = Set<Text>()
+  for landmark in @landmarks {
+    if not 0 <= landmark.sample < first.size { return :landmark_outside(landmark.name) }
+    if names.has(landmark.name) { return :repeated_landmark(landmark.name) }
+    names.add(landmark.name)
   }
 
   none

@@ -1,7 +1,12 @@
-import typicalshape { Recording }
+import typicalshape { Landmark, Recording }
 
 pub fn single(name: Str, samples: List<F64>) -> Recording {
   Recording { name, channels: [samples] }
+}
+
+pub fn marked(name: Str, samples: List<F64>, marks: [(Str, Int)]) -> Recording {
+  landmarks = marks.map(((landmark, sample)) => Landmark { name: landmark, sample })
+  Recording { name, channels: [samples], landmarks }
 }
 
 // A smooth peak. Its center is a share of the recording's duration.

@@ -1,5 +1,5 @@
 import typicalshape { Amount, ChannelOptions, Options, Recording, average }
-import ./helpers { single }
+import ./helpers { marked, single }
 
 fn refusal(recordings: [Recording], options: Options = Options {}) -> Text {
   _ = average(recordings, options) catch problem { return "{problem}" }
@@ -46,4 +46,47 @@ test "options for channels have to match the recordings" {
   options = Options { channels: [ChannelOptions {}, ChannelOptions {}] }
   expect refusal([single("a", [1.0, 2.0])], options)
     == "the options describe 2 channels, but the recordings have 1"
+}
+
+test "a landmark has to be on one sample of its recording" {
+  expect refusal([marked("a", [1.0, 2.0], [("top", each(-1, 2, Int.max_value()))])])
+    == `recording "a" has the landmark "top" outside its samples`
+  expect refusal([marked("a", [1.0, 2.0], [("top", 0), ("top", 1)])])
+    == `recording "a" marks "top" more than once`
+}
+
+// A recording that marks the landmarks in the order given.
+fn ordered(name: Str, landmarks: Str) -> Recording {
+  var marks = List<(Str, Int)>()
+  for landmark in landmarks.words() { marks.push((landmark, marks.size)) }
+  marked(name, List.filled(8, 0.0), marks)
+}
+
+test "a conflict names every recording on each side, and no bystander" {
+  recordings = [
+    ordered("a", "lift top drop"),
+    ordered("b", "lift drop top"),
+    ordered("c", "top drop"),
+    ordered("d", "lift top"),
+  ]
+
+  expect refusal(recordings)
+    == `landmarks come in conflicting orders: "top" is before "drop" in "a", "c"; `
+      + `"drop" is before "top" in "b"`
+}
+
+test "a conflict leaves out the landmarks that only lie in between" {
+  expect refusal([ordered("a", "p q r s"), ordered("b", "s t p")])
+    == `landmarks come in conflicting orders: "p" is before "s" in "a"; "s" is before "p" in "b"`
+}
+
+test "three recordings can conflict though no two do" {
+  expect refusal([ordered("a", "x y"), ordered("b", "y z"), ordered("c", "z x")])
+    == `landmarks come in conflicting orders: "x" is before "y" in "a"; `
+      + `"y" is before "z" in "b"; "z" is before "x" in "c"`
+}
+
+test "landmarks on the same sample conflict with neither order" {
+  tied = marked("tied", [0.0, 1.0, 0.0], [("x", 1), ("y", 1)])
+  expect refusal([tied, ordered("a", each("x y", "y x"))]) == "accepted"
 }
