@@ -10,8 +10,7 @@ import ./src/path
 import ./src/problem
 import ./src/recording as input
 import ./src/routes { Warping }
-import ./src/series { Series }
-import ./src/start
+import ./src/start { Start }
 
 pub type Recording = input.Recording
 pub type Landmark = input.Landmark
@@ -30,6 +29,8 @@ pub type Precedence = problem.Precedence
 pub data Shape {
   // The typical value in each channel at each step, as curve[channel][step].
   curve: List<List<F64>>,
+  // The step of each landmark, from first to last.
+  landmarks: Map<Text, Size>,
   // One for each recording, in the order that they were given.
   reports: List<Report>,
   // The total squared alignment cost at the start, and after each accepted round.
@@ -49,17 +50,15 @@ pub data Report {
 // Finds the recordings' typical shape.
 pub fn average(recordings: [Recording], options: Options = Options {}) -> Shape fails Problem {
   input.check_all(recordings)
-  _ = Order(recordings)
+  order = Order(recordings)
   channels = options.for_channels(recordings[0].channels.size)
   warping = Warping {
     weights: channels.map(channel => channel.weight),
     max_shift: options.max_shift,
   }
 
-  tracks = recordings.map(recording => Track { series: Series(recording.channels), anchors: [] })
-  steps = options.steps else median_length(recordings)
-
-  curve = start.starting_curve(tracks, steps, warping, options)
+  Start { curve, landmarks } = Start(recordings, order, warping, options)
+  tracks = recordings.map(recording => Track(recording, landmarks))
   barycenter.Refined { fit, costs, ending } = barycenter.refine(tracks, curve, warping, options)
   reports = List.filled_by(recordings.size, at => Report {
     name: recordings[at].name,
@@ -67,9 +66,5 @@ pub fn average(recordings: [Recording], options: Options = Options {}) -> Shape 
     cost: fit.costs[at],
   })
 
-  Shape { curve: fit.curve.channels, reports, costs, ending }
-}
-
-fn median_length(recordings: [Recording]) -> Size {
-  recordings.map(recording => recording.channels[0].size).sorted()[recordings.size / 2]
+  Shape { curve: fit.curve.channels, landmarks, reports, costs, ending }
 }

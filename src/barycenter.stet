@@ -4,6 +4,7 @@ import parallel
 import ./alignment { align, cost }
 import ./options { Options, Votes }
 import ./path { Pair }
+import ./recording { Recording }
 import ./routes { Warping }
 import ./series { Series }
 
@@ -23,6 +24,19 @@ pub type Ending =
 
 // The last fit that was accepted, and the total cost at the start and after each accepted round.
 pub data Refined { fit: Fit, costs: List<F64>, ending: Ending }
+
+// Anchors each of the recording's landmarks that has a step.
+pub fn Track.new(recording: Recording, landmark_steps: Map<Text, Size>) -> Track {
+  var anchors = List<Pair>()
+  for landmark in recording.landmarks {
+    if landmark_steps.get(landmark.name) is some(step) {
+      anchors.push(Pair { sample: landmark.sample, step })
+    }
+  }
+
+  anchors.sort_by(anchor => (anchor.sample, anchor.step))
+  Track { series: Series(recording.channels), anchors }
+}
 
 pub fn Fit.new(tracks: [Track], take curve: Series, warping: Warping) -> Fit {
   paths = parallel.map(tracks, track => align(track.series, curve, track.anchors, warping))

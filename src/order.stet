@@ -39,6 +39,20 @@ pub fn Order.new(recordings: [Recording]) -> Order fails Problem {
   Order { names, graph, earliest_first }
 }
 
+// Takes a step for each landmark, and puts off any that would come before an earlier landmark. That
+// can happen when the steps were estimated from different recordings. The result is in order of
+// time.
+pub fn Order.arrange(self, wanted: Map<Text, Size>) -> Map<Text, Size> {
+  var steps = @names.map(name => wanted[name])
+  steps.grow_to(@graph.node_count, 0)
+  for node in @earliest_first {
+    for earlier in @graph.successors(node) { steps[node] = max(steps[node], steps[earlier]) }
+  }
+
+  landmarks = @earliest_first.filter(node => node < @names.size).sorted_by(node => steps[node])
+  Map.of(landmarks, node => (@names[node], steps[node]))
+}
+
 // Says which recordings put each landmark of a circle before the next. It skips the landmarks that
 // it can, since they only lie between the ones that are in dispute.
 fn explain(circle: [Text], recordings: [Recording]) -> List<Precedence> {

@@ -18,6 +18,8 @@ pub data Recording {
   landmarks: List<Landmark> = [],
 }
 
+internal fn Recording.length(self) -> Size { @channels[0].size }
+
 // Fails unless the recordings can be averaged together.
 pub fn check_all(recordings: [Recording]) fails Problem {
   first = recordings.first() else fail :no_recordings

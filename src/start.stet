@@ -1,28 +1,92 @@
-// Finds the curve that the rounds start from.
+// Finds the curve that the rounds start from, and the step of each landmark.
 
 import ./barycenter { Fit, Track, averaged }
 import ./options { Options }
-import ./path { Pair }
+import ./order { Order }
+import ./recording { Recording }
 import ./routes { Warping }
 import ./series { Series }
 
 // Trying a recording as the start costs as much as a round, so only this many are tried.
 const candidate_count = 8
 
-// Returns the average of the recordings, as aligned with the one that's most like the others. A
-// point-by-point mean would be a worse start, since the rounds seldom merge its smeared peaks.
-pub fn starting_curve(tracks: [Track], steps: Size, warping: Warping, options: Options) -> Series {
-  candidates = tracks.sorted_by(track => (track.series.length - steps).abs())
-  fits = candidates.first_items(candidate_count)
-    .map(candidate => { Fit(tracks, stretched(candidate.series, [], steps), warping) })
+// The landmarks stay at these steps in every round, so that the rounds' costs can be compared.
+pub data Start { curve: Series, landmarks: Map<Text, Size> }
 
-  best = fits.min_by(fit => fit.total_cost()) else panic("there's at least one recording")
-  averaged(tracks, best, options.votes)
+// Averages the recordings as they align with the one that's most like the others. A point-by-point
+// mean would be a worse start, since the rounds seldom merge its smeared peaks.
+pub fn Start.new(
+  recordings: [Recording],
+  order: Order,
+  warping: Warping,
+  options: Options,
+) -> Start {
+  steps = options.steps else median(recordings.map(recording => recording.length()))
+  trials = candidates(recordings, steps)
+    .map(candidate => { Trial(recordings[candidate], recordings, steps, warping) })
+
+  best = trials.min_by(trial => trial.fit.total_cost()) else panic("there's a recording")
+  tracks = recordings.map(recording => Track(recording, best.landmarks))
+  Start {
+    curve: averaged(tracks, best.fit, options.votes),
+    landmarks: order.arrange(landmark_steps(recordings, best)),
+  }
+}
+
+// How all the recordings fit one of them, and where that one has its landmarks.
+data Trial { fit: Fit, landmarks: Map<Text, Size> }
+
+fn Trial.new(
+  candidate: Recording,
+  recordings: [Recording],
+  steps: Size,
+  warping: Warping,
+) -> Trial {
+  landmarks = Map.of(candidate.landmarks, landmark => {
+    (
+      landmark.name,
+      Size(
+        (landmark.sample * (steps - 1) + (candidate.length() - 1) / 2) / (candidate.length() - 1)
+      ),
+    )
+  })
+
+  curve = stretched(Track(candidate, landmarks), steps)
+  tracks = recordings.map(recording => Track(recording, landmarks))
+  Trial { fit: Fit(tracks, curve, warping), landmarks }
+}
+
+// Returns the positions of the recordings to try. One with fewer landmarks isn't tried, since it
+// would win just by holding the others to less. Names settle ties, so the list's order doesn't.
+fn candidates(recordings: [Recording], steps: Size) -> List<Int> {
+  most = recordings.map(recording => recording.landmarks.size).max()
+  var found = List.filled_by(recordings.size, at => at)
+  found.retain(at => recordings[at].landmarks.size == most)
+  found.sort_by(at => ((recordings[at].length() - steps).abs(), recordings[at].name[..]))
+  found.truncate(candidate_count)
+  found
+}
+
+// A landmark that the trial's own recording doesn't mark goes where the others' marks were aligned.
+fn landmark_steps(recordings: [Recording], trial: Trial) -> Map<Text, Size> {
+  var found = Map<Text, List<Size>>()
+  for at, recording in recordings {
+    runs = trial.fit.paths[at].chunks_by(pair => pair.sample)
+    for landmark in recording.landmarks {
+      aligned = median(runs[landmark.sample].map(pair => pair.step))
+      found.get_or_insert(landmark.name, []).push(trial.landmarks.get(landmark.name) else aligned)
+    }
+  }
+
+  Map.of_pairs(found.map((name, steps) => (name, median(steps))))
 }
 
 // Changes a series' length, at an even pace between one anchor and the next.
-fn stretched(series: Series, anchors: [Pair], steps: Size) -> Series {
-  blank = Series(List.filled(series.channels.size, List.filled(steps, 0.0)))
+fn stretched(track: Track, steps: Size) -> Series {
+  blank = Series(List.filled(track.series.channels.size, List.filled(steps, 0.0)))
   even = Warping { weights: [], max_shift: 0 }
-  averaged([Track { series, anchors }], Fit([Track { series, anchors }], blank, even), :per_sample)
+  averaged([track], Fit([track], blank, even), :per_sample)
 }
+
+// Of two middle values, this takes the greater.
+fn median(values: [Size]) -> Size { values.sorted()[values.size / 2] }
