@@ -3,6 +3,7 @@
 
 pub module
 
+import ./src/band as bands
 import ./src/barycenter { Track }
 import ./src/options as choices
 import ./src/order { Order }
@@ -20,6 +21,9 @@ pub type Votes = choices.Votes
 pub type Steps = choices.Steps
 pub type Amount = choices.Amount
 pub type Pair = path.Pair
+pub type Band = bands.Band
+pub type Excursion = bands.Excursion
+pub type Side = bands.Side
 pub type Ending = barycenter.Ending
 pub type Problem = problem.Problem
 pub type Flaw = problem.Flaw
@@ -29,6 +33,7 @@ pub type Precedence = problem.Precedence
 pub data Shape {
   // The typical value in each channel at each step, as curve[channel][step].
   curve: List<List<F64>>,
+  band: Band,
   // The step of each landmark, from first to last.
   landmarks: Map<Text, Size>,
   // One for each recording, in the order that they were given.
@@ -45,6 +50,8 @@ pub data Report {
   alignment: List<Pair>,
   // The weighted squared differences from the curve, added up over the alignment.
   cost: F64,
+  // Where it's outside the band, by channel and then in order of time.
+  excursions: List<Excursion>,
 }
 
 // Finds the recordings' typical shape.
@@ -60,11 +67,13 @@ pub fn average(recordings: [Recording], options: Options = Options {}) -> Shape 
   Start { curve, landmarks } = Start(recordings, order, warping, options)
   tracks = recordings.map(recording => Track(recording, landmarks))
   barycenter.Refined { fit, costs, ending } = barycenter.refine(tracks, curve, warping, options)
+  band = bands.around(fit, tracks, channels, options)
   reports = List.filled_by(recordings.size, at => Report {
     name: recordings[at].name,
     alignment: fit.paths[at],
     cost: fit.costs[at],
+    excursions: bands.excursions(band, tracks[at].series, fit.paths[at]),
   })
 
-  Shape { curve: fit.curve.channels, landmarks, reports, costs, ending }
+  Shape { curve: fit.curve.channels, band, landmarks, reports, costs, ending }
 }

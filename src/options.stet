@@ -18,6 +18,9 @@ pub data ChannelOptions {
   // What this channel's squared differences are multiplied by in the cost. A channel with 0 is
   // averaged, but has no say in the alignment.
   weight: Amount = 1.0,
+  // The band reaches at least this far to each side of the curve, in the channel's units. With
+  // none, that's 5% of the curve's range.
+  min_tolerance: Amount? = none,
 }
 
 pub data Options {
@@ -31,6 +34,8 @@ pub data Options {
   max_rounds: Size = 30,
   // The rounds end when one lowers the cost by no more than this share of it.
   min_gain: Amount = 1e-4,
+  // How many spreads the band reaches to each side of the curve.
+  band_width: Amount = 2.0,
 }
 
 pub fn Options.for_channels(self, count: Size) -> List<ChannelOptions> fails Problem {

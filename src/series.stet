@@ -7,3 +7,10 @@ pub fn Series.new(take channels: List<List<F64>>) -> Series {
 
   Series { length: channels[0].size, channels }
 }
+
+// The distance from a channel's lowest value to its highest.
+pub fn Series.range(self, channel: Size) -> F64 {
+  var low = F64.infinity(), high = -F64.infinity()
+  for value in @channels[channel] { (low, high) = (min(low, value), max(high, value)) }
+  high - low
+}
