@@ -12,6 +12,7 @@ import ./src/problem
 import ./src/recording as input
 import ./src/routes { Warping }
 import ./src/start { Start }
+import ./src/timing as timings { Timing }
 
 pub type Recording = input.Recording
 pub type Landmark = input.Landmark
@@ -24,6 +25,8 @@ pub type Pair = path.Pair
 pub type Band = bands.Band
 pub type Excursion = bands.Excursion
 pub type Side = bands.Side
+pub type Slip = timings.Slip
+pub type Direction = timings.Direction
 pub type Ending = barycenter.Ending
 pub type Problem = problem.Problem
 pub type Flaw = problem.Flaw
@@ -34,6 +37,8 @@ pub data Shape {
   // The typical value in each channel at each step, as curve[channel][step].
   curve: List<List<F64>>,
   band: Band,
+  // When the recordings typically reach each step, as a share of their duration.
+  times: List<F64>,
   // The step of each landmark, from first to last.
   landmarks: Map<Text, Size>,
   // One for each recording, in the order that they were given.
@@ -52,6 +57,12 @@ pub data Report {
   cost: F64,
   // Where it's outside the band, by channel and then in order of time.
   excursions: List<Excursion>,
+  // Its duration divided by the median duration. Being slower throughout doesn't make it late.
+  relative_duration: F64,
+  // How much later than is typical it reaches each step, as a share of its own duration.
+  offsets: List<F64>,
+  // Where it's early or late by more than the tolerance, in order of time.
+  slips: List<Slip>,
 }
 
 // Finds the recordings' typical shape.
@@ -68,12 +79,28 @@ pub fn average(recordings: [Recording], options: Options = Options {}) -> Shape 
   tracks = recordings.map(recording => Track(recording, landmarks))
   barycenter.Refined { fit, costs, ending } = barycenter.refine(tracks, curve, warping, options)
   band = bands.around(fit, tracks, channels, options)
-  reports = List.filled_by(recordings.size, at => Report {
-    name: recordings[at].name,
-    alignment: fit.paths[at],
-    cost: fit.costs[at],
-    excursions: bands.excursions(band, tracks[at].series, fit.paths[at]),
+  timing = Timing(tracks, fit)
+  durations = timings.relative_durations(tracks)
+  reports = List.filled_by(recordings.size, at => {
+    offsets = timing.offsets(at)
+    Report {
+      name: recordings[at].name,
+      alignment: fit.paths[at],
+      cost: fit.costs[at],
+      excursions: bands.excursions(band, tracks[at].series, fit.paths[at]),
+      relative_duration: durations[at],
+      slips: timings.slips(offsets, fit.paths[at], options.timing_tolerance),
+      offsets,
+    }
   })
 
-  Shape { curve: fit.curve.channels, band, landmarks, reports, costs, ending }
+  Shape {
+    curve: fit.curve.channels,
+    band,
+    times: timing.typical,
+    landmarks,
+    reports,
+    costs,
+    ending,
+  }
 }

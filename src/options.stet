@@ -36,6 +36,8 @@ pub data Options {
   min_gain: Amount = 1e-4,
   // How many spreads the band reaches to each side of the curve.
   band_width: Amount = 2.0,
+  // How far a recording may be off time without a slip, as a share of its own duration.
+  timing_tolerance: Amount = 0.05,
 }
 
 pub fn Options.for_channels(self, count: Size) -> List<ChannelOptions> fails Problem {
