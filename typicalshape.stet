@@ -79,7 +79,7 @@ pub fn average(recordings: [Recording], options: Options = Options {}) -> Shape 
   tracks = recordings.map(recording => Track(recording, landmarks))
   barycenter.Refined { fit, costs, ending } = barycenter.refine(tracks, curve, warping, options)
   band = bands.around(fit, tracks, channels, options)
-  timing = Timing(tracks, fit)
+  timing = Timing(tracks, fit, warping.weights)
   durations = timings.relative_durations(tracks)
   reports = List.filled_by(recordings.size, at => {
     offsets = timing.offsets(at)

@@ -1,6 +1,6 @@
 // The tolerance band around the curve, and where a recording leaves it.
 
-import ./barycenter { Fit, Track, mean_by_step }
+import ./barycenter { Fit, Track }
 import ./options { ChannelOptions, Options }
 import ./path { Pair }
 import ./series { Series }
@@ -31,9 +31,7 @@ pub data Excursion {
 }
 
 pub fn around(fit: Fit, tracks: [Track], channels: [ChannelOptions], options: Options) -> Band {
-  squares = mean_by_step(tracks, fit, options.votes, difference => difference * difference)
-  spread = squares.map(row => row.map(square => square.sqrt()))
-
+  spread = barycenter.spread(tracks, fit, options.votes)
   var low = copy fit.curve.channels, high = copy fit.curve.channels
   for channel, settings in channels {
     least = settings.min_tolerance else default_tolerance_share * fit.curve.range(channel)

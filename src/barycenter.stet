@@ -76,8 +76,14 @@ pub fn averaged(tracks: [Track], fit: Fit, votes: Votes) -> Series {
   Series(channels)
 }
 
+// The root mean square of the matched samples' differences from the curve, by channel and step.
+pub fn spread(tracks: [Track], fit: Fit, votes: Votes) -> List<List<F64>> {
+  squares = mean_by_step(tracks, fit, votes, difference => difference * difference)
+  squares.map(row => row.map(square => square.sqrt()))
+}
+
 // For each channel and step, the mean of a measure of how its samples differ from the curve.
-pub fn mean_by_step(
+fn mean_by_step(
   tracks: [Track],
   fit: Fit,
   votes: Votes,

@@ -1,3 +1,5 @@
+import sorted
+
 // Values over time, in one or more channels. Both a recording's samples and a curve are a Series.
 pub type Series { pub readonly channels: List<List<F64>>, pub readonly length: Size }
   where length > 0 and channels.size > 0 and channels.all(values => values.size == length)
@@ -13,4 +15,9 @@ pub fn Series.range(self, channel: Size) -> F64 {
   var low = F64.infinity(), high = -F64.infinity()
   for value in @channels[channel] { (low, high) = (min(low, value), max(high, value)) }
   high - low
+}
+
+// Of two middle values, this takes the mean.
+pub fn median(values: [F64]) -> F64 {
+  (sorted.quantiles(values, [0.5]) else panic("a median is of at least one number"))[0]
 }

@@ -2,9 +2,10 @@
 //
 // A time here is a share of a recording's own duration: 0 at its first sample, and 1 at its last.
 
-import sorted
-import ./barycenter { Fit, Track }
+import ./barycenter { Fit, Track, spread }
 import ./path { Pair }
+import ./rests { moving_steps }
+import ./series { median }
 
 pub type Direction = early | late
 
@@ -24,8 +25,9 @@ pub data Timing {
   typical: List<F64>,
 }
 
-pub fn Timing.new(tracks: [Track], fit: Fit) -> Timing {
-  times = List.filled_by(tracks.size, at => times_of_steps(tracks[at], fit.paths[at]))
+pub fn Timing.new(tracks: [Track], fit: Fit, weights: [F64]) -> Timing {
+  moving = moving_steps(fit.curve, spread(tracks, fit, :per_recording), weights)
+  times = List.filled_by(tracks.size, at => times_of_steps(tracks[at], fit.paths[at], moving))
   typical = List.filled_by(fit.curve.length, step => median(times.map(row => row[step])))
   Timing { times, typical }
 }
@@ -59,23 +61,32 @@ fn direction_of(offset: F64, tolerance: F64) -> Direction? {
   if offset > tolerance { :late } else if offset < -tolerance { :early } else { none }
 }
 
-// A step's time is the middle of the samples that are matched with it, unless a landmark or an end
-// of the recording says which of them is meant.
-fn times_of_steps(track: Track, path: [Pair]) -> List<F64> {
-  var times = path.chunks_by(pair => pair.step).map(run => middle_time(run, track))
+// The time is read where the curve is moving, as the middle of the samples that are matched with
+// the step, and at the landmarks and the ends. In between, it passes evenly.
+fn times_of_steps(track: Track, path: [Pair], moving: [Size]) -> List<F64> {
+  runs = path.chunks_by(pair => pair.step)
+  var readings = List<F64?>.filled(runs.size, none)
+  for step in moving { readings[step] = middle_time(runs[step], track) }
   for run in track.anchors.chunks_by(anchor => anchor.step) {
-    times[run[0].step] = middle_time(run, track)
+    readings[run[0].step] = middle_time(run, track)
   }
 
-  times[0] = 0.0
-  times[times.size - 1] = 1.0
+  readings[runs.size - 1] = 1.0
+
+  var times: List<F64> = [0.0]
+  for step in 1..readings.size {
+    time = readings[step] else continue
+    (last_step, last_time) = (times.size - 1, times[times.size - 1])
+    for ahead in 1..step - last_step {
+      times.push(last_time + (time - last_time) * (F64(ahead) / F64(step - last_step)))
+    }
+
+    times.push(time)
+  }
+
   times
 }
 
 fn middle_time(run: [Pair], track: Track) -> F64 {
   F64(run[0].sample + run[run.size - 1].sample) / F64(2 * (track.series.length - 1))
-}
-
-fn median(values: [F64]) -> F64 {
-  (sorted.quantiles(values, [0.5]) else panic("there's a recording, and times are numbers"))[0]
 }

@@ -1,4 +1,5 @@
-import typicalshape { Direction, Options, Recording, average }
+import random
+import typicalshape { ChannelOptions, Direction, Options, Recording, average }
 import ./helpers { bump, marked, single }
 
 fn three_on_time_and(odd_center: F64) -> List<Recording> {
@@ -48,4 +49,46 @@ test "the offset at a landmark comes from the samples that were marked" {
 test "an offset of just the tolerance isn't a slip" {
   expect average(one_late_mark(), Options { timing_tolerance: 0.25 }).reports[2].slips.is_empty()
   expect average(one_late_mark(), Options { timing_tolerance: 0.24 }).reports[2].slips.size == 1
+}
+
+// Ten noisy recordings of a movement. The first falls behind, by 15% of its duration at the middle.
+fn noisy_with_one_late(movement: fn(F64) -> F64) -> List<Recording> {
+  var rng = random.new(7)
+  List.filled_by(10, number => {
+    length = 120 + 7 * number
+    delay = if number == 0 { 0.6 } else { 0.0 }
+    samples = List.filled_by(length, at => {
+      time = F64(at) / F64(length - 1)
+      movement(time - delay * time * (1.0 - time)) + 0.01 * rng.normal()
+    })
+
+    single("{number}", samples)
+  })
+}
+
+fn peak(time: F64, center: F64) -> F64 { (-((time - center) / 0.04).powi(2)).exp() }
+
+fn only_first_is_late(recordings: [Recording], options: Options = Options {}) -> Bool {
+  reports = average(recordings, options).reports
+  reports[0].slips.any(slip => slip.direction == :late and slip.amount > 0.1)
+    and reports[1..].all(report => report.slips.is_empty())
+}
+
+test "noise during a rest doesn't make anyone early or late" {
+  expect only_first_is_late(noisy_with_one_late(time => peak(time, 0.4)))
+}
+
+test "neither a slow ramp nor a small peak is taken for a rest" {
+  expect only_first_is_late(noisy_with_one_late(time => time))
+  expect only_first_is_late(noisy_with_one_late(time => peak(time, 0.05) + 0.15 * peak(time, 0.5)))
+}
+
+test "a channel with no weight has no say in where the rests are" {
+  var rng = random.new(7), recordings = noisy_with_one_late(time => peak(time, 0.4))
+  for edit recording in recordings {
+    recording.channels.push(recording.channels[0].map(_ => 100.0 * rng.normal()))
+  }
+
+  channels: List<ChannelOptions> = [ChannelOptions {}, ChannelOptions { weight: 0.0 }]
+  expect only_first_is_late(recordings, Options { channels })
 }

@@ -1,0 +1,55 @@
+// Finds the steps at which timing can be read.
+//
+// Where the curve is at rest, an alignment follows nothing but noise. It wanders, and reading the
+// time there would make most recordings look early or late.
+
+import ./series { Series, median }
+
+// A move of the curve is put down to noise if it's within this many spreads,
+const noise_in_spreads = 4.0
+
+// and within this share of the curve's range. Large differences in height aren't noise.
+const max_noise_share = 0.1
+
+// Returns the steps where the curve is clearly moving, in order.
+pub fn moving_steps(curve: Series, spread: [List<F64>], weights: [F64]) -> List<Size> {
+  // Each channel counts for as much as it does in the alignment.
+  scales = weights.map(weight => weight.sqrt())
+  var noise = 0.0, range = 0.0
+  for channel, scale in scales {
+    noise = max(noise, scale * median(spread[channel]))
+    range = max(range, scale * curve.range(channel))
+  }
+
+  slack = min(noise_in_spreads * noise, max_noise_share * range)
+  pulls = pulls_on_leash(curve, scales, slack)
+
+  // Noise still gives a small tug now and then. So the pulls are gathered until they add up to a
+  // real move, from one end of the slack to the other, and only the strongest of them is kept.
+  var steps = List<Size>(), gathered = 0.0, strongest = 0
+  for step, pull in pulls {
+    if gathered == 0.0 or pull > pulls[strongest] { strongest = step }
+    gathered += pull
+    if gathered > 2.0 * slack {
+      steps.push(strongest)
+      gathered = 0.0
+    }
+  }
+
+  steps
+}
+
+// How far the curve drags a follower at each step, on a leash that's slack enough to absorb noise.
+fn pulls_on_leash(curve: Series, scales: [F64], slack: F64) -> List<F64> {
+  var pulls = List.filled(curve.length, 0.0)
+  for channel, scale in scales {
+    var follower = scale * curve.channels[channel][0]
+    for step, value in curve.channels[channel] {
+      dragged = follower.clamp(scale * value - slack, scale * value + slack)
+      pulls[step] += (dragged - follower).abs()
+      follower = dragged
+    }
+  }
+
+  pulls
+}
