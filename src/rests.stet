@@ -5,10 +5,12 @@
 
 import ./series { Series, median }
 
-// A move of the curve is put down to noise if it's within this many spreads,
+// A move of the curve is put down to noise if it's within this many spreads.
 const noise_in_spreads = 4.0
 
-// and within this share of the curve's range. Large differences in height aren't noise.
+// Limits on that, as shares of the curve's range. A drift that's too small to see is still a rest,
+// and large differences in height aren't noise.
+const min_noise_share = 0.005
 const max_noise_share = 0.1
 
 // Returns the steps where the curve is clearly moving, in order.
@@ -21,7 +23,7 @@ pub fn moving_steps(curve: Series, spread: [List<F64>], weights: [F64]) -> List<
     range = max(range, scale * curve.range(channel))
   }
 
-  slack = min(noise_in_spreads * noise, max_noise_share * range)
+  slack = (noise_in_spreads * noise).clamp(min_noise_share * range, max_noise_share * range)
   pulls = pulls_on_leash(curve, scales, slack)
 
   // Noise still gives a small tug now and then. So the pulls are gathered until they add up to a

@@ -6,6 +6,7 @@ import ./order { Order }
 import ./recording { Recording }
 import ./routes { Warping }
 import ./series { Series }
+import ./timing { Timing }
 
 // Trying a recording as the start costs as much as a round, so only this many are tried.
 const candidate_count = 8
@@ -22,15 +23,50 @@ pub fn Start.new(
   options: Options,
 ) -> Start {
   steps = options.steps else median(recordings.map(recording => recording.length()))
-  trials = candidates(recordings, steps)
-    .map(candidate => { Trial(recordings[candidate], recordings, steps, warping) })
-
+  trials =
+    candidates(recordings, steps).map(at => Trial(recordings[at], recordings, steps, warping))
   best = trials.min_by(trial => trial.fit.total_cost()) else panic("there's a recording")
   tracks = recordings.map(recording => Track(recording, best.landmarks))
-  Start {
+  mean = Start {
     curve: averaged(tracks, best.fit, options.votes),
     landmarks: order.arrange(landmark_steps(recordings, best)),
   }
+
+  mean.retimed(recordings, warping, options)
+}
+
+// The rounds change a curve's values but hardly its timing, which so far is that of one recording.
+// This moves each step to the time when the recordings typically reach it.
+fn Start.retimed(self, recordings: [Recording], warping: Warping, options: Options) -> Start {
+  tracks = recordings.map(recording => Track(recording, @landmarks))
+  fit = Fit(tracks, @curve, warping)
+  times = Timing(tracks, fit, warping.weights).typical
+  mean = averaged(tracks, fit, options.votes)
+  Start {
+    curve: Series(mean.channels.map(values => at_even_times(values, times))),
+    landmarks: Map.of_pairs(
+      @landmarks.map((name, step) => (name, step_at(times[step], times.size)))
+    ),
+  }
+}
+
+// Interpolates between values whose times rise from 0 to 1. Repeating the nearest value instead
+// would leave kinks, which the rounds don't smooth out.
+fn at_even_times(values: [F64], times: [F64]) -> List<F64> {
+  var even: List<F64> = [values[0]], next = 1
+  for step in 1..times.size - 1 {
+    time = F64(step) / F64(times.size - 1)
+    while times[next] < time { next += 1 }
+    share = (times[next] - time) / (times[next] - times[next - 1])
+    even.push(values[next] + share * (values[next - 1] - values[next]))
+  }
+
+  even.push(values[values.size - 1])
+  even
+}
+
+fn step_at(time: F64, steps: Size) -> Size {
+  (time * F64(steps - 1)).round().to_int(0, steps - 1) else panic("a time is from 0 to 1")
 }
 
 // How all the recordings fit one of them, and where that one has its landmarks.
@@ -43,12 +79,7 @@ fn Trial.new(
   warping: Warping,
 ) -> Trial {
   landmarks = Map.of(candidate.landmarks, landmark => {
-    (
-      landmark.name,
-      Size(
-        (landmark.sample * (steps - 1) + (candidate.length() - 1) / 2) / (candidate.length() - 1)
-      ),
-    )
+    (landmark.name, step_at(F64(landmark.sample) / F64(candidate.length() - 1), steps))
   })
 
   curve = stretched(Track(candidate, landmarks), steps)

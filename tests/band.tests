@@ -36,11 +36,14 @@ test "a recording that's too high or too low is the only one reported, in the ri
     Recording { name: "{at}", channels: [bump(101, center, 4.0), second] }
   })
 
-  for at, report in average(recordings).reports {
+  // A channel that has weight can pull the alignment aside, and take the other out of the band too.
+  weight = each(0.0, 1.0)
+  channels: List<ChannelOptions> = [ChannelOptions {}, ChannelOptions { weight }]
+  for at, report in average(recordings, Options { channels }).reports {
     expect report.excursions.is_empty() == (at != 3)
-    expect report.excursions.all(it => it.channel == 1 and it.side == side)
+    expect report.excursions.all(it => if it.channel == 1 { it.side == side } else { weight > 0.0 })
     if at == 3 {
-      expect report.excursions.any(it => it.from.sample <= 49 <= it.to.sample)
+      expect report.excursions.any(it => it.channel == 1 and it.from.sample <= 49 <= it.to.sample)
     }
   }
 }

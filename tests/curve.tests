@@ -64,6 +64,23 @@ test "the channels share one alignment, which their weights decide" {
 
 test "the rounds stop at max_rounds" {
   max_rounds = each(0, 1)
-  shape = average(shifted_bumps(), Options { max_rounds, votes: :per_sample, min_gain: 0.0 })
+  recordings = List.filled_by(6, at => single("{at}", bump(50 + 7 * at, 0.3 + 0.05 * F64(at))))
+  shape = average(recordings, Options { max_rounds, votes: :per_sample, min_gain: 0.0 })
   expect shape.costs.size == max_rounds + 1 and shape.ending == :out_of_rounds
+}
+
+test "the peak comes at the typical time, even if no recording has it there" {
+  recordings = [0.3, 0.32, 0.68, 0.7].map(center => single("{center}", bump(101, center)))
+  shape = average(recordings)
+  expect shape.curve[0].find_max_by(value => value) == 50
+  for step, value in bump(101, 0.5) {
+    expect shape.curve[0][step].is_near(value, 0.05)
+    expect shape.times[step].is_near(F64(step) / 100.0, 0.015)  // A step is 0.01.
+  }
+}
+
+test "the order of the recordings doesn't matter" {
+  forward = average(shifted_bumps()).curve[0]
+  backward = average(shifted_bumps().reversed()).curve[0]
+  for step, value in forward { expect backward[step].is_near(value, 1e-12) }
 }

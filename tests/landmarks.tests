@@ -65,3 +65,11 @@ test "there can be more landmarks than steps" {
   recordings = [marked("a", bump(9, 0.5), [("p", 1), ("q", 2), ("r", 3), ("s", 7)])]
   expect joins_landmarks(average(recordings, Options { steps: 2 }), recordings)
 }
+
+test "a landmark's step is at its typical time" {
+  recordings = [
+    marked("a", bump(101, 0.3), [("top", 30)]),
+    marked("b", bump(101, 0.7), [("top", 70)]),
+  ]
+  expect average(recordings).landmarks["top"] == 50
+}
