@@ -1,0 +1,170 @@
+// Checks whole results for odd inputs, working each rule out afresh from what the caller can see.
+
+import random
+import typicalshape {
+  ChannelOptions, Direction, Landmark, Options, Pair, Recording, Report, Shape, Side, average,
+}
+import ./helpers { single }
+
+// Has flat stretches, ties, noise, and landmarks that are missing, shared or at an end.
+fn random_recording(edit rng: random.Rng, name: Str, channel_count: Size, scale: F64) -> Recording {
+  longest = rng.choice([1, 4, 25]) else 1
+  length = 2 + rng.below(longest)
+  noise = F64(rng.below(2))
+  channels = List.filled_by(channel_count, _ => {
+    List.filled_by(length, _ => scale * (F64(rng.below(3)) + noise * rng.float()))
+  })
+
+  samples = List.filled_by(5, _ => rng.below(length)).sorted()
+  var landmarks = List.filled_by(5, at => Landmark { name: "mark {at}", sample: samples[at] })
+  share_marked = rng.float()
+  landmarks.retain(_ => rng.chance(share_marked))
+  rng.shuffle(edit landmarks)
+  Recording { name, channels, landmarks }
+}
+
+fn random_case(edit rng: random.Rng) -> (List<Recording>, Options) {
+  channel_count = 1 + rng.below(3)
+  scale = [1.0, 1.0, -1e-30, 1e89][rng.below(4)]
+  count = 1 + rng.below(10)
+  recordings = List.filled_by(count, at => random_recording(edit rng, "{at}", channel_count, scale))
+  options = Options {
+    steps: if rng.chance(0.5) { typicalshape.Steps(2 + rng.below(30)) } else { none },
+    channels: List.filled_by(channel_count, _ => ChannelOptions { weight: F64(rng.below(3)) }),
+    max_shift: if rng.chance(0.3) { Size(rng.below(4)) } else { none },
+    votes: if rng.chance(0.5) { :per_recording } else { :per_sample },
+    max_rounds: rng.below(8),
+    band_width: 2.0 * rng.float(),
+  }
+
+  (recordings, options)
+}
+
+fn is_within(pair: Pair, from: Pair, to: Pair) -> Bool {
+  from.sample <= pair.sample <= to.sample and from.step <= pair.step <= to.step
+}
+
+fn is_close(a: F64, b: F64) -> Bool { (a - b).abs() <= 1e-9 * a.abs() }
+
+fn difference(recording: Recording, shape: Shape, channel: Int, pair: Pair) -> F64 {
+  recording.channels[channel][pair.sample] - shape.curve[channel][pair.step]
+}
+
+test "every alignment runs forward, covers everything and joins its landmarks" (seed: u32) {
+  var rng = random.new(seed)
+  (recordings, options) = random_case(edit rng)
+  shape = average(recordings, options)
+  for at, recording in recordings {
+    pairs = shape.reports[at].alignment
+    var samples = pairs.map(pair => pair.sample), steps = pairs.map(pair => pair.step)
+    samples.dedup()
+    steps.dedup()
+    expect samples == List.filled_by(recording.channels[0].size, sample => Size(sample))
+    expect steps == List.filled_by(shape.curve[0].size, step => Size(step))
+    expect recording.landmarks.all(landmark => {
+      pairs.has(Pair { sample: landmark.sample, step: shape.landmarks[landmark.name] })
+    })
+  }
+
+  expect shape.landmarks.values().is_sorted()
+}
+
+test "the costs never rise, and end at the cost of what's returned" (seed: u32) {
+  var rng = random.new(seed)
+  (recordings, options) = random_case(edit rng)
+  shape = average(recordings, options)
+  var total = 0.0
+  for at, recording in recordings {
+    for pair in shape.reports[at].alignment {
+      for channel, settings in options.channels {
+        total += settings.weight * difference(recording, shape, channel, pair).powi(2)
+      }
+    }
+  }
+
+  expect shape.costs.reversed().is_sorted() and is_close(shape.costs[shape.costs.size - 1], total)
+  expect shape.costs.size <= options.max_rounds + 1
+}
+
+test "the spread is the root mean square of the votes at each step" (seed: u32) {
+  var rng = random.new(seed)
+  (recordings, options) = random_case(edit rng)
+  shape = average(recordings, options)
+  for channel, spreads in shape.band.spread {
+    for step, spread in spreads {
+      var votes = List<F64>()
+      for at, recording in recordings {
+        pairs = shape.reports[at].alignment.filter(pair => pair.step == step)
+        squares = pairs.map(pair => difference(recording, shape, channel, pair).powi(2))
+        match options.votes {
+          :per_sample => votes.extend(squares)
+          :per_recording => votes.push(squares.sum() / F64(squares.size))
+        }
+      }
+
+      expect is_close(spread, (votes.sum() / F64(votes.size)).sqrt())
+    }
+  }
+}
+
+test "a sample is in an excursion just when it's outside the band" (seed: u32) {
+  var rng = random.new(seed)
+  (recordings, options) = random_case(edit rng)
+  shape = average(recordings, options)
+  for at, report in shape.reports {
+    for channel, samples in recordings[at].channels {
+      for pair in report.alignment {
+        over = samples[pair.sample] - shape.band.high[channel][pair.step]
+        under = shape.band.low[channel][pair.step] - samples[pair.sample]
+        found =
+          report.excursions.filter(it => it.channel == channel and is_within(pair, it.from, it.to))
+        expected: List<Side> = if over > 0.0 {
+          [:above]
+        } else if under > 0.0 {
+          [:below]
+        } else {
+          []
+        }
+
+        expect found.map(it => it.side) == expected
+        expect found.all(it => it.excess >= max(over, under))
+      }
+    }
+  }
+}
+
+test "time runs forward, and a step is in a slip just when it's off time" (seed: u32) {
+  var rng = random.new(seed)
+  (recordings, options) = random_case(edit rng)
+  shape = average(recordings, options)
+  expect shape.times.is_sorted() and shape.times.first() == 0.0 and shape.times.last() == 1.0
+  for report in shape.reports {
+    for step, offset in report.offsets {
+      found = report.slips.filter(slip => slip.from.step <= step <= slip.to.step)
+      expected: List<Direction> = if offset > 0.05 {
+        [:late]
+      } else if offset < -0.05 {
+        [:early]
+      } else {
+        []
+      }
+
+      expect found.map(slip => slip.direction) == expected
+      expect found.all(slip => offset.abs() <= slip.amount <= 1.0)
+    }
+  }
+}
+
+test "copies of any recording average to it, and none of them is reported" (seed: u32) {
+  var rng = random.new(seed)
+  original = random_recording(edit rng, "", 2, 0.1)
+  shape = average(List.filled_by(1 + rng.below(4), at => Recording { ..original, name: "{at}" }))
+  expect shape.curve == original.channels
+  expect original.landmarks.all(landmark => shape.landmarks[landmark.name] == landmark.sample)
+  expect shape.reports.all(report => report.slips.is_empty() and report.excursions.is_empty())
+}
+
+test "any input is averaged or refused, without a panic" (recordings: List<Recording>) {
+  shape = average(recordings) catch _ { return }
+  expect shape.reports.size == recordings.size
+}
