@@ -3,11 +3,12 @@
 
 pub module
 
+import ./src/alignment
 import ./src/band as bands
-import ./src/barycenter { Track }
+import ./src/barycenter { Fit, Track, joins_landmarks, never_rises, total }
 import ./src/options as choices
 import ./src/order { Order }
-import ./src/path
+import ./src/path { is_path }
 import ./src/problem
 import ./src/recording as input
 import ./src/routes { Warping }
@@ -67,21 +68,75 @@ pub data Report {
 
 // Finds the recordings' typical shape.
 pub fn average(recordings: [Recording], options: Options = Options {}) -> Shape fails Problem {
-  input.check_all(recordings)
-  order = Order(recordings)
-  channels = options.for_channels(recordings[0].channels.size)
-  warping = Warping {
-    weights: channels.map(channel => channel.weight),
-    max_shift: options.max_shift,
+  claim if succeeds { result.reports.size == recordings.size }
+
+  // Every alignment runs forward, covers every sample and joins corresponding landmarks.
+  claim if succeeds {
+    every at, recording in recordings {
+      result.reports[at].name == recording.name
+        and is_path(result.reports[at].alignment, recording.channels[0].size, result.curve[0].size)
+        and joins_landmarks(result.reports[at].alignment, recording, result.landmarks)
+    }
   }
 
+  // No accepted round raises the cost, and the last cost is that of what's returned.
+  claim if succeeds { never_rises(result.costs) }
+  claim if succeeds {
+    identical(result.costs.last(), some(total(result.reports.map(report => report.cost))))
+  }
+
+  claim if succeeds
+      and choices.for_channels(options, recordings[0].channels.size) returns settings {
+    every at, recording in recordings {
+      identical(
+        result.reports[at].cost,
+        alignment.cost(
+          result.reports[at].alignment,
+          recording.channels,
+          result.curve,
+          weights_of(settings),
+        ),
+      )
+    }
+  }
+
+  input.check_all(recordings)
+  order = Order(recordings)
+  channels = choices.for_channels(options, recordings[0].channels.size)
+  warping = Warping { weights: weights_of(channels), max_shift: options.max_shift }
   Start { curve, landmarks } = Start(recordings, order, warping, options)
   tracks = recordings.map(recording => Track(recording, landmarks))
   barycenter.Refined { fit, costs, ending } = barycenter.refine(tracks, curve, warping, options)
   band = bands.around(fit, tracks, channels, options)
   timing = Timing(tracks, fit, warping.weights)
+  reports = compare(recordings, tracks, fit, band, timing, options)
+  Shape {
+    curve: fit.curve.channels,
+    band,
+    times: timing.typical,
+    landmarks,
+    reports,
+    costs,
+    ending,
+  }
+}
+
+fn compare(
+  recordings: [Recording],
+  tracks: [Track],
+  fit: Fit,
+  band: Band,
+  timing: Timing,
+  options: Options,
+) -> List<Report> {
+  require fit.paths.size == recordings.size, fit.costs.size == recordings.size
+  claim identical(result.map(report => report.cost), fit.costs)
+  claim result.size == recordings.size and every at, report in result {
+    report.name == recordings[at].name and identical(report.alignment, fit.paths[at])
+  }
+
   durations = timings.relative_durations(tracks)
-  reports = List.filled_by(recordings.size, at => {
+  List.filled_by(recordings.size, at => {
     offsets = timing.offsets(at)
     Report {
       name: recordings[at].name,
@@ -93,14 +148,6 @@ pub fn average(recordings: [Recording], options: Options = Options {}) -> Shape 
       offsets,
     }
   })
-
-  Shape {
-    curve: fit.curve.channels,
-    band,
-    times: timing.typical,
-    landmarks,
-    reports,
-    costs,
-    ending,
-  }
 }
+
+fn weights_of(channels: [ChannelOptions]) -> List<F64> { channels.map(channel => channel.weight) }

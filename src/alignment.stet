@@ -23,11 +23,11 @@ pub fn align(recording: Series, curve: Series, anchors: [Pair], warping: Warping
 }
 
 // The sum, over the pairs and the channels, of the weighted squared differences.
-pub fn cost(pairs: [Pair], recording: Series, curve: Series, weights: [F64]) -> F64 {
+pub fn cost(pairs: [Pair], recording: [List<F64>], curve: [List<F64>], weights: [F64]) -> F64 {
   var total = 0.0
   for channel, weight in weights {
     for pair in pairs {
-      difference = recording.channels[channel][pair.sample] - curve.channels[channel][pair.step]
+      difference = recording[channel][pair.sample] - curve[channel][pair.step]
       total += weight * (difference * difference)
     }
   }

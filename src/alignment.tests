@@ -15,7 +15,7 @@ test "an anchor is kept even where it costs more" {
   peak = single([0.0, 5.0, 0.0])
   pairs = align(peak, peak, [Pair { sample: 1, step: 2 }], unweighted())
   expect as_tuples(pairs) == [(0, 0), (1, 1), (1, 2), (2, 2)]
-  expect cost(pairs, peak, peak, [1.0]) == 25.0
+  expect cost(pairs, peak.channels, peak.channels, [1.0]) == 25.0
 }
 
 test "flat series are paced evenly" {
@@ -96,7 +96,7 @@ test "an alignment costs the least that the textbook table finds" (seed: u32) {
 
     pairs = align(recording, curve, anchors, warping)
     expect pairs.all(pair => is_allowed(pair, stops, warping.max_shift))
-    expect cost(pairs, recording, curve, warping.weights)
+    expect cost(pairs, recording.channels, curve.channels, warping.weights)
       == least_cost(recording, curve, stops, warping)
   }
 }

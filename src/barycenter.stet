@@ -3,7 +3,7 @@
 import parallel
 import ./alignment { align, cost }
 import ./options { Options, Votes }
-import ./path { Pair }
+import ./path { Pair, is_path }
 import ./recording { Recording }
 import ./routes { Warping }
 import ./series { Series }
@@ -25,32 +25,76 @@ pub type Ending =
 // The last fit that was accepted, and the total cost at the start and after each accepted round.
 pub data Refined { fit: Fit, costs: List<F64>, ending: Ending }
 
-// Anchors each of the recording's landmarks that has a step.
+// Anchors each of the recording's landmarks to its step.
 pub fn Track.new(recording: Recording, landmark_steps: Map<Text, Size>) -> Track {
-  var anchors = List<Pair>()
-  for landmark in recording.landmarks {
-    if landmark_steps.get(landmark.name) is some(step) {
-      anchors.push(Pair { sample: landmark.sample, step })
-    }
-  }
+  claim identical(result.series.channels, recording.channels)
+  claim joins_landmarks(result.anchors, recording, landmark_steps)
+
+  var anchors = recording.landmarks.map(landmark => {
+    Pair { sample: landmark.sample, step: landmark_steps[landmark.name] }
+  })
 
   anchors.sort_by(anchor => (anchor.sample, anchor.step))
   Track { series: Series(recording.channels), anchors }
 }
 
+// Whether the pairs match each of the recording's landmarks with the step of that name.
+pub spec fn joins_landmarks(pairs: [Pair], recording: Recording, steps: Map<Text, Size>) -> Bool {
+  every landmark in recording.landmarks {
+    steps.get(landmark.name) is some(step)
+      and any pair in pairs { pair.sample == landmark.sample and pair.step == step }
+  }
+}
+
 pub fn Fit.new(tracks: [Track], take curve: Series, warping: Warping) -> Fit {
+  claim result.aligns(tracks) and result.is_costed(tracks, warping.weights)
+
   paths = parallel.map(tracks, track => align(track.series, curve, track.anchors, warping))
-  costs =
-    List.filled_by(tracks.size, at => cost(paths[at], tracks[at].series, curve, warping.weights))
+  costs = List.filled_by(tracks.size, at => {
+    cost(paths[at], tracks[at].series.channels, curve.channels, warping.weights)
+  })
+
   Fit { curve, paths, costs }
 }
 
-pub fn Fit.total_cost(self) -> F64 { @costs.sum() }
+// Whether each track has a whole path, through all of its anchors.
+pub spec fn Fit.aligns(self, tracks: [Track]) -> Bool {
+  @paths.size == tracks.size and every at, track in tracks {
+    is_path(@paths[at], track.series.length, @curve.length)
+      and every anchor in track.anchors { @paths[at].has(anchor) }
+  }
+}
+
+// Whether each cost is that of the track's path against this curve.
+pub spec fn Fit.is_costed(self, tracks: [Track], weights: [F64]) -> Bool {
+  @paths.size == tracks.size and @costs.size == tracks.size and every at, track in tracks {
+    identical(@costs[at], cost(@paths[at], track.series.channels, @curve.channels, weights))
+  }
+}
+
+pub spec fn never_rises(costs: [F64]) -> Bool {
+  every at in 1..costs.size { costs[at] <= costs[at - 1] }
+}
+
+pub fn Fit.total_cost(self) -> F64 { total(@costs) }
+
+pub fn total(costs: [F64]) -> F64 {
+  var sum = 0.0
+  for part in costs { sum += part }
+  sum
+}
 
 pub fn refine(tracks: [Track], take start: Series, warping: Warping, options: Options) -> Refined {
+  claim result.fit.aligns(tracks) and result.fit.is_costed(tracks, warping.weights)
+  claim never_rises(result.costs)
+  claim identical(result.costs.last(), some(result.fit.total_cost()))
+
   var fit = Fit(tracks, start, warping)
   var costs: List<F64> = [fit.total_cost()]
   for _ in 0..options.max_rounds {
+    invariant fit.aligns(tracks) and fit.is_costed(tracks, warping.weights)
+    invariant never_rises(costs) and identical(costs.last(), some(fit.total_cost()))
+
     next = Fit(tracks, averaged(tracks, fit, options.votes), warping)
     (before, after) = (fit.total_cost(), next.total_cost())
     if not (after <= before) { return Refined { fit, costs, ending: :round_rejected } }

@@ -40,8 +40,8 @@ pub data Options {
   timing_tolerance: Amount = 0.05,
 }
 
-pub fn Options.for_channels(self, count: Size) -> List<ChannelOptions> fails Problem {
-  if @channels.is_empty() { return List.filled(count, ChannelOptions {}) }
-  if @channels.size != count { fail :channel_options(@channels.size, count) }
-  @channels
+pub fn for_channels(options: Options, count: Size) -> List<ChannelOptions> fails Problem {
+  if options.channels.is_empty() { return List.filled(count, ChannelOptions {}) }
+  if options.channels.size != count { fail :channel_options(options.channels.size, count) }
+  options.channels
 }

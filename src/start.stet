@@ -26,7 +26,7 @@ pub fn Start.new(
   trials =
     candidates(recordings, steps).map(at => Trial(recordings[at], recordings, steps, warping))
   best = trials.min_by(trial => trial.fit.total_cost()) else panic("there's a recording")
-  tracks = recordings.map(recording => Track(recording, best.landmarks))
+  tracks = recordings.map(recording => partly_anchored(recording, best.landmarks))
   mean = Start {
     curve: averaged(tracks, best.fit, options.votes),
     landmarks: order.arrange(landmark_steps(recordings, best)),
@@ -83,8 +83,14 @@ fn Trial.new(
   })
 
   curve = stretched(Track(candidate, landmarks), steps)
-  tracks = recordings.map(recording => Track(recording, landmarks))
+  tracks = recordings.map(recording => partly_anchored(recording, landmarks))
   Trial { fit: Fit(tracks, curve, warping), landmarks }
+}
+
+// Leaves out the landmarks that have no step yet.
+fn partly_anchored(recording: Recording, steps: Map<Text, Size>) -> Track {
+  landmarks = recording.landmarks.filter(landmark => steps.has(landmark.name))
+  Track(Recording { ..recording, landmarks }, steps)
 }
 
 // Returns the positions of the recordings to try. One with fewer landmarks isn't tried, since it

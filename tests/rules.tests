@@ -164,7 +164,13 @@ test "copies of any recording average to it, and none of them is reported" (seed
   expect shape.reports.all(report => report.slips.is_empty() and report.excursions.is_empty())
 }
 
-test "any input is averaged or refused, without a panic" (recordings: List<Recording>) {
-  shape = average(recordings) catch _ { return }
-  expect shape.reports.size == recordings.size
+test "any floats are either refused or give finite results" (first: List<F64>, second: List<F64>) {
+  is_usable = first.size >= 2 and second.size >= 2 and (first + second).all(x => -1e90 <= x <= 1e90)
+  shape = average([single("a", first), single("b", second)]) catch _ {
+    expect not is_usable
+    return
+  }
+
+  numbers = shape.curve[0] + shape.band.low[0] + shape.band.high[0] + shape.costs + shape.times
+  expect is_usable and numbers.all(x => x.is_finite())
 }
