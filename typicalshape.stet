@@ -7,7 +7,7 @@ import ./src/alignment
 import ./src/band as bands
 import ./src/barycenter { Fit, Track, joins_landmarks, never_rises, total }
 import ./src/options as choices
-import ./src/order { Order }
+import ./src/order { Order, agree_on_order }
 import ./src/path { is_path }
 import ./src/problem
 import ./src/recording as input
@@ -69,6 +69,9 @@ pub data Report {
 // Finds the recordings' typical shape.
 pub fn average(recordings: [Recording], options: Options = Options {}) -> Shape fails Problem {
   claim if succeeds { result.reports.size == recordings.size }
+
+  // Recordings whose landmarks come in conflicting orders are rejected.
+  claim if succeeds { agree_on_order(recordings) }
 
   // Every alignment runs forward, covers every sample and joins corresponding landmarks.
   claim if succeeds {
