@@ -20,7 +20,8 @@ pub data Band {
 
 pub type Side = above | below
 
-// A run of an alignment's pairs, including both ends, that's on one side of the band.
+// A run of samples, including both ends, on one side of the band. A sample that's matched with
+// several steps is outside if it's outside at any of them.
 pub data Excursion {
   channel: Size,
   side: Side,
@@ -49,25 +50,32 @@ pub fn around(fit: Fit, tracks: [Track], channels: [ChannelOptions], options: Op
 pub fn excursions(band: Band, recording: Series, path: [Pair]) -> List<Excursion> {
   var found = List<Excursion>()
   for channel, samples in recording.channels {
-    low = band.low[channel]
-    high = band.high[channel]
-    for run in path.chunks_by(
-      pair => side_of(samples[pair.sample], low[pair.step], high[pair.step])
-    ) {
-      (from, to) = (run[0], run[run.size - 1])
-      side = side_of(samples[from.sample], low[from.step], high[from.step]) else continue
-      var excess = 0.0
-      for Pair { sample, step } in run {
-        excess = max(excess, max(samples[sample] - high[step], low[step] - samples[sample]))
-      }
+    for side in Side.all {
+      for pair in path {
+        excess = band.excess(channel, side, pair.step, samples[pair.sample])
+        if excess <= 0.0 { continue }
 
-      found.push(Excursion { channel, side, from, to, excess })
+        if edit found.last() is some(last) and last.continues_at(channel, side, pair.sample) {
+          last.to = pair
+          last.excess = max(last.excess, excess)
+        } else {
+          found.push(Excursion { channel, side, from: pair, to: pair, excess })
+        }
+      }
     }
   }
 
-  found
+  found.sorted_by(it => (it.channel, it.from.sample, it.from.step))
 }
 
-fn side_of(value: F64, low: F64, high: F64) -> Side? {
-  if value > high { :above } else if value < low { :below } else { none }
+// How far a value is past one edge of the band. It's positive only if the value is outside.
+fn Band.excess(self, channel: Size, side: Side, step: Size, value: F64) -> F64 {
+  match side {
+    :above => value - @high[channel][step]
+    :below => @low[channel][step] - value
+  }
+}
+
+fn Excursion.continues_at(self, channel: Size, side: Side, sample: Size) -> Bool {
+  @channel == channel and @side == side and sample <= @to.sample + 1
 }

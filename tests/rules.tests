@@ -4,7 +4,7 @@ import random
 import typicalshape {
   ChannelOptions, Direction, Landmark, Options, Pair, Recording, Report, Shape, Side, average,
 }
-import ./helpers { single }
+import ./helpers { highest, single }
 
 // Has flat stretches, ties, noise, and landmarks that are missing, shared or at an end.
 fn random_recording(edit rng: random.Rng, name: Str, channel_count: Size, scale: F64) -> Recording {
@@ -38,10 +38,6 @@ fn random_case(edit rng: random.Rng) -> (List<Recording>, Options) {
   }
 
   (recordings, options)
-}
-
-fn is_within(pair: Pair, from: Pair, to: Pair) -> Bool {
-  from.sample <= pair.sample <= to.sample and from.step <= pair.step <= to.step
 }
 
 fn is_close(a: F64, b: F64) -> Bool { (a - b).abs() <= 1e-9 * a.abs() }
@@ -113,21 +109,24 @@ test "a sample is in an excursion just when it's outside the band" (seed: u32) {
   shape = average(recordings, options)
   for at, report in shape.reports {
     for channel, samples in recordings[at].channels {
-      for pair in report.alignment {
-        over = samples[pair.sample] - shape.band.high[channel][pair.step]
-        under = shape.band.low[channel][pair.step] - samples[pair.sample]
-        found =
-          report.excursions.filter(it => it.channel == channel and is_within(pair, it.from, it.to))
-        expected: List<Side> = if over > 0.0 {
-          [:above]
-        } else if under > 0.0 {
-          [:below]
-        } else {
-          []
+      for side in Side.all {
+        // How far each sample gets past this edge, at the worst of its steps.
+        var past = List.filled(samples.size, 0.0)
+        for Pair { sample, step } in report.alignment {
+          over = samples[sample] - shape.band.high[channel][step]
+          under = shape.band.low[channel][step] - samples[sample]
+          past[sample] = max(past[sample], if side == :above { over } else { under })
         }
 
-        expect found.map(it => it.side) == expected
-        expect found.all(it => it.excess >= max(over, under))
+        runs =
+          List.filled_by(past.size, sample => sample).split_where(sample => past[sample] == 0.0)
+        expected = runs.filter(run => not run.is_empty()).map(run => {
+          (run[0], run[run.size - 1], highest(run.map(sample => past[sample])))
+        })
+
+        found = report.excursions.filter(it => it.channel == channel and it.side == side)
+        expect found.map(it => (Int(it.from.sample), Int(it.to.sample), it.excess)) == expected
+        expect found.all(it => report.alignment.has(it.from) and report.alignment.has(it.to))
       }
     }
   }
