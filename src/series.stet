@@ -7,6 +7,7 @@ pub type Series { pub readonly channels: List<List<F64>>, pub readonly length: S
 pub fn Series.new(take channels: List<List<F64>>) -> Series {
   claim identical(result.channels, old channels)
 
+  // allow(slow-guard): it reads one size for each channel, which is nothing beside an alignment.
   Series { length: channels[0].size, channels }
 }
 

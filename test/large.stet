@@ -1,0 +1,55 @@
+// Averages large inputs in a built program, checks the results, and prints how long each took.
+
+import random
+import typicalshape { Landmark, Options, Recording, average }
+
+data WrongResult { case: Text }
+
+// A noisy wave whose length and pacing vary, with a landmark at each of its first few crests.
+fn wave(number: Int, length: Size, channels: Size, crests: Size, marked: Size) -> Recording {
+  var rng = random.new(number)
+  size = length * (90 + rng.below(21)) / 100
+  delay = 0.1 * (rng.float() - 0.5)
+  phases = List.filled_by(size, at => {
+    time = F64(at) / F64(size - 1)
+    F64(crests) * (time - delay * time * (1.0 - time))
+  })
+
+  Recording {
+    name: "{number}",
+    channels: List.filled_by(channels, _ => {
+      phases.map(phase => -(360.0 * phase).to_radians().cos() + 0.02 * rng.normal())
+    }),
+    landmarks: List.filled_by(marked, crest => Landmark {
+      name: "crest {crest}",
+      sample: phases.partition_point(phase => phase < F64(crest) + 0.5),
+    }),
+  }
+}
+
+fn run(case: Str, recordings: [Recording], options: Options = Options {}) {
+  start = Clock.monotonic()
+  shape = average(recordings, options)
+  Console.print("{case}: {shape.costs.size - 1} rounds in {Clock.monotonic() - start}")
+
+  // The crests keep their height, and the recordings differ from the curve by little but noise.
+  top = shape.curve[0].max() else panic("a curve has steps")
+  if not top.is_near(1.0, 0.1) or shape.band.spread[0].any(spread => spread > 0.2) {
+    fail WrongResult { case }
+  }
+}
+
+fn main() {
+  run("1,000 of 200 samples", List.filled_by(1_000, at => wave(at, 200, 1, 3, 0)))
+  run("50 of 1,000 samples, 3 channels", List.filled_by(50, at => wave(at, 1_000, 3, 3, 0)))
+  run("4 of 5,000 samples", List.filled_by(4, at => wave(at, 5_000, 1, 3, 0)))
+  run(
+    "4 of 100,000 samples, 1,000 landmarks",
+    List.filled_by(4, at => wave(at, 100_000, 1, 1_000, 1_000)),
+  )
+  run(
+    "4 of 20,000 samples, max_shift 500",
+    List.filled_by(4, at => wave(at, 20_000, 1, 3, 0)),
+    Options { max_shift: 500 },
+  )
+}
