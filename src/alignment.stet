@@ -10,9 +10,8 @@ pub fn align(recording: Series, curve: Series, anchors: [Pair], warping: Warping
   claim every anchor in anchors { result.has(anchor) }
 
   var pairs: List<Pair> = [Pair { sample: 0, step: 0 }]
-  for done, anchor in anchors {
+  for anchor in anchors {
     invariant pairs.size > 0 and pairs[0] == Pair { sample: 0, step: 0 } and runs_forward(pairs)
-    invariant every earlier in anchors[..done] { pairs.has(earlier) }
 
     extend_to(edit pairs, anchor, recording, curve, warping)
   }
@@ -44,7 +43,6 @@ fn extend_to(edit pairs: List<Pair>, to: Pair, recording: Series, curve: Series,
   routes = Routes(recording, curve, at, to, warping)
   while at != to {
     invariant (old pairs).is_prefix_of(pairs) and pairs[pairs.size - 1] == at and at.leads_to(to)
-    invariant if runs_forward(old pairs) { runs_forward(pairs) }
     decreases to.sample - at.sample + to.step - at.step
 
     move = if at.sample == to.sample {

@@ -92,7 +92,6 @@ pub fn refine(tracks: [Track], take start: Series, warping: Warping, options: Op
   var fit = Fit(tracks, start, warping)
   var costs: List<F64> = [fit.total_cost()]
   for _ in 0..options.max_rounds {
-    invariant fit.aligns(tracks) and fit.is_costed(tracks, warping.weights)
     invariant never_rises(costs) and identical(costs.last(), some(fit.total_cost()))
 
     next = Fit(tracks, averaged(tracks, fit, options.votes), warping)

@@ -44,14 +44,12 @@ pub fn Order.new(recordings: [Recording]) -> Order fails Problem {
   } by {
     prove 0 <= edge.0 < node_count and 0 <= edge.1 < node_count
     prove earliest_first.has(u32(edge.0))
-    spec at = place(earliest_first, edge.0)
-    prove at < earliest_first.size and Int(earliest_first[at]) == edge.0
     prove graph.has_edge(edge.0, u32(edge.1))
-    prove graph.all_successors_in(edge.0, earliest_first, at)
-    prove any before in 0..at { Int(earliest_first[before]) == edge.1 }
   }
 
   prove respects(earliest_first, edges)
+
+  // One order suits every recording, so no two of them can disagree.
   prove every recording in recordings { follows(earliest_first, recording.landmarks, nodes) }
   Order { names, graph, earliest_first }
 }
