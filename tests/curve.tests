@@ -1,3 +1,4 @@
+import random
 import typicalshape { ChannelOptions, Options, Recording, average }
 import ./helpers { bump, highest, single }
 
@@ -11,6 +12,16 @@ test "a peak keeps its height when its timing varies" {
 
   // There's one peak, with low ground around.
   expect curve.chunks_by(value => value > 0.1).size == 3
+}
+
+test "any number of recordings keep their shared peak, wherever they have it" (seed: u32) {
+  var rng = random.new(seed)
+  recordings = List.filled_by(2 + rng.below(5), at => {
+    single("{at}", bump(50 + rng.below(30), 0.25 + 0.5 * rng.float()))
+  })
+
+  curve = average(recordings).curve[0]
+  expect 0.95 < highest(curve) <= 1.0 and curve.chunks_by(value => value > 0.5).size == 3
 }
 
 test "with no shift allowed, the peak is smeared as in a point-by-point mean" {

@@ -82,6 +82,21 @@ test "the costs never rise, and end at the cost of what's returned" (seed: u32) 
   expect shape.costs.size <= options.max_rounds + 1
 }
 
+test "a rejected round leaves no trace in the result" {
+  var rng = random.new(1), rejections = 0
+  for _ in 0..100 {
+    (recordings, options) = random_case(edit rng)
+    shape = average(recordings, options)
+    if shape.ending != :round_rejected { continue }
+
+    rejections += 1
+    stopped = average(recordings, Options { ..options, max_rounds: shape.costs.size - 1 })
+    expect stopped == Shape { ..shape, ending: :out_of_rounds }
+  }
+
+  expect rejections > 0
+}
+
 test "the spread is the root mean square of the votes at each step" (seed: u32) {
   var rng = random.new(seed)
   (recordings, options) = random_case(edit rng)
