@@ -7,6 +7,9 @@
   recording's own duration, and its overall duration is reported separately.
 - **Does every recording have to mark every landmark?** No. Landmarks correspond by name, and a
   recording is held to the ones that it marks.
+- **Does each aligned sample get a vote in the update, or each recording?** Each recording, unless the
+  caller asks otherwise. By sample, one tall recording pulls the peak into a spike and widens the band
+  around itself. By recording, a round can raise the cost, and is then rejected and ends the rounds.
 
 ## Rules that must always hold
 1. An alignment never goes back in time, and leaves out none of my samples and no step of the curve.
@@ -16,3 +19,20 @@
 4. If my recordings disagree about the order of their landmarks, I get their names and no average.
 5. I'm told of every sample that's outside the band, and of none that's inside it.
 6. A peak that my recordings share keeps its height, however their timing varies.
+
+## Other rules
+- A recording needs at least 2 samples, and the same number of channels as the others.
+- Values have to be numbers from -1e90 to 1e90, so that no cost overflows. There are no missing
+  values. Differences under about 1e-160 square to 0, and so don't guide an alignment.
+- An option outside its type's range is the caller's mistake and panics. `Steps.of` and `Amount.of`
+  test a number first.
+- A recording marks each landmark at most once. Landmarks on one sample conflict with neither order,
+  and several may share a step.
+- A failure describes one problem. If there are several conflicts, the next shows once it's mended.
+- A value on the band's edge is inside it, and an offset of exactly the tolerance is on time.
+- A sample that's matched with several steps is outside the band if it's outside at any of them.
+- Typical timing is the median over the recordings. Every recording is on time at both ends.
+- Timing is read at landmarks, and where the curve moves by clearly more than the noise. Across a rest,
+  or a feature that's lost in the noise, offsets change evenly from one reading to the next.
+- Of equally cheap moves, an alignment takes the one that's closest to even pacing.
+- Nothing is random. The order of the recordings affects only rounding, which may settle a near tie.
