@@ -1,0 +1,73 @@
+// A peak or a dip that the recordings share keeps its height.
+
+import typicalshape { Options, Recording, Shape, Votes, average }
+import ./helpers { highest, marked, single }
+
+fn one_sample_apart(sign: F64 = 1.0) -> List<Recording> {
+  [
+    single("a", [0.0, 5.0, 10.0, 5.0, 0.0, 0.0, 0.0, 0.0].map(value => sign * value)),
+    single("b", [0.0, 0.0, 5.0, 10.0, 5.0, 0.0, 0.0, 0.0].map(value => sign * value)),
+  ]
+}
+
+// All 0, but for 2 6 10 6 2.
+fn spike(length: Size, top: Int) -> List<F64> {
+  List.filled_by(length, at => max(10.0 - 4.0 * F64((at - top).abs()), 0.0))
+}
+
+fn highest_step(shape: Shape) -> Int {
+  shape.curve[0].find_max_by(value => value) else panic("a curve has steps")
+}
+
+test "a peak whose typical time is between two steps keeps its height" {
+  shape = average(one_sample_apart(), Options { votes: each(Votes.all) })
+  top = highest_step(shape)
+  expect shape.curve[0].size == 8 and shape.curve[0][top] == 10.0
+  expect 2 <= top <= 3 and shape.band.spread[0][top] == 0.0
+}
+
+test "so does a dip" {
+  expect average(one_sample_apart(-1.0)).curve[0].min() == -10.0
+}
+
+test "so does a peak in longer recordings" {
+  shape = average([single("a", spike(101, 36)), single("b", spike(101, 39))])
+  expect highest(shape.curve[0]) == 10.0 and 37 <= highest_step(shape) <= 38
+}
+
+test "a marked top is at its landmark's step, whatever the recordings are called" {
+  (first, second) = each(("a", "b"), ("b", "a"))
+  shape = average([
+    marked(first, [0.0, 0.0, 5.0, 10.0, 5.0, 0.0, 0.0, 0.0], [("top", 3)]),
+    marked(second, [0.0, 5.0, 10.0, 5.0, 0.0, 0.0, 0.0, 0.0], [("top", 2)]),
+  ])
+
+  expect shape.curve[0][shape.landmarks["top"]] == 10.0
+}
+
+test "a marked top keeps its height in recordings of different lengths" {
+  shape = average([
+    marked("a", [0.0, 4.0, 10.0, 4.0, 0.0, 0.0], [("top", 2)]),
+    marked("b", [0.0, 0.0, 0.0, 4.0, 10.0, 4.0, 0.0], [("top", 4)]),
+    marked("c", [0.0, 0.0, 4.0, 10.0, 4.0, 0.0, 0.0, 0.0, 0.0], [("top", 3)]),
+  ])
+
+  expect shape.curve[0].size == 7 and shape.curve[0][shape.landmarks["top"]] == 10.0
+}
+
+test "a peak keeps its height in fewer steps than there are samples" {
+  is_marked = each(true, false)
+  recordings = [("a", 36), ("b", 40), ("c", 41)].map(((name, top)) => {
+    samples = spike(120, top)
+    if is_marked { marked(name, samples, [("top", top)]) } else { single(name, samples) }
+  })
+
+  shape = average(recordings, Options { steps: 101 })
+  expect highest(shape.curve[0]) == 10.0 and 33 <= highest_step(shape) <= 35
+  if is_marked { expect shape.landmarks["top"] == highest_step(shape) }
+}
+
+test "with no shift allowed, the curve is the point-by-point mean" {
+  shape = average(one_sample_apart(), Options { max_shift: 0 })
+  expect shape.curve == [[0.0, 2.5, 7.5, 7.5, 2.5, 0.0, 0.0, 0.0]]
+}
