@@ -107,9 +107,10 @@ pub fn average(recordings: [Recording], options: Options = Options {}) -> Shape 
   order = Order(recordings)
   channels = choices.for_channels(options, recordings[0].channels.size)
   warping = Warping { weights: weights_of(channels), max_shift: options.max_shift }
-  Start { curve, landmarks } = Start(recordings, order, warping, options)
+  Start { curve, landmarks, peaks } = Start(recordings, order, warping, options)
   tracks = recordings.map(recording => Track(recording, landmarks))
-  barycenter.Refined { fit, costs, ending } = barycenter.refine(tracks, curve, warping, options)
+  barycenter.Refined { fit, costs, ending } =
+    barycenter.refine(tracks, curve, peaks, warping, options)
   band = bands.around(fit, tracks, channels, options)
   timing = Timing(tracks, fit, warping.weights)
   reports = compare(recordings, tracks, fit, band, timing, options)

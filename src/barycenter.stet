@@ -4,9 +4,14 @@ import parallel
 import ./alignment { align, cost }
 import ./options { Options, Votes }
 import ./path { Pair, is_path }
+import ./peaks { Peak }
 import ./recording { Recording }
 import ./routes { Warping }
 import ./series { Series }
+
+// Where a peak has fewer steps than samples, the cheapest alignment may put a recording's top this
+// many steps from the curve's.
+const max_top_drift = 8
 
 // A recording, and the pairs that its alignment has to include.
 pub data Track { series: Series, anchors: List<Pair> }
@@ -84,7 +89,13 @@ pub fn total(costs: [F64]) -> F64 {
   sum
 }
 
-pub fn refine(tracks: [Track], take start: Series, warping: Warping, options: Options) -> Refined {
+pub fn refine(
+  tracks: [Track],
+  take start: Series,
+  peaks: [Peak],
+  warping: Warping,
+  options: Options,
+) -> Refined {
   claim result.fit.aligns(tracks) and result.fit.is_costed(tracks, warping.weights)
   claim never_rises(result.costs)
   claim identical(result.costs.last(), some(result.fit.total_cost()))
@@ -94,7 +105,7 @@ pub fn refine(tracks: [Track], take start: Series, warping: Warping, options: Op
   for _ in 0..options.max_rounds {
     invariant never_rises(costs) and identical(costs.last(), some(fit.total_cost()))
 
-    next = Fit(tracks, averaged(tracks, fit, options.votes), warping)
+    next = Fit(tracks, updated(tracks, fit, peaks, options), warping)
     (before, after) = (fit.total_cost(), next.total_cost())
     if not (after <= before) { return Refined { fit, costs, ending: :round_rejected } }
 
@@ -106,6 +117,36 @@ pub fn refine(tracks: [Track], take start: Series, warping: Warping, options: Op
   }
 
   Refined { fit, costs, ending: :out_of_rounds }
+}
+
+// Returns the next curve. That's the mean at each step, except that the flanks which are matched
+// with a peak's top can't drag it below a height that every recording reaches.
+pub fn updated(tracks: [Track], fit: Fit, peaks: [Peak], options: Options) -> Series {
+  var channels = averaged(tracks, fit, options.votes).channels
+  drift = min(options.max_shift else max_top_drift, max_top_drift)
+  for peak in peaks {
+    // If the height isn't known to be shared, one at a nearby step may belong to another peak.
+    reached = reached_by_all(tracks, fit, peak, if peak.is_shared { drift } else { 0 })
+    edit value = channels[peak.channel][peak.at]
+    if peak.turn.sign * value < peak.turn.sign * reached { value = reached }
+  }
+
+  Series(channels)
+}
+
+// The height that the curve and every track reach at a peak, the tracks within some steps of it.
+fn reached_by_all(tracks: [Track], fit: Fit, peak: Peak, drift: Size) -> F64 {
+  sign = peak.turn.sign
+  var lowest = sign * fit.curve.channels[peak.channel][peak.at]
+  for at, track in tracks {
+    path = fit.paths[at]
+    from = path.partition_point(pair => pair.step < peak.at - drift)
+    to = path.partition_point(pair => pair.step <= peak.at + drift)
+    heights = path[from..to].map(pair => sign * track.series.channels[peak.channel][pair.sample])
+    lowest = min(lowest, heights.max() else panic("an alignment covers every step"))
+  }
+
+  sign * lowest
 }
 
 // Returns the mean of the samples that are matched with each step.

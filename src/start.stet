@@ -1,8 +1,10 @@
 // Finds the curve that the rounds start from, and the step of each landmark.
 
-import ./barycenter { Fit, Track, averaged }
+import ./barycenter { Fit, Track, averaged, updated }
 import ./options { Options }
 import ./order { Order }
+import ./pacing { Pacing }
+import ./peaks { Evidence, Peak }
 import ./recording { Recording }
 import ./routes { Warping }
 import ./series { Series }
@@ -11,8 +13,12 @@ import ./timing { Timing }
 // Trying a recording as the start costs as much as a round, so only this many are tried.
 const candidate_count = 8
 
-// The landmarks stay at these steps in every round, so that the rounds' costs can be compared.
-pub data Start { curve: Series, landmarks: Map<Text, Size> }
+// A ramp that's no longer than this does a peak no harm.
+const max_ramp_steps = 2.0
+
+// The landmarks stay at these steps in every round, so that the rounds' costs can be compared. So
+// do the peaks.
+pub data Start { curve: Series, landmarks: Map<Text, Size>, peaks: List<Peak> }
 
 // Averages the recordings as they align with the one that's most like the others. A point-by-point
 // mean would be a worse start, since the rounds seldom merge its smeared peaks.
@@ -23,68 +29,114 @@ pub fn Start.new(
   options: Options,
 ) -> Start {
   steps = options.steps else median(recordings.map(recording => recording.length()))
-  trials =
-    candidates(recordings, steps).map(at => Trial(recordings[at], recordings, steps, warping))
+  evidence = List.filled_by(recordings[0].channels.size, channel => Evidence(recordings, channel))
+  trials = candidates(recordings, steps)
+    .map(at => Trial(recordings[at], recordings, evidence, steps, warping))
   best = trials.min_by(trial => trial.fit.total_cost()) else panic("there's a recording")
   tracks = recordings.map(recording => partly_anchored(recording, best.landmarks))
   mean = Start {
-    curve: averaged(tracks, best.fit, options.votes),
+    curve: updated(tracks, best.fit, best.pacing.peaks, options),
     landmarks: order.arrange(landmark_steps(recordings, best)),
+    peaks: best.pacing.peaks,
   }
 
-  mean.retimed(recordings, warping, options)
+  mean.retimed(best.pacing.pins.map(pin => pin.step), recordings, evidence, warping, options)
 }
 
 // The rounds change a curve's values but hardly its timing, which so far is that of one recording.
 // This moves each step to the time when the recordings typically reach it.
-fn Start.retimed(self, recordings: [Recording], warping: Warping, options: Options) -> Start {
+fn Start.retimed(
+  self,
+  pinned: [Size],
+  recordings: [Recording],
+  evidence: [Evidence],
+  warping: Warping,
+  options: Options,
+) -> Start {
   tracks = recordings.map(recording => Track(recording, @landmarks))
   fit = Fit(tracks, @curve, warping)
-  times = Timing(tracks, fit, warping.weights).typical
-  mean = averaged(tracks, fit, options.votes)
+  times = Timing(tracks, fit, warping.weights, pinned).typical
+  mean = updated(tracks, fit, @peaks, options)
+  marks = Set.of(@landmarks.map((_, step) => Int(step)))
+  pacing = Pacing(mean, times, times.size, marks, evidence)
+  sample_counts = if pacing.peaks.is_empty() { none } else { some(samples_by_step(fit)) }
   Start {
-    curve: Series(mean.channels.map(values => at_even_times(values, times))),
-    landmarks: Map.of_pairs(
-      @landmarks.map((name, step) => (name, step_at(times[step], times.size)))
+    curve: pacing.restore(
+      mean,
+      mean.channels.map(values => at_even_times(values, pacing.times, sample_counts)),
     ),
+    landmarks: Map.of_pairs(
+      @landmarks.map((name, step) => (name, step_at(pacing.times[step], times.size)))
+    ),
+    peaks: pacing.peaks,
   }
 }
 
 // Interpolates between values whose times rise from 0 to 1. Repeating the nearest value instead
-// would leave kinks, which the rounds don't smooth out.
-fn at_even_times(values: [F64], times: [F64]) -> List<F64> {
+// would leave kinks, which the rounds don't smooth out. But a long ramp beside a peak draws its
+// samples away from its top. So a curve with peaks also gives how many samples each step has, and a
+// long gap is then filled with the rest that's next to it, or else with the nearest value.
+fn at_even_times(values: [F64], times: [F64], sample_counts: List<Int>?) -> List<F64> {
   var even: List<F64> = [values[0]], next = 1
   for step in 1..times.size - 1 {
     time = F64(step) / F64(times.size - 1)
     while times[next] < time { next += 1 }
-    share = (times[next] - time) / (times[next] - times[next - 1])
-    even.push(values[next] + share * (values[next - 1] - values[next]))
+    gap = times[next] - times[next - 1]
+    share = (times[next] - time) / gap
+    if gap * F64(times.size - 1) > max_ramp_steps and sample_counts is some(counts) {
+      nearest = if share > 0.5 { next - 1 } else { next }
+      even.push(values[resting_step(counts, next) else nearest])
+    } else {
+      even.push(values[next] + share * (values[next - 1] - values[next]))
+    }
   }
 
   even.push(values[values.size - 1])
   even
 }
 
+fn samples_by_step(fit: Fit) -> List<Int> {
+  var counts = List.filled(fit.curve.length, 0)
+  for path in fit.paths {
+    for pair in path { counts[pair.step] += 1 }
+  }
+
+  counts
+}
+
+// Of a step and the one before, returns the one where the recordings spend far longer.
+fn resting_step(counts: [Int], step: Size) -> Int? {
+  if counts[step] > 2 * counts[step - 1] { return step }
+  if counts[step - 1] > 2 * counts[step] { step - 1 } else { none }
+}
+
 fn step_at(time: F64, steps: Size) -> Size {
   (time * F64(steps - 1)).round().to_int(0, steps - 1) else panic("a time is from 0 to 1")
 }
 
-// How all the recordings fit one of them, and where that one has its landmarks.
-data Trial { fit: Fit, landmarks: Map<Text, Size> }
+// How all the recordings fit one of them, and where that one has its landmarks and its peaks.
+data Trial { fit: Fit, landmarks: Map<Text, Size>, pacing: Pacing }
 
 fn Trial.new(
   candidate: Recording,
   recordings: [Recording],
+  evidence: [Evidence],
   steps: Size,
   warping: Warping,
 ) -> Trial {
+  series = Series(candidate.channels)
+  times = List.filled_by(series.length, sample => F64(sample) / F64(series.length - 1))
+  marks = Set.of(candidate.landmarks.map(landmark => landmark.sample))
+  pacing = Pacing(series, times, steps, marks, evidence)
   landmarks = Map.of(candidate.landmarks, landmark => {
-    (landmark.name, step_at(F64(landmark.sample) / F64(candidate.length() - 1), steps))
+    (landmark.name, step_at(pacing.times[landmark.sample], steps))
   })
 
-  curve = stretched(Track(candidate, landmarks), steps)
+  var track = Track(candidate, landmarks)
+  track.anchors = (track.anchors + pacing.pins).sorted_by(anchor => (anchor.sample, anchor.step))
+  curve = pacing.restore(series, stretched(track, steps).channels)
   tracks = recordings.map(recording => partly_anchored(recording, landmarks))
-  Trial { fit: Fit(tracks, curve, warping), landmarks }
+  Trial { fit: Fit(tracks, curve, warping), landmarks, pacing }
 }
 
 // Leaves out the landmarks that have no step yet.

@@ -1,7 +1,7 @@
 // A peak or a dip that the recordings share keeps its height.
 
 import typicalshape { Options, Recording, Shape, Votes, average }
-import ./helpers { highest, marked, single }
+import ./helpers { bump, highest, marked, single }
 
 fn one_sample_apart(sign: F64 = 1.0) -> List<Recording> {
   [
@@ -70,4 +70,37 @@ test "a peak keeps its height in fewer steps than there are samples" {
 test "with no shift allowed, the curve is the point-by-point mean" {
   shape = average(one_sample_apart(), Options { max_shift: 0 })
   expect shape.curve == [[0.0, 2.5, 7.5, 7.5, 2.5, 0.0, 0.0, 0.0]]
+}
+
+test "a narrow peak keeps all of its samples, so the recordings agree at every step" {
+  recordings = [single("a", spike(120, 36)), single("b", spike(90, 45))]
+  shape = average(recordings, Options { steps: each(7, 12, 30, 101) })
+  top = highest_step(shape)
+  expect shape.curve[0][top - 2..=top + 2] == [2.0, 6.0, 10.0, 6.0, 2.0]
+  expect highest(shape.band.spread[0]) < 1e-9
+}
+
+test "a wide peak keeps its height in few steps, and isn't made wider" {
+  samples = bump(401, 0.5)
+  curve = average([single("a", samples), single("b", samples)], Options { steps: 51 }).curve[0]
+  expect curve[25] == 1.0
+  for step, value in bump(51, 0.5) { expect curve[step].is_near(value, 0.1) }
+}
+
+test "a small peak keeps its height and its typical time beside a huge dip" {
+  recordings = [40, 50, 81].map(top => {
+    var samples = spike(101, top)
+    samples[3] = -5000.0
+    single("{top}", samples)
+  })
+
+  curve = average(recordings).curve[0]
+  expect curve[3] == -5000.0 and curve[50] == 10.0
+}
+
+test "with too few steps for every peak, the highest still keeps its height and its time" {
+  ripple = List.filled_by(201, at => F64(at % 2))
+  samples = List.filled_by(201, at => max(ripple[at], spike(201, 120)[at]))
+  curve = average([single("a", samples), single("b", samples)], Options { steps: 21 }).curve[0]
+  expect curve[12] == 10.0
 }

@@ -1,0 +1,159 @@
+// Decides where a series' samples go when it's resampled, so that no peak falls between two steps.
+//
+// The rounds can't restore a peak that resampling has flattened. They match its flanks with its
+// top, and settle there.
+
+import ./path { Pair }
+import ./peaks { Evidence, Peak }
+import ./series { Series }
+
+// Resampling blends what's within this many steps.
+const blended_steps = 2
+
+// The most steps that a sample is moved from its time, to make room for others.
+const max_push = 5.0
+
+// How far down from their tops the peaks are pinned. The first that has room is used.
+type Hold = feet | flanks | tops
+
+pub data Pacing {
+  // When each sample comes in the curve, from 0 to 1.
+  times: List<F64>,
+  // The samples that get a step of their own, unchanged: the peaks' tops and their narrow flanks.
+  pins: List<Pair>,
+  // The peaks, at their steps.
+  peaks: List<Peak>,
+}
+
+// Takes the times that the samples should have, and changes them just enough to pin the peaks. The
+// marks are where the series has its landmarks.
+pub fn Pacing.new(
+  series: Series,
+  times: [F64],
+  steps: Size,
+  marks: Set<Int>,
+  evidence: [Evidence],
+) -> Pacing {
+  places = times.map(time => time * F64(steps - 1))
+  var reach = (blended_steps * series.length).ceil_div(steps)
+  var kept = peaks.find(series, marks, evidence, reach)
+  while reach <= 4 * series.length {
+    decreases 8 * series.length - reach
+
+    for hold in Hold.all {
+      wanted = if hold == :tops {
+        Map<Int, F64>()
+      } else {
+        flanks(kept, series, places, marks, evidence, hold)
+      }
+
+      if pinned(kept, wanted, times, steps) is some(pacing) { return pacing }
+    }
+
+    // Even the tops have no room. Those with a higher one within reach give way, marked ones last.
+    kept.retain(peak => {
+      (marks.has(peak.at) and reach <= series.length) or peak.is_highest(series, reach)
+    })
+
+    reach *= 2
+  }
+
+  Pacing { times: copy times, pins: [], peaks: [] }
+}
+
+// Puts the pinned samples into what was resampled from the source.
+pub fn Pacing.restore(self, source: Series, take resampled: List<List<F64>>) -> Series {
+  for channel, samples in source.channels {
+    for pin in @pins { resampled[channel][pin.step] = samples[pin.sample] }
+  }
+
+  Series(resampled)
+}
+
+// The place, in steps, for each sample of a narrow flank. Each is at least a step further from the
+// top than the last, so that the flanks spread out and the top keeps its time.
+fn flanks(
+  kept: [Peak],
+  series: Series,
+  places: [F64],
+  marks: Set<Int>,
+  evidence: [Evidence],
+  hold: Hold,
+) -> Map<Int, F64> {
+  var found = Map<Int, F64>()
+  for peak in kept {
+    // What leads away from an end is the flank of the next peak.
+    if peak.at == 0 or peak.at == series.length - 1 { continue }
+
+    for direction in [-1, 1] {
+      width = peak.narrow_flank(series, evidence, direction)
+      for distance in 1..=width {
+        sample = peak.at + direction * distance
+        apart = max((places[sample] - places[peak.at]).abs(), F64(distance))
+        place = places[peak.at] + F64(direction) * apart
+
+        // The curve's end can serve as a foot, unless a landmark has to come between them.
+        is_needed = 0.5 < place < places[places.size - 1] - 0.5
+          or marks.any(mark => direction * (mark - sample) >= 0)
+        if distance < width or (hold == :feet and is_needed) { found[sample] = place }
+      }
+    }
+  }
+
+  found
+}
+
+// Pins the tops, and any other samples that want a place. Returns none if there's no room.
+fn pinned(kept: [Peak], take wanted: Map<Int, F64>, times: [F64], steps: Size) -> Pacing? {
+  for peak in kept { wanted[peak.at] = times[peak.at] * F64(steps - 1) }
+  held = wanted.keys().sorted()
+  wanted[0] = 0.0
+  wanted[times.size - 1] = F64(steps - 1)
+  stops = try separated(wanted, steps)
+  step_of = Map.of(stops, stop => (Int(stop.sample), stop.step))
+  Pacing {
+    times: through(stops, times, steps),
+    pins: held.map(sample => Pair { sample, step: step_of[sample] }),
+    peaks: kept.map(peak => Peak { ..peak, at: step_of[peak.at] }),
+  }
+}
+
+// Gives each sample its own step, in order, near the place that it wants. A crowd spreads out
+// equally to both sides. Returns none if there are too few steps, or one would be pushed too far.
+fn separated(wanted: Map<Int, F64>, steps: Size) -> List<Pair>? {
+  samples = wanted.keys().sorted()
+  spare = try Size.of(steps - samples.size)
+
+  // The free steps before each sample, if a crowd spread only to later steps, or only to earlier.
+  var late = List.filled_by(samples.size, at => wanted[samples[at]] - F64(at)), early = copy late
+  for at in 1..samples.size { late[at] = max(late[at], late[at - 1]) }
+  for at in reverse 1..samples.size { early[at - 1] = min(early[at - 1], early[at]) }
+
+  var pairs = List<Pair>()
+  for at, sample in samples {
+    // A crowd at an end can only spread inward.
+    step = at + ((early[at] + late[at]) / 2.0).round().to_int_clamped(0, spare)
+    if (F64(step) - wanted[sample]).abs() > max_push { return none }
+    pairs.push(Pair { sample, step })
+  }
+
+  pairs
+}
+
+// Moves each stop's sample to the time of its step, and those between in proportion.
+fn through(stops: [Pair], times: [F64], steps: Size) -> List<F64> {
+  var moved: List<F64> = [0.0]
+  for at in 1..stops.size {
+    (from, to) = (stops[at - 1], stops[at])
+    (start, end) = (F64(from.step) / F64(steps - 1), F64(to.step) / F64(steps - 1))
+    span = times[to.sample] - times[from.sample]
+    for sample in from.sample + 1..to.sample {
+      share = if span > 0.0 { (times[sample] - times[from.sample]) / span } else { 0.5 }
+      moved.push(min(start + share * (end - start), end))  // Rounding mustn't undo the order.
+    }
+
+    moved.push(end)
+  }
+
+  moved
+}

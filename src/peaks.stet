@@ -1,0 +1,165 @@
+// Finds the peaks and dips whose height the curve has to keep.
+//
+// Most turns in a noisy recording are neither, and keeping those would fill the curve with noise.
+
+import ./recording { Recording }
+import ./series { Series, median }
+
+// A turn is put down to noise unless it stands out by this many times the usual bend from one
+// sample to the next.
+const noise_in_bends = 4.0
+
+// It also has to stand out by this share of the range, for where the bend is 0 or unknown.
+const min_noise_share = 0.02
+
+// With fewer samples than this, the peaks themselves would set the usual bend.
+const min_samples_for_noise = 20
+
+// A flank is narrow if it makes this share of its fall within this many samples.
+const foot_share = 0.95
+const narrow_samples = 6
+
+// Multiplying by the sign turns a dip into a peak.
+pub table Turn | sign: F64 {
+  peak         | 1.0
+  dip          | -1.0
+}
+
+// The top of a peak or the bottom of a dip, at a sample of a recording or a step of a curve.
+pub data Peak {
+  at: Size,
+  channel: Size,
+  turn: Turn,
+  // Whether every recording has one of exactly this height.
+  is_shared: Bool,
+}
+
+// A run of equal values, including both ends, where a series turns round, starts or ends.
+data Top { first: Size, last: Size, turn: Turn }
+
+data Height { turn: Turn, bits: u64 }
+
+// What the recordings say about one channel: the heights of top that they all have, those that they
+// all have equally often, and how far a turn may stand out and still be noise.
+pub type Evidence { in_all: Set<Height>, equally_often: Set<Height>, noise: F64 }
+
+pub fn Evidence.new(recordings: [Recording], channel: Size) -> Evidence {
+  expected = count_tops(recordings[0].channels[channel])
+  var in_all = Set.of(expected.keys()), equally_often = copy in_all
+  for recording in recordings[1..] {
+    if in_all.is_empty() { break }
+    counts = count_tops(recording.channels[channel])
+    in_all.retain(height => counts.has(height))
+    equally_often.retain(height => counts.get(height) == expected[height])
+  }
+
+  bend = median(recordings.map(recording => usual_bend(recording.channels[channel])))
+  Evidence { in_all, equally_often, noise: noise_in_bends * bend }
+}
+
+// Returns the tops that are shared, and those that are sharp: they're the highest within reach, and
+// stand out from the noise at that distance. The marks are where the series has its landmarks.
+pub fn find(series: Series, marks: Set<Int>, evidence: [Evidence], reach: Size) -> List<Peak> {
+  var found = List<Peak>()
+  for channel, values in series.channels {
+    known = evidence[channel]
+    noise = max(known.noise, min_noise_share * series.range(channel))
+    for top in tops(values) {
+      height = top.height(values)
+      stands_out = top.rise(values, reach) > noise
+      if not (stands_out or known.in_all.has(height)) { continue }
+
+      for at in top.places(marks, values.size) {
+        // Noise that's rounded repeats its heights too, but seldom equally often everywhere.
+        is_shared = known.equally_often.has(height) or (marks.has(at) and known.in_all.has(height))
+        peak = Peak { at, channel, turn: top.turn, is_shared }
+        if is_shared or (stands_out and peak.is_highest(series, reach)) { found.push(peak) }
+      }
+    }
+  }
+
+  found
+}
+
+// Whether nothing within reach is higher, or for a dip lower. Of equal tops, the first counts.
+pub fn Peak.is_highest(self, series: Series, reach: Size) -> Bool {
+  values = series.channels[@channel]
+  height = @turn.sign * values[@at]
+  var is_same_top = true
+  for distance in 1..=reach {
+    if values.get(@at + distance) is some(later) and @turn.sign * later > height { return false }
+    earlier = values.get(@at - distance) else continue
+    is_same_top = is_same_top and earlier == values[@at]
+    if not is_same_top and @turn.sign * earlier >= height { return false }
+  }
+
+  true
+}
+
+// How many samples lead from the top to its foot, going back (-1) or on (1). It's 0 if the flank
+// isn't narrow, or is lost in the noise.
+pub fn Peak.narrow_flank(self, series: Series, evidence: [Evidence], direction: Int) -> Size {
+  values = series.channels[@channel]
+  var falls: List<F64> = [0.0]
+  for distance in 1..=2 * narrow_samples {
+    value = values.get(@at + direction * distance) else break
+    fall = @turn.sign * (values[@at] - value)
+    if fall <= falls[distance - 1] { break }
+    falls.push(fall)
+  }
+
+  depth = falls[falls.size - 1]
+  foot = falls.partition_point(fall => fall < foot_share * depth)
+  if foot <= narrow_samples and depth > evidence[@channel].noise { foot } else { 0 }
+}
+
+fn tops(values: [F64]) -> List<Top> {
+  var found = List<Top>(), first = 0
+  for last, value in values {
+    if values.get(last + 1) == value { continue }
+
+    // At an end there's only one side to compare with.
+    (before, after) = (values.get(first - 1) else value, values.get(last + 1) else value)
+    (is_peak, is_dip) = (value >= max(before, after), value <= min(before, after))
+    if is_peak != is_dip {
+      found.push(Top { first, last, turn: if is_peak { :peak } else { :dip } })
+    }
+
+    first = last + 1
+  }
+
+  found
+}
+
+fn count_tops(values: [F64]) -> Map<Height, Int> {
+  var counts = Map<Height, Int>()
+  for top in tops(values) { counts.increment(top.height(values)) }
+  counts
+}
+
+// Adding 0 gives -0 the same bits as 0.
+fn Top.height(self, values: [F64]) -> Height {
+  Height { turn: @turn, bits: (values[@first] + 0.0).bits() }
+}
+
+// The samples that stand for a flat top: the series' end, or else its landmarks, or else its
+// middle.
+fn Top.places(self, marks: Set<Int>, length: Size) -> List<Int> {
+  if @first == 0 { return [0] }
+  if @last == length - 1 { return [@last] }
+  marked = List.filled_by(@last + 1 - @first, at => @first + at).filter(at => marks.has(at))
+  if marked.is_empty() { [(@first + @last) / 2] } else { marked }
+}
+
+// How far the top stands out from what's a distance away, on the side where that's less.
+fn Top.rise(self, values: [F64], distance: Size) -> F64 {
+  before = values[max(@first - distance, 0)]
+  after = values[min(@last + distance, values.size - 1)]
+  min(@turn.sign * (values[@first] - before), @turn.sign * (values[@first] - after))
+}
+
+fn usual_bend(values: [F64]) -> F64 {
+  if values.size < min_samples_for_noise { return 0.0 }
+  bends = List.filled_by(values.size - 2, at => values[at] - 2.0 * values[at + 1] + values[at + 2])
+  median(bends.map(bend => bend.abs()))
+}
