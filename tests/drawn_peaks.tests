@@ -133,3 +133,20 @@ test "a noisy heartbeat's spike is as high as the recordings' own" (seed: u32) {
   top = average(recordings, Options { steps }).curve[0].max()
   expect top is some(height) and height.is_near(1.0, 0.01)
 }
+
+test "a shared peak keeps its height with the least shift that lines it up" (seed: u32) {
+  var rng = random.new(seed)
+  feature = random_feature(edit rng)
+  tops = List.filled_by(2 + rng.below(4), _ => 30 + rng.below(20))
+  recordings = List.filled_by(tops.size, at => {
+    var samples = List.filled(tops[at] - feature.top, 0.0) + feature.samples
+    samples.grow_to(81, 0.0)
+    Recording { name: "{at}", channels: [samples] }
+  })
+
+  case = Case { feature, scale: 1.0, recordings, tops }
+  farthest = tops.map(top => (F64(top) - 80.0 * case.typical_time()).abs()).max() else 0.0
+  max_shift = Size((farthest - 1e-9).ceil().to_int(0, 80) else panic("a top is at a sample"))
+  shape = average(recordings, Options { max_shift, votes: Votes.all[rng.below(2)] })
+  expect is_height(case.upright(shape).max(), 10.0)
+}

@@ -104,3 +104,8 @@ test "with too few steps for every peak, the highest still keeps its height and 
   curve = average([single("a", samples), single("b", samples)], Options { steps: 21 }).curve[0]
   expect curve[12] == 10.0
 }
+
+test "a shift that reaches from each peak to the typical time is enough" {
+  recordings = [single("a", spike(101, 40)), single("b", spike(101, 60))]
+  expect average(recordings, Options { max_shift: 10 }).curve[0][50] == 10.0
+}
