@@ -30,8 +30,9 @@ pub fn Start.new(
 ) -> Start {
   steps = options.steps else median(recordings.map(recording => recording.length()))
   evidence = List.filled_by(recordings[0].channels.size, channel => Evidence(recordings, channel))
+  loose = between_recordings(warping, evidence, steps)
   trials = candidates(recordings, steps)
-    .map(at => Trial(recordings[at], recordings, evidence, steps, warping))
+    .map(at => Trial(recordings[at], recordings, evidence, steps, loose))
   best = trials.min_by(trial => trial.fit.total_cost()) else panic("there's a recording")
   tracks = recordings.map(recording => partly_anchored(recording, best.landmarks))
   mean = Start {
@@ -40,7 +41,17 @@ pub fn Start.new(
     peaks: best.pacing.peaks,
   }
 
-  mean.retimed(best.pacing.pins.map(pin => pin.step), recordings, evidence, warping, options)
+  mean.retimed(best.pacing.pins.map(pin => pin.step), recordings, evidence, loose, options)
+}
+
+// Until it's retimed, the curve has one recording's timing. Two peaks that can each be shifted to
+// the typical time may be twice that far from each other.
+fn between_recordings(warping: Warping, evidence: [Evidence], steps: Size) -> Warping {
+  if warping.max_shift is some(shift) and evidence.any(channel => channel.has_shared_peaks()) {
+    return Warping { ..warping, max_shift: 2 * min(shift, steps) }
+  }
+
+  warping
 }
 
 // The rounds change a curve's values but hardly its timing, which so far is that of one recording.
