@@ -52,4 +52,12 @@ fn main() {
     List.filled_by(4, at => wave(at, 20_000, 1, 3, 0)),
     Options { max_shift: 500 },
   )
+
+  // Copies share every turn of their noise, which is far more peaks than these steps can hold.
+  original = wave(0, 100_000, 1, 1_000, 1_000)
+  run(
+    "4 copies of 100,000 samples in 30,000 steps",
+    List.filled_by(4, at => Recording { ..original, name: "{at}" }),
+    Options { steps: 30_000 },
+  )
 }
