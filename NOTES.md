@@ -10,6 +10,10 @@
 - **Does each aligned sample get a vote in the update, or each recording?** Each recording, unless the
   caller asks otherwise. By sample, one tall recording pulls the peak into a spike and widens the band
   around itself. By recording, a round can raise the cost, and is then rejected and ends the rounds.
+- **If there are few steps, does a peak keep its height or its timing?** Its height. It takes the steps
+  that it needs, which may widen it or move it from an end or another peak.
+- **Is a peak shared if its samples differ a little?** If it's sharp, it's treated nearly so. A broad one
+  isn't, since its highest sample is mostly noise.
 
 ## Rules that must always hold
 1. An alignment never goes back in time, and leaves out none of my samples and no step of the curve.
@@ -18,7 +22,8 @@
    is that of the curve and the alignments that I'm given.
 4. If my recordings disagree about the order of their landmarks, I get their names and no average.
 5. I'm told of every sample that's outside the band, and of none that's inside it.
-6. A peak that my recordings share keeps its height, however their timing varies.
+6. A peak or dip that my recordings share keeps its height, however sharp it is and however their
+   timing varies. README.md gives the limits.
 
 ## Other rules
 - A recording needs at least 2 samples, and the same number of channels as the others.
@@ -34,5 +39,11 @@
 - Typical timing is the median over the recordings. Every recording is on time at both ends.
 - Timing is read at landmarks, and where the curve moves by clearly more than the noise. Across a rest,
   or a feature that's lost in the noise, offsets change evenly from one reading to the next.
+- A round never takes a peak below a height that the curve and every recording reach there, even if
+  the mean is lower and would cost less. That goes for either kind of vote.
+- Every turn of a lone recording, or of copies, is a shared peak. So with few steps its noise is kept
+  and not averaged away.
+- Noise is judged by the median bend from one sample to the next. A recording of under 20 samples is
+  taken to have none.
 - Of equally cheap moves, an alignment takes the one that's closest to even pacing.
 - Nothing is random. The order of the recordings affects only rounding, which may settle a near tie.

@@ -72,6 +72,30 @@ It fails with a `Problem` that names any recording at fault, as in:
 | `relative_duration` | Its duration over the median. Being slower throughout shows here, and isn't a slip |
 | `excursions` | The runs of samples that are above or below the band |
 
+## Peak heights
+A peak or a dip that has the same samples in every recording has that height in the curve, up to
+rounding, however sharp it is. It comes at the typical time, and a marked top is at its landmark's
+step. It may be lower in these cases, and nothing in the result says so but the spread there:
+
+- **`max_shift` is too small.** It has to reach from each recording's peak to the typical time.
+- **There are too few `steps`.** Allow one for each of the peak's samples, each landmark and each end.
+  Where peaks are so crowded that some would be over 5 steps from their time, those near a higher one
+  give way first.
+- **The alignment matches the peak with something else.** That can happen if its channel has no weight,
+  if larger features disagree with it, if a landmark is before it in one recording and after it in
+  another, or if a recording starts or ends partway up it. Mark the top in every recording.
+- **It's among others of just the same height,** of which the recordings have different numbers, and
+  it isn't sharp as described below. Mark its top.
+
+Real recordings seldom have just the same samples. Their peak is looked after too if it's sharp: its
+top is the highest within two steps, and stands out there by more than the noise and 2% of the range.
+Its height is then the mean of what's matched with its step, but no less than every recording reaches
+there. Any other peak is a plain mean, and few steps can round it off.
+
+A narrow peak keeps a step for each of its samples. With far fewer steps than samples it therefore
+looks wider than it is, and near an end or another peak it may be up to 5 steps from its typical time.
+A wide one shares its top step with its flanks, so the spread there may not be 0.
+
 ## What to expect
 - The rounds find a good curve, which may not be the best possible.
 - Time warping can pass off some of a difference in height as one in timing. Landmarks, `max_shift`,
@@ -98,7 +122,8 @@ These are only tested:
 - An alignment is the cheapest one allowed, compared with the textbook algorithm.
 - Landmarks are rejected just when no one order suits every recording, even if it takes three or more
   to conflict, and the failure names the right recordings.
-- The curve keeps a shared peak and has the typical timing.
+- The curve keeps the height of a shared peak or dip, on drawn peaks of many shapes, and has the
+  typical timing.
 - The spread, the band, the excursions and all that's said about timing.
 - Good input is accepted, bad input is refused, and neither causes a panic. That every landmark has a
   step, and that those steps are in each recording's order, is also checked on every call.
