@@ -82,8 +82,8 @@ step. It may be lower in these cases, and nothing in the result says so but the 
   Where peaks are so crowded that some would be over 5 steps from their time, those near a higher one
   give way first.
 - **The alignment matches the peak with something else.** That can happen if its channel has no weight,
-  if larger features disagree with it, if a landmark is before it in one recording and after it in
-  another, or if a recording starts or ends partway up it. Mark the top in every recording.
+  if larger features disagree with it, or if a recording starts or ends partway up it. Mark the top in
+  every recording. It also happens if a landmark is before it in one recording and after it in another.
 - **It's among others of just the same height,** of which the recordings have different numbers, and
   it isn't sharp as described below. Mark its top.
 
