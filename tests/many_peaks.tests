@@ -1,0 +1,98 @@
+// Draws recordings that share several peaks and dips, with several landmarks.
+
+import random
+import typicalshape { Landmark, Options, Recording, Shape, Steps, Votes, average }
+
+const heights: List<F64> = [10.0, 9.0, 7.5, 4.0, 1.0, -2.0, -5.5, -6.0, -10.0]
+
+// The samples that every recording has in one channel, and which of them is the top.
+data Feature { channel: Size, samples: List<F64>, top: Size }
+
+fn Feature.height(self) -> F64 { @samples[@top] }
+
+// The features are in order of time.
+data Case { features: List<Feature>, recordings: List<Recording> }
+
+// Two to five peaks and dips, each from 1 to 7 samples wide. Some may have the same height.
+fn random_features(edit rng: random.Rng, channels: Size) -> List<Feature> {
+  List.filled_by(2 + rng.below(4), _ => {
+    height = heights[rng.below(heights.size)]
+    rise = List.filled_by(rng.below(4), _ => rng.float()).sorted()
+    fall = List.filled_by(rng.below(4), _ => rng.float()).sorted().reversed()
+    samples = (rise + [1.0] + fall).map(share => share * height)
+    Feature { channel: rng.below(channels), samples, top: rise.size }
+  })
+}
+
+// Each recording has rests of any length around the features. It marks a share of the tops, and may
+// mark a sample of each rest.
+fn random_case(edit rng: random.Rng, share_marked: F64) -> Case {
+  channel_count = 1 + rng.below(2)
+  features = random_features(edit rng, channel_count)
+  longest_rest = [3, 12, 40][rng.below(3)]
+  noise = [0.0, 0.0, 0.02][rng.below(3)]
+  share_of_rests = [0.0, 0.5, 1.0][rng.below(3)]
+
+  recordings = List.filled_by(2 + rng.below(4), number => {
+    var channels = List.filled(channel_count, List<F64>()), landmarks = List<Landmark>()
+    for at in 0..=features.size {
+      rest = 1 + rng.below(longest_rest)
+      if rng.chance(share_of_rests) {
+        landmarks.push(Landmark { name: "rest {at}", sample: channels[0].size + rng.below(rest) })
+      }
+
+      for edit samples in channels { samples += List.filled_by(rest, _ => noise * rng.normal()) }
+
+      feature = features.get(at) else break
+      if rng.chance(share_marked) {
+        landmarks.push(Landmark { name: "top {at}", sample: channels[0].size + feature.top })
+      }
+
+      for channel, edit samples in channels {
+        samples += feature.samples.map(value => if channel == feature.channel {
+          value
+        } else {
+          0.0
+        })
+      }
+    }
+
+    Recording { name: "{rng.below(100)} {number}", channels, landmarks }
+  })
+
+  Case { features, recordings }
+}
+
+// The curve has the median length, or is at least as long as every recording.
+fn Case.roomy_options(self, edit rng: random.Rng) -> Options {
+  longest = @recordings.map(recording => recording.channels[0].size).max() else 0
+  Options {
+    steps: if rng.chance(0.5) { Steps(longest + rng.below(60)) } else { none },
+    votes: Votes.all[rng.below(2)],
+  }
+}
+
+fn Feature.is_at(self, shape: Shape, step: Int) -> Bool {
+  shape.curve[@channel][step].is_near(@height(), 1e-9)
+}
+
+// Whether the curve has each feature's height, in their order, and a marked one at its landmark.
+fn Case.is_kept_by(self, shape: Shape) -> Bool {
+  var step = 0
+  for at, feature in @features {
+    if shape.landmarks.get("top {at}") is some(marked) and not feature.is_at(shape, marked) {
+      return false
+    }
+
+    while step < shape.times.size and not feature.is_at(shape, step) { step += 1 }
+    step += 1
+  }
+
+  step <= shape.times.size
+}
+
+test "several shared peaks and dips all keep their heights, whichever are marked" (seed: u32) {
+  var rng = random.new(seed)
+  case = random_case(edit rng, share_marked: [0.0, 0.5, 1.0][seed % 3])
+  expect case.is_kept_by(average(case.recordings, case.roomy_options(edit rng)))
+}
