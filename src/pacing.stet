@@ -26,17 +26,18 @@ pub data Pacing {
 }
 
 // Takes the times that the samples should have, and changes them just enough to pin the peaks. The
-// marks are where the series has its landmarks.
+// marks are where the series has its landmarks. Any known peaks are kept along with those found.
 pub fn Pacing.new(
   series: Series,
   times: [F64],
   steps: Size,
   marks: Set<Int>,
   evidence: [Evidence],
+  known: [Peak] = [],
 ) -> Pacing {
   places = times.map(time => time * F64(steps - 1))
   var reach = (blended_steps * series.length).ceil_div(steps)
-  var kept = peaks.find(series, marks, evidence, reach)
+  var kept = peaks.find(series, marks, evidence, reach) + known
   while reach <= 4 * series.length {
     decreases 8 * series.length - reach
 

@@ -69,7 +69,10 @@ fn Start.retimed(
   times = Timing(tracks, fit, warping.weights, pinned).typical
   mean = updated(tracks, fit, @peaks, options)
   marks = Set.of(@landmarks.map((_, step) => Int(step)))
-  pacing = Pacing(mean, times, times.size, marks, evidence)
+
+  // If the rest beside a marked top got no step, the top may not look like one any more.
+  marked_tops = @peaks.filter(peak => peak.is_shared and marks.has(peak.at))
+  pacing = Pacing(mean, times, times.size, marks, evidence, marked_tops)
   sample_counts = if pacing.peaks.is_empty() { none } else { some(samples_by_step(fit)) }
   Start {
     curve: pacing.restore(

@@ -96,3 +96,15 @@ test "several shared peaks and dips all keep their heights, whichever are marked
   case = random_case(edit rng, share_marked: [0.0, 0.5, 1.0][seed % 3])
   expect case.is_kept_by(average(case.recordings, case.roomy_options(edit rng)))
 }
+
+test "peaks and dips that every recording marks keep their heights in the fewest steps allowed" (
+  seed: u32,
+) {
+  var rng = random.new(seed)
+  case = random_case(edit rng, share_marked: 1.0)
+
+  // There's one for each of the features' samples, each landmark and each end.
+  steps = Steps(case.features.sum(feature => feature.samples.size + 2) + 3)
+  shape = average(case.recordings, Options { steps, votes: Votes.all[rng.below(2)] })
+  expect case.is_kept_by(shape)
+}

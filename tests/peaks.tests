@@ -1,6 +1,6 @@
 // A peak or a dip that the recordings share keeps its height.
 
-import typicalshape { Options, Recording, Shape, Votes, average }
+import typicalshape { Landmark, Options, Recording, Shape, Votes, average }
 import ./helpers { bump, highest, marked, single }
 
 fn one_sample_apart(sign: F64 = 1.0) -> List<Recording> {
@@ -108,4 +108,32 @@ test "with too few steps for every peak, the highest still keeps its height and 
 test "a shift that reaches from each peak to the typical time is enough" {
   recordings = [single("a", spike(101, 40)), single("b", spike(101, 60))]
   expect average(recordings, Options { max_shift: 10 }).curve[0][50] == 10.0
+}
+
+// Has these features, with rests of these lengths before, between and after them.
+fn laid_out(name: Str, features: [List<F64>], rests: [Size]) -> Recording {
+  var samples = List.filled(rests[0], 0.0)
+  for at, feature in features { samples += feature + List.filled(rests[at + 1], 0.0) }
+  single(name, samples)
+}
+
+// Marks the first sample of each of these heights, and names the landmark after it.
+fn with_tops(recording: Recording, heights: [F64]) -> Recording {
+  landmarks = heights.map(height => Landmark {
+    name: "{height}",
+    sample: recording.channels[0].find(height) else panic("no sample has that height"),
+  })
+
+  Recording { ..recording, landmarks }
+}
+
+test "a marked peak keeps its height beside a taller one, with no step for the rest between" {
+  features: List<List<F64>> = [
+    [38.0, 50.0, 47.0, 44.0, 41.0, 38.5, 38.5, 37.5, 31.0, 29.0, 21.5, 18.5, 15.5, 11.0],
+    [9.8, 10.0, 9.6, 9.1, 9.0, 8.6, 7.7, 6.4, 3.7, 1.3, 0.8],
+  ]
+
+  recordings = [laid_out("a", features, [5, 200, 200]), laid_out("b", features, [200, 1, 20])]
+  shape = average(recordings.map(it => with_tops(it, [50.0, 10.0])), Options { steps: 32 })
+  expect shape.landmarks.values().map(step => shape.curve[0][step]) == [50.0, 10.0]
 }
