@@ -120,15 +120,20 @@ pub fn refine(
 }
 
 // Returns the next curve. That's the mean at each step, except that the flanks which are matched
-// with a peak's top can't drag it below a height that every recording reaches.
+// with a peak's top can't drag it below a height that every recording reaches, or move it from one
+// that they all share.
 pub fn updated(tracks: [Track], fit: Fit, peaks: [Peak], options: Options) -> Series {
   var channels = averaged(tracks, fit, options.votes).channels
-  drift = min(options.max_shift else max_top_drift, max_top_drift)
+  shared_drift = min(options.max_shift else max_top_drift, max_top_drift)
   for peak in peaks {
     // If the height isn't known to be shared, one at a nearby step may belong to another peak.
-    reached = reached_by_all(tracks, fit, peak, if peak.is_shared { drift } else { 0 })
+    drift = if peak.is_shared { shared_drift } else { 0 }
+    reached = reached_by_all(tracks, fit, peak, drift)
     edit value = channels[peak.channel][peak.at]
-    if peak.turn.sign * value < peak.turn.sign * reached { value = reached }
+    if peak.turn.sign * value < peak.turn.sign * reached
+        or (peak.is_shared and is_in_all(tracks, fit, peak, drift)) {
+      value = reached
+    }
   }
 
   Series(channels)
@@ -139,14 +144,31 @@ fn reached_by_all(tracks: [Track], fit: Fit, peak: Peak, drift: Size) -> F64 {
   sign = peak.turn.sign
   var lowest = sign * fit.curve.channels[peak.channel][peak.at]
   for at, track in tracks {
-    path = fit.paths[at]
-    from = path.partition_point(pair => pair.step < peak.at - drift)
-    to = path.partition_point(pair => pair.step <= peak.at + drift)
-    heights = path[from..to].map(pair => sign * track.series.channels[peak.channel][pair.sample])
+    heights = pairs_near(fit.paths[at], peak.at, drift)
+      .map(pair => sign * track.series.channels[peak.channel][pair.sample])
     lowest = min(lowest, heights.max() else panic("an alignment covers every step"))
   }
 
   sign * lowest
+}
+
+// Whether every track has a sample of just the curve's height at a peak, within some steps of it.
+fn is_in_all(tracks: [Track], fit: Fit, peak: Peak, drift: Size) -> Bool {
+  height = fit.curve.channels[peak.channel][peak.at]
+  for at, track in tracks {
+    samples = track.series.channels[peak.channel]
+    if not pairs_near(fit.paths[at], peak.at, drift).any(pair => samples[pair.sample] == height) {
+      return false
+    }
+  }
+
+  true
+}
+
+fn pairs_near(path: [Pair], step: Size, drift: Size) -> [Pair] {
+  from = path.partition_point(pair => pair.step < step - drift)
+  to = path.partition_point(pair => pair.step <= step + drift)
+  path[from..to]
 }
 
 // Returns the mean of the samples that are matched with each step.

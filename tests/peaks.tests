@@ -137,3 +137,13 @@ test "a marked peak keeps its height beside a taller one, with no step for the r
   shape = average(recordings.map(it => with_tops(it, [50.0, 10.0])), Options { steps: 32 })
   expect shape.landmarks.values().map(step => shape.curve[0][step]) == [50.0, 10.0]
 }
+
+test "a shared peak isn't raised by the flank of a taller one" {
+  features: List<List<F64>> = [
+    [10.0],
+    [2.0, 7.5, 22.0, 25.0, 25.5, 28.0, 33.0, 40.0, 45.0, 50.0, 10.5],
+  ]
+  recordings = [laid_out("a", features, [200, 1, 100]), laid_out("b", features, [5, 20, 200])]
+  shape = average(recordings.map(it => with_tops(it, [50.0, 10.0])), Options { steps: 19 })
+  expect shape.landmarks.values().map(step => shape.curve[0][step]) == [10.0, 50.0]
+}
