@@ -40,7 +40,8 @@
 - Timing is read at landmarks, and where the curve moves by clearly more than the noise. Across a rest,
   or a feature that's lost in the noise, offsets change evenly from one reading to the next.
 - A round never takes a peak below a height that the curve and every recording reach there, even if
-  the mean is lower and would cost less. That goes for either kind of vote.
+  the mean is lower and would cost less. That goes for either kind of vote. Nor does it raise a shared
+  peak, while every recording has a sample of just that height there.
 - Every turn of a lone recording, or of copies, is a shared peak. So with few steps its noise is kept
   and not averaged away.
 - Noise is judged by the median bend from one sample to the next. A recording of under 20 samples is

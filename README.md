@@ -75,15 +75,19 @@ It fails with a `Problem` that names any recording at fault, as in:
 ## Peak heights
 A peak or a dip that has the same samples in every recording has that height in the curve, up to
 rounding, however sharp it is. It comes at the typical time, and a marked top is at its landmark's
-step. It may be lower in these cases, and nothing in the result says so but the spread there:
+step. It may be off in these cases, and nothing in the result says so but the spread there:
 
 - **`max_shift` is too small.** It has to reach from each recording's peak to the typical time.
 - **There are too few `steps`.** Allow one for each of the peak's samples, each landmark and each end.
   Where peaks are so crowded that some would be over 5 steps from their time, those near a higher one
   give way first.
 - **The alignment matches the peak with something else.** That can happen if its channel has no weight,
-  if larger features disagree with it, or if a recording starts or ends partway up it. Mark the top in
-  every recording. It also happens if a landmark is before it in one recording and after it in another.
+  if larger features disagree with it, if it's little higher than the noise, or if a recording starts
+  or ends partway up it. Mark the top in every recording. It also happens if a landmark is before it in
+  one recording and after it in another.
+- **Several peaks are crowded into few steps,** so that a rest between two of them gets none. The
+  alignment may then match one with its neighbor, or put a landmark that only some recordings mark
+  beside its top. Mark the tops in every recording, or give as many steps as there are samples.
 - **It's among others of just the same height,** of which the recordings have different numbers, and
   it isn't sharp as described below. Mark its top.
 

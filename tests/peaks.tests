@@ -147,3 +147,22 @@ test "a shared peak isn't raised by the flank of a taller one" {
   shape = average(recordings.map(it => with_tops(it, [50.0, 10.0])), Options { steps: 19 })
   expect shape.landmarks.values().map(step => shape.curve[0][step]) == [10.0, 50.0]
 }
+
+test "unmarked peaks that crowd toward the end keep their heights in few steps" {
+  features: List<List<F64>> = [
+    [6.0, 10.0],
+    [12.0, 20.0, 16.0, 6.0],
+    [-50.0, -45.0, -30.0, -25.0, -5.0],
+  ]
+  recordings = [laid_out("a", features, [40, 2, 5, 1]), laid_out("b", features, [40, 40, 40, 5])]
+  curve = average(recordings, Options { steps: 20 }).curve[0]
+  expect curve.has(10.0) and curve.has(20.0) and curve.has(-50.0)
+}
+
+// Unmarked, the dip is matched with its neighbors and comes out at -19. README.md gives this limit.
+test "marking the tops keeps their heights where the rests between them have no steps" {
+  features: List<List<F64>> = [[50.0], [-15.0, -50.0], [2.0, 4.0, 20.0, 16.0, 4.0]]
+  recordings = [laid_out("a", features, [2, 1, 1, 40]), laid_out("b", features, [40, 2, 1, 1])]
+  shape = average(recordings.map(it => with_tops(it, [50.0, -50.0, 20.0])), Options { steps: 17 })
+  expect shape.landmarks.values().map(step => shape.curve[0][step]) == [50.0, -50.0, 20.0]
+}
