@@ -10,7 +10,7 @@ import ./src/options as choices
 import ./src/order { Order, agree_on_order }
 import ./src/path { is_path }
 import ./src/problem
-import ./src/recording as input
+import ./src/recording as input { are_usable, is_fault_of }
 import ./src/routes { Warping }
 import ./src/start { Start }
 import ./src/timing as timings { Timing }
@@ -69,6 +69,24 @@ pub data Report {
 // Finds the recordings' typical shape.
 pub fn average(recordings: [Recording], options: Options = Options {}) -> Shape fails Problem {
   claim if succeeds { result.reports.size == recordings.size }
+
+  // Bad input is refused, and what the failure says of it is true.
+  claim if succeeds {
+    are_usable(recordings) and options.suit(recordings[0].channels.size)
+  }
+
+  claim if fails problem {
+    match problem {
+      :no_recordings | :bad_recording(_, _) => is_fault_of(problem, recordings)
+      :channel_options(given, channels) => {
+        recordings.size > 0
+          and given == options.channels.size
+          and channels == recordings[0].channels.size
+          and not options.suit(channels)
+      }
+      :conflicting_landmarks(_) => true
+    }
+  }
 
   // Recordings whose landmarks come in conflicting orders are rejected.
   claim if succeeds { agree_on_order(recordings) }

@@ -41,7 +41,20 @@ pub data Options {
 }
 
 pub fn for_channels(options: Options, count: Size) -> List<ChannelOptions> fails Problem {
+  claim succeeds == options.suit(count)
+  claim if succeeds { result.size == count }
+  claim if fails problem {
+    problem is :channel_options(given, channels)
+      and given == options.channels.size
+      and channels == count
+  }
+
   if options.channels.is_empty() { return List.filled(count, ChannelOptions {}) }
   if options.channels.size != count { fail :channel_options(options.channels.size, count) }
   options.channels
+}
+
+// Whether the options can be used for recordings that have this many channels.
+pub spec fn Options.suit(self, channel_count: Int) -> Bool {
+  @channels.size == 0 or @channels.size == channel_count
 }

@@ -12,6 +12,7 @@ pub type Order { names: List<Text>, graph: Graph, earliest_first: List<u32> }
 // Fails if no one order of the landmarks agrees with every recording.
 pub fn Order.new(recordings: [Recording]) -> Order fails Problem {
   claim if succeeds { agree_on_order(recordings) }
+  claim if fails problem { problem is :conflicting_landmarks(_) }
 
   var nodes = Map<Text, Int>()
   for recording in recordings {

@@ -22,9 +22,16 @@ internal fn Recording.length(self) -> Size { @channels[0].size }
 
 // Fails unless the recordings can be averaged together.
 pub fn check_all(recordings: [Recording]) fails Problem {
+  claim succeeds == are_usable(recordings)
+  claim if fails problem { is_fault_of(problem, recordings) }
+
   first = recordings.first() else fail :no_recordings
   var names = Set<Text>()
-  for recording in recordings {
+  for at, recording in recordings {
+    invariant every name: Text {
+      names.has(name) == any earlier in recordings[..at] { earlier.name == name }
+    }
+
     if names.has(recording.name) { fail :bad_recording(recording.name, :repeated_name) }
     names.add(recording.name)
 
@@ -35,6 +42,9 @@ pub fn check_all(recordings: [Recording]) fails Problem {
 }
 
 fn Recording.flaw(self, channel_count: Size) -> Flaw? {
+  claim (result is none) == @is_usable(channel_count)
+  claim if result is some(flaw) { @has_flaw(flaw, channel_count) }
+
   first = @channels.first() else return :no_channels
   if @channels.size != channel_count { return :channel_count(@channels.size, channel_count) }
   if @channels.any(samples => samples.size != first.size) { return :uneven_channels }
@@ -49,11 +59,81 @@ fn Recording.flaw(self, channel_count: Size) -> Flaw? {
   }
 
   var names = Set<Text>()
-  for landmark in @landmarks {
+  for at, landmark in @landmarks {
+    invariant every name: Text {
+      names.has(name) == any earlier in 0..at { @landmarks[earlier].name == name }
+    }
+
     if not 0 <= landmark.sample < first.size { return :landmark_outside(landmark.name) }
     if names.has(landmark.name) { return :repeated_landmark(landmark.name) }
     names.add(landmark.name)
   }
 
   none
+}
+
+// The rest is what the claims mean by good input, and by a true complaint about bad input.
+
+pub spec fn are_usable(recordings: [Recording]) -> Bool {
+  recordings.size > 0 and every at, recording in recordings {
+    recording.is_usable(recordings[0].channels.size)
+      and every earlier in 0..at { recordings[earlier].name != recording.name }
+  }
+}
+
+pub spec fn Recording.is_usable(self, channel_count: Int) -> Bool {
+  @channels.size == channel_count
+    and channel_count > 0
+    and (every samples in @channels {
+      samples.size == @channels[0].size
+        and samples.size >= 2
+        and every value in samples { -1e90 <= value <= 1e90 }
+    })
+    and (every landmark in @landmarks { 0 <= landmark.sample < @channels[0].size })
+    and @marks_each_once()
+}
+
+pub spec fn Recording.marks_each_once(self) -> Bool {
+  every at, landmark in @landmarks {
+    every earlier in 0..at { @landmarks[earlier].name != landmark.name }
+  }
+}
+
+// Whether the problem is that there are no recordings, or names one that has the flaw.
+pub spec fn is_fault_of(problem: Problem, recordings: [Recording]) -> Bool {
+  match problem {
+    :no_recordings => recordings.size == 0
+    :bad_recording(name, flaw) => any at, recording in recordings {
+      recording.name == name
+        and if flaw is :repeated_name {
+          any earlier in 0..at { recordings[earlier].name == name }
+        } else {
+          recording.has_flaw(flaw, recordings[0].channels.size)
+        }
+    }
+    else => false
+  }
+}
+
+spec fn Recording.has_flaw(self, flaw: Flaw, channel_count: Int) -> Bool {
+  match flaw {
+    :repeated_name => false
+    :no_channels => @channels.size == 0
+    :channel_count(found, expected) => {
+      found == @channels.size and expected == channel_count and found != expected
+    }
+    :uneven_channels => any samples in @channels { samples.size != @channels[0].size }
+    :too_short => any samples in @channels { samples.size < 2 }
+    :bad_value(channel, sample) => {
+      channel < @channels.size
+        and sample < @channels[channel].size
+        and not -1e90 <= @channels[channel][sample] <= 1e90
+    }
+    :landmark_outside(name) => any landmark in @landmarks {
+      landmark.name == name and @channels.size > 0 and not 0 <= landmark.sample < @channels[0].size
+    }
+    :repeated_landmark(name) => any at, landmark in @landmarks {
+      landmark.name == name and any earlier in 0..at { @landmarks[earlier].name == name }
+    }
+  }
 }
