@@ -6,6 +6,7 @@ pub module
 import ./src/alignment
 import ./src/band as bands
 import ./src/barycenter { Fit, Track, joins_landmarks, never_rises, total }
+import ./src/conflict { is_conflict }
 import ./src/options as choices
 import ./src/order { Order, agree_on_order }
 import ./src/path { is_path }
@@ -84,7 +85,7 @@ pub fn average(recordings: [Recording], options: Options = Options {}) -> Shape 
           and channels == recordings[0].channels.size
           and not options.suit(channels)
       }
-      :conflicting_landmarks(_) => true
+      :conflicting_landmarks(circle) => is_conflict(circle, recordings)
     }
   }
 

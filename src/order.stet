@@ -1,7 +1,8 @@
 // The order of the landmarks, over all the recordings.
 
 import graph { Graph }
-import ./problem { Precedence, Problem }
+import ./conflict { explain, is_conflict }
+import ./problem { Problem }
 import ./recording { Landmark, Recording }
 
 // The graph's first nodes are the landmarks, and its edges lead back in time. The other nodes are
@@ -11,8 +12,11 @@ pub type Order { names: List<Text>, graph: Graph, earliest_first: List<u32> }
 
 // Fails if no one order of the landmarks agrees with every recording.
 pub fn Order.new(recordings: [Recording]) -> Order fails Problem {
+  proved require every recording in recordings { recording.marks_each_once() }
   claim if succeeds { agree_on_order(recordings) }
-  claim if fails problem { problem is :conflicting_landmarks(_) }
+  claim if fails problem {
+    problem is :conflicting_landmarks(circle) and is_conflict(circle, recordings)
+  }
 
   var nodes = Map<Text, Int>()
   for recording in recordings {
@@ -139,47 +143,4 @@ pub fn Order.arrange(self, wanted: Map<Text, Size>) -> Map<Text, Size> {
 
   landmarks = @earliest_first.filter(node => node < @names.size).sorted_by(node => steps[node])
   Map.of(landmarks, node => (@names[node], steps[node]))
-}
-
-// Says which recordings put each landmark of a circle before the next. It skips the landmarks that
-// it can, since they only lie between the ones that are in dispute.
-fn explain(circle: [Text], recordings: [Recording]) -> List<Precedence> {
-  samples = recordings.map(recording => Map.of(recording.landmarks, it => (it.name, it.sample)))
-  var links = List<Precedence>()
-  for at, earlier in circle {
-    links.push(precedence(earlier, circle[(at + 1) % circle.size], recordings, samples))
-  }
-
-  var at = 0, unchanged = 0
-  while unchanged < links.size {
-    next = (at + 1) % links.size
-    shortcut = precedence(links[at].earlier, links[next].later, recordings, samples)
-    if shortcut.recordings.is_empty() {
-      (at, unchanged) = (next, unchanged + 1)
-    } else {
-      links[at] = shortcut
-      _ = links.remove(next)
-      (at, unchanged) = (min(at, links.size - 1), 0)
-    }
-  }
-
-  links
-}
-
-fn precedence(
-  earlier: Str,
-  later: Str,
-  recordings: [Recording],
-  samples: [Map<Text, Int>],
-) -> Precedence {
-  var names = List<Text>()
-  for at, recording in recordings {
-    if samples[at].get(earlier) is some(first)
-        and samples[at].get(later) is some(second)
-        and first < second {
-      names.push(recording.name)
-    }
-  }
-
-  Precedence { earlier, later, recordings: names }
 }
