@@ -6,7 +6,7 @@ pub module
 import ./src/alignment
 import ./src/band as bands
 import ./src/barycenter { Fit, Track, joins_landmarks, never_rises, total }
-import ./src/conflict { is_conflict }
+import ./src/conflict { all_follow, has_conflict, is_conflict, one_order_has_no_conflict }
 import ./src/options as choices
 import ./src/order { Order, agree_on_order }
 import ./src/path { is_path }
@@ -71,11 +71,9 @@ pub data Report {
 pub fn average(recordings: [Recording], options: Options = Options {}) -> Shape fails Problem {
   claim if succeeds { result.reports.size == recordings.size }
 
-  // Bad input is refused, and what the failure says of it is true.
-  claim if succeeds {
-    are_usable(recordings) and options.suit(recordings[0].channels.size)
-  }
-
+  // Good input is accepted, bad input is refused, and what the failure says of it is true.
+  spec is_well_formed = are_usable(recordings) and options.suit(recordings[0].channels.size)
+  claim succeeds == (is_well_formed and not has_conflict(recordings))
   claim if fails problem {
     match problem {
       :no_recordings | :bad_recording(_, _) => is_fault_of(problem, recordings)
@@ -89,8 +87,14 @@ pub fn average(recordings: [Recording], options: Options = Options {}) -> Shape 
     }
   }
 
-  // Recordings whose landmarks come in conflicting orders are rejected.
+  // Recordings whose landmarks come in conflicting orders are rejected, but never if one order of
+  // the landmarks suits them all.
   claim if succeeds { agree_on_order(recordings) }
+  claim every ranks: Map<Text, Int> {
+    if is_well_formed and all_follow(recordings, name => ranks.get(name) else 0) { succeeds }
+  } by {
+    one_order_has_no_conflict(recordings, name => ranks.get(name) else 0)
+  }
 
   // Every alignment runs forward, covers every sample and joins corresponding landmarks.
   claim if succeeds {

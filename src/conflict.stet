@@ -3,6 +3,37 @@
 import ./problem { Precedence }
 import ./recording { Recording }
 
+pub spec fn has_conflict(recordings: [Recording]) -> Bool {
+  any circle: List<Precedence> { is_conflict(circle, recordings) }
+}
+
+// Whether the landmarks of every recording rise in rank as they go on in time.
+pub spec fn all_follow(recordings: [Recording], rank: fn(Text) -> Int) -> Bool {
+  every recording in recordings {
+    every a in recording.landmarks {
+      every b in recording.landmarks {
+        if a.sample < b.sample { rank(a.name) < rank(b.name) }
+      }
+    }
+  }
+}
+
+// Ranks can't rise all the way round a circle.
+pub proof fn one_order_has_no_conflict(recordings: [Recording], rank: fn(Text) -> Int) {
+  require all_follow(recordings, rank)
+  claim not has_conflict(recordings)
+
+  prove every circle: List<Precedence> {
+    if is_conflict(circle, recordings) { false }
+  } by {
+    prove every link in circle { rank(link.earlier) < rank(link.later) } by {
+      prove any recording in recordings { puts_before(recording, link.earlier, link.later) }
+    }
+
+    prove every at in 0..circle.size { rank(circle[0].earlier) < rank(circle[at].later) }
+  }
+}
+
 // Whether the links form a circle, and each names just the recordings that have it that way round.
 pub spec fn is_conflict(circle: [Precedence], recordings: [Recording]) -> Bool {
   is_closed(circle) and every link in circle {

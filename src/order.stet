@@ -1,7 +1,7 @@
 // The order of the landmarks, over all the recordings.
 
 import graph { Graph }
-import ./conflict { explain, is_conflict }
+import ./conflict { explain, has_conflict, is_conflict, one_order_has_no_conflict }
 import ./problem { Problem }
 import ./recording { Landmark, Recording }
 
@@ -14,6 +14,7 @@ pub type Order { names: List<Text>, graph: Graph, earliest_first: List<u32> }
 pub fn Order.new(recordings: [Recording]) -> Order fails Problem {
   proved require every recording in recordings { recording.marks_each_once() }
   claim if succeeds { agree_on_order(recordings) }
+  claim fails == has_conflict(recordings)
   claim if fails problem {
     problem is :conflicting_landmarks(circle) and is_conflict(circle, recordings)
   }
@@ -56,6 +57,10 @@ pub fn Order.new(recordings: [Recording]) -> Order fails Problem {
 
   // One order suits every recording, so no two of them can disagree.
   prove every recording in recordings { follows(earliest_first, recording.landmarks, nodes) }
+  proof one_order_has_no_conflict(
+    recordings,
+    name => place(earliest_first, nodes.get(name) else -1),
+  )
   Order { names, graph, earliest_first }
 }
 
