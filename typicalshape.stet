@@ -13,7 +13,8 @@ import ./src/path { is_path }
 import ./src/problem
 import ./src/recording as input { are_usable, is_fault_of }
 import ./src/routes { Warping }
-import ./src/start { Start }
+import ./src/series { is_grid }
+import ./src/start { Start, has_right_length }
 import ./src/timing as timings { Timing }
 
 pub type Recording = input.Recording
@@ -69,7 +70,14 @@ pub data Report {
 
 // Finds the recordings' typical shape.
 pub fn average(recordings: [Recording], options: Options = Options {}) -> Shape fails Problem {
+  // There's a report for each recording, a row for each channel, and a value for each step.
   claim if succeeds { result.reports.size == recordings.size }
+  claim if succeeds {
+    has_right_length(result.times.size, recordings, options)
+      and is_grid(result.curve, recordings[0].channels.size, result.times.size)
+      and result.band.has_size(recordings[0].channels.size, result.times.size)
+      and every report in result.reports { report.offsets.size == result.times.size }
+  }
 
   // Good input is accepted, bad input is refused, and what the failure says of it is true.
   spec is_well_formed = are_usable(recordings) and options.suit(recordings[0].channels.size)
@@ -158,6 +166,7 @@ fn compare(
 ) -> List<Report> {
   require fit.paths.size == recordings.size, fit.costs.size == recordings.size
   claim identical(result.map(report => report.cost), fit.costs)
+  claim every report in result { report.offsets.size == timing.typical.size }
   claim result.size == recordings.size and every at, report in result {
     report.name == recordings[at].name and identical(report.alignment, fit.paths[at])
   }

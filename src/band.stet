@@ -3,7 +3,7 @@
 import ./barycenter { Fit, Track }
 import ./options { ChannelOptions, Options }
 import ./path { Pair }
-import ./series { Series }
+import ./series { Series, is_grid }
 
 // The default for min_tolerance, as a share of the curve's range. Where the recordings happen to
 // agree closely, the spread alone would make the band so thin that any ripple left it.
@@ -16,6 +16,12 @@ pub data Band {
   // The band's edges. A value on an edge is inside.
   low: List<List<F64>>,
   high: List<List<F64>>,
+}
+
+pub spec fn Band.has_size(self, channels: Int, steps: Int) -> Bool {
+  is_grid(@spread, channels, steps)
+    and is_grid(@low, channels, steps)
+    and is_grid(@high, channels, steps)
 }
 
 pub type Side = above | below
@@ -32,6 +38,8 @@ pub data Excursion {
 }
 
 pub fn around(fit: Fit, tracks: [Track], channels: [ChannelOptions], options: Options) -> Band {
+  claim result.has_size(fit.curve.channels.size, fit.curve.length)
+
   spread = barycenter.spread(tracks, fit, options.votes)
   var low = copy fit.curve.channels, high = copy fit.curve.channels
   for channel, settings in channels {

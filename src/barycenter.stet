@@ -7,7 +7,7 @@ import ./path { Pair, is_path }
 import ./peaks { Peak }
 import ./recording { Recording }
 import ./routes { Warping }
-import ./series { Series }
+import ./series { Series, is_grid }
 
 // Where a peak has fewer steps than samples, the cheapest alignment may put a recording's top this
 // many steps from the curve's.
@@ -52,6 +52,7 @@ pub spec fn joins_landmarks(pairs: [Pair], recording: Recording, steps: Map<Text
 }
 
 pub fn Fit.new(tracks: [Track], take curve: Series, warping: Warping) -> Fit {
+  claim identical(result.curve, old curve)
   claim result.aligns(tracks) and result.is_costed(tracks, warping.weights)
 
   paths = parallel.map(tracks, track => align(track.series, curve, track.anchors, warping))
@@ -96,6 +97,7 @@ pub fn refine(
   warping: Warping,
   options: Options,
 ) -> Refined {
+  claim result.fit.curve.is_sized_like(old start)
   claim result.fit.aligns(tracks) and result.fit.is_costed(tracks, warping.weights)
   claim never_rises(result.costs)
   claim identical(result.costs.last(), some(result.fit.total_cost()))
@@ -123,6 +125,8 @@ pub fn refine(
 // with a peak's top can't drag it below a height that every recording reaches, or move it from one
 // that they all share.
 pub fn updated(tracks: [Track], fit: Fit, peaks: [Peak], options: Options) -> Series {
+  claim result.is_sized_like(fit.curve)
+
   var channels = averaged(tracks, fit, options.votes).channels
   shared_drift = min(options.max_shift else max_top_drift, max_top_drift)
   for peak in peaks {
@@ -173,6 +177,8 @@ fn pairs_near(path: [Pair], step: Size, drift: Size) -> [Pair] {
 
 // Returns the mean of the samples that are matched with each step.
 pub fn averaged(tracks: [Track], fit: Fit, votes: Votes) -> Series {
+  claim result.is_sized_like(fit.curve)
+
   // Averaging the differences from the curve leaves a step exactly as it is if they're all 0.
   var channels = mean_by_step(tracks, fit, votes, difference => difference)
   for channel, values in fit.curve.channels {
@@ -184,6 +190,8 @@ pub fn averaged(tracks: [Track], fit: Fit, votes: Votes) -> Series {
 
 // The root mean square of the matched samples' differences from the curve, by channel and step.
 pub fn spread(tracks: [Track], fit: Fit, votes: Votes) -> List<List<F64>> {
+  claim is_grid(result, fit.curve.channels.size, fit.curve.length)
+
   squares = mean_by_step(tracks, fit, votes, difference => difference * difference)
   squares.map(row => row.map(square => square.sqrt()))
 }
@@ -195,6 +203,8 @@ fn mean_by_step(
   votes: Votes,
   measure: fn(F64) -> F64,
 ) -> List<List<F64>> {
+  claim is_grid(result, fit.curve.channels.size, fit.curve.length)
+
   var sums = List.filled(fit.curve.channels.size, List.filled(fit.curve.length, 0.0))
   var total_votes = List.filled(fit.curve.length, 0.0)
   for at, track in tracks {

@@ -35,6 +35,8 @@ pub fn Pacing.new(
   evidence: [Evidence],
   known: [Peak] = [],
 ) -> Pacing {
+  claim result.times.size == times.size
+
   places = times.map(time => time * F64(steps - 1))
   var reach = (blended_steps * series.length).ceil_div(steps)
   var kept = peaks.find(series, marks, evidence, reach) + known
@@ -64,6 +66,8 @@ pub fn Pacing.new(
 
 // Puts the pinned samples into what was resampled from the source.
 pub fn Pacing.restore(self, source: Series, take resampled: List<List<F64>>) -> Series {
+  claim result.channels.size == (old resampled).size and result.length == (old resampled)[0].size
+
   for channel, samples in source.channels {
     for pin in @pins { resampled[channel][pin.step] = samples[pin.sample] }
   }
@@ -106,6 +110,8 @@ fn flanks(
 
 // Pins the tops, and any other samples that want a place. Returns none if there's no room.
 fn pinned(kept: [Peak], take wanted: Map<Int, F64>, times: [F64], steps: Size) -> Pacing? {
+  claim if result is some(pacing) { pacing.times.size == times.size }
+
   for peak in kept { wanted[peak.at] = times[peak.at] * F64(steps - 1) }
   held = wanted.keys().sorted()
   wanted[0] = 0.0
@@ -122,6 +128,12 @@ fn pinned(kept: [Peak], take wanted: Map<Int, F64>, times: [F64], steps: Size) -
 // Gives each sample its own step, in order, near the place that it wants. A crowd spreads out
 // equally to both sides. Returns none if there are too few steps, or one would be pushed too far.
 fn separated(wanted: Map<Int, F64>, steps: Size) -> List<Pair>? {
+  claim if result is some(pairs) {
+    samples_rise(pairs) and every sample, _ in wanted {
+      any pair in pairs { pair.sample == sample }
+    }
+  }
+
   samples = wanted.keys().sorted()
   spare = try Size.of(steps - samples.size)
 
@@ -132,6 +144,8 @@ fn separated(wanted: Map<Int, F64>, steps: Size) -> List<Pair>? {
 
   var pairs = List<Pair>()
   for at, sample in samples {
+    invariant pairs.size == at and every done, pair in pairs { pair.sample == samples[done] }
+
     // A crowd at an end can only spread inward.
     step = at + ((early[at] + late[at]) / 2.0).round().to_int_clamped(0, spare)
     if (F64(step) - wanted[sample]).abs() > max_push { return none }
@@ -143,8 +157,14 @@ fn separated(wanted: Map<Int, F64>, steps: Size) -> List<Pair>? {
 
 // Moves each stop's sample to the time of its step, and those between in proportion.
 fn through(stops: [Pair], times: [F64], steps: Size) -> List<F64> {
+  proved require stops.size > 0 and stops[0].sample == 0 and samples_rise(stops)
+  proved require stops[stops.size - 1].sample >= times.size - 1 >= 0
+  claim result.size == times.size
+
   var moved: List<F64> = [0.0]
   for at in 1..stops.size {
+    invariant moved.size == stops[at - 1].sample + 1 <= times.size
+
     (from, to) = (stops[at - 1], stops[at])
     (start, end) = (F64(from.step) / F64(steps - 1), F64(to.step) / F64(steps - 1))
     span = times[to.sample] - times[from.sample]
@@ -157,4 +177,10 @@ fn through(stops: [Pair], times: [F64], steps: Size) -> List<F64> {
   }
 
   moved
+}
+
+spec fn samples_rise(pairs: [Pair]) -> Bool {
+  every later in 0..pairs.size {
+    every at in 0..later { pairs[at].sample < pairs[later].sample }
+  }
 }

@@ -11,6 +11,15 @@ pub fn Series.new(take channels: List<List<F64>>) -> Series {
   Series { length: channels[0].size, channels }
 }
 
+// Whether there's one row for each channel, with one value for each step.
+pub spec fn is_grid(rows: [List<F64>], channels: Int, steps: Int) -> Bool {
+  rows.size == channels and every row in rows { row.size == steps }
+}
+
+pub spec fn Series.is_sized_like(self, other: Series) -> Bool {
+  @channels.size == other.channels.size and @length == other.length
+}
+
 // The distance from a channel's lowest value to its highest.
 pub fn Series.range(self, channel: Size) -> F64 {
   var low = F64.infinity(), high = -F64.infinity()

@@ -5,7 +5,7 @@ import ./options { Options }
 import ./order { Order }
 import ./pacing { Pacing }
 import ./peaks { Evidence, Peak }
-import ./recording { Recording }
+import ./recording { Recording, are_usable }
 import ./routes { Warping }
 import ./series { Series }
 import ./timing { Timing }
@@ -28,6 +28,10 @@ pub fn Start.new(
   warping: Warping,
   options: Options,
 ) -> Start {
+  proved require are_usable(recordings)
+  claim result.curve.channels.size == recordings[0].channels.size
+  claim has_right_length(result.curve.length, recordings, options)
+
   steps = options.steps else median(recordings.map(recording => recording.length()))
   evidence = List.filled_by(recordings[0].channels.size, channel => Evidence(recordings, channel))
   loose = between_recordings(warping, evidence, steps)
@@ -42,6 +46,17 @@ pub fn Start.new(
   }
 
   mean.retimed(best.pacing.pins.map(pin => pin.step), recordings, evidence, loose, options)
+}
+
+// The length is the one that was asked for, or else the median. Of two middle lengths, that's the
+// greater.
+pub spec fn has_right_length(length: Int, recordings: [Recording], options: Options) -> Bool {
+  if options.steps is some(steps) { return length == steps }
+  is_median(length, recordings.map(recording => recording.channels[0].size))
+}
+
+spec fn is_median(middle: Int, values: [Size]) -> Bool {
+  values.count(value => value < middle) <= values.size / 2 < values.count(value => value <= middle)
 }
 
 // Until it's retimed, the curve has one recording's timing. Two peaks that can each be shifted to
@@ -64,6 +79,8 @@ fn Start.retimed(
   warping: Warping,
   options: Options,
 ) -> Start {
+  claim if @curve.length >= 2 { result.curve.is_sized_like(@curve) }
+
   tracks = recordings.map(recording => Track(recording, @landmarks))
   fit = Fit(tracks, @curve, warping)
   times = Timing(tracks, fit, warping.weights, pinned).typical
@@ -91,6 +108,8 @@ fn Start.retimed(
 // samples away from its top. So a curve with peaks also gives how many samples each step has, and a
 // long gap is then filled with the rest that's next to it, or else with the nearest value.
 fn at_even_times(values: [F64], times: [F64], sample_counts: List<Int>?) -> List<F64> {
+  claim result.size == max(times.size, 2)
+
   var even: List<F64> = [values[0]], next = 1
   for step in 1..times.size - 1 {
     time = F64(step) / F64(times.size - 1)
@@ -138,6 +157,9 @@ fn Trial.new(
   steps: Size,
   warping: Warping,
 ) -> Trial {
+  claim result.fit.curve.channels.size == candidate.channels.size
+    and result.fit.curve.length == steps
+
   series = Series(candidate.channels)
   times = List.filled_by(series.length, sample => F64(sample) / F64(series.length - 1))
   marks = Set.of(candidate.landmarks.map(landmark => landmark.sample))
@@ -192,4 +214,8 @@ fn stretched(track: Track, steps: Size) -> Series {
 }
 
 // Of two middle values, this takes the greater.
-fn median(values: [Size]) -> Size { values.sorted()[values.size / 2] }
+fn median(values: [Size]) -> Size {
+  claim is_median(result, values) and values.has(result)
+
+  values.sorted()[values.size / 2]
+}

@@ -27,6 +27,8 @@ pub data Timing {
 
 // Time is also read at any steps that are named, however little the curve moves there.
 pub fn Timing.new(tracks: [Track], fit: Fit, weights: [F64], named: [Size] = []) -> Timing {
+  claim result.typical.size == fit.curve.length
+
   moving = moving_steps(fit.curve, spread(tracks, fit, :per_recording), weights) + named
   times = List.filled_by(tracks.size, at => times_of_steps(tracks[at], fit.paths[at], moving))
   typical = List.filled_by(fit.curve.length, step => median(times.map(row => row[step])))
