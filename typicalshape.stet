@@ -3,9 +3,9 @@
 
 pub module
 
-import ./src/alignment
+import ./src/alignment { weighted_squares }
 import ./src/band as bands
-import ./src/barycenter { Fit, Track, joins_landmarks, never_rises, total }
+import ./src/barycenter { Fit, Track, joins_landmarks, never_rises }
 import ./src/conflict { all_follow, has_conflict, is_conflict, one_order_has_no_conflict }
 import ./src/options as choices
 import ./src/order { Order, agree_on_order }
@@ -116,20 +116,20 @@ pub fn average(recordings: [Recording], options: Options = Options {}) -> Shape 
   // No accepted round raises the cost, and the last cost is that of what's returned.
   claim if succeeds { never_rises(result.costs) }
   claim if succeeds {
-    identical(result.costs.last(), some(total(result.reports.map(report => report.cost))))
+    identical(result.costs.last(), some(result.reports.map(report => report.cost).sum()))
   }
 
-  claim if succeeds
-      and choices.for_channels(options, recordings[0].channels.size) returns settings {
+  // A recording's cost is its weighted squared differences, added up over its alignment.
+  claim if succeeds {
     every at, recording in recordings {
       identical(
         result.reports[at].cost,
-        alignment.cost(
+        weighted_squares(
           result.reports[at].alignment,
           recording.channels,
           result.curve,
-          weights_of(settings),
-        ),
+          options.weights(recording.channels.size),
+        ).sum(),
       )
     }
   }
@@ -138,6 +138,7 @@ pub fn average(recordings: [Recording], options: Options = Options {}) -> Shape 
   order = Order(recordings)
   channels = choices.for_channels(options, recordings[0].channels.size)
   warping = Warping { weights: weights_of(channels), max_shift: options.max_shift }
+  prove identical(warping.weights, options.weights(recordings[0].channels.size))
   Start { curve, landmarks, peaks } = Start(recordings, order, warping, options)
   tracks = recordings.map(recording => Track(recording, landmarks))
   barycenter.Refined { fit, costs, ending } =

@@ -2,7 +2,7 @@
 
 import ./path { Pair, is_path, runs_forward }
 import ./routes { Move, Routes, Warping }
-import ./series { Series }
+import ./series { Series, value_at }
 
 // Returns the cheapest path that passes through the anchors, which have to be in order.
 pub fn align(recording: Series, curve: Series, anchors: [Pair], warping: Warping) -> List<Pair> {
@@ -23,9 +23,21 @@ pub fn align(recording: Series, curve: Series, anchors: [Pair], warping: Warping
 
 // The sum, over the pairs and the channels, of the weighted squared differences.
 pub fn cost(pairs: [Pair], recording: [List<F64>], curve: [List<F64>], weights: [F64]) -> F64 {
+  claim identical(result, weighted_squares(pairs, recording, curve, weights).sum())
+
   var total = 0.0
   for channel, weight in weights {
-    for pair in pairs {
+    invariant identical(total, weighted_squares(pairs, recording, curve, weights[..channel]).sum())
+
+    for at, pair in pairs {
+      invariant identical(
+        total,
+        (
+          weighted_squares(pairs, recording, curve, weights[..channel])
+            + channel_squares(pairs[..at], recording, curve, channel, weight)
+        ).sum(),
+      )
+
       difference = recording[channel][pair.sample] - curve[channel][pair.step]
       total += weight * (difference * difference)
     }
@@ -33,6 +45,33 @@ pub fn cost(pairs: [Pair], recording: [List<F64>], curve: [List<F64>], weights: 
 
   total
 }
+
+// The terms of the cost: one for each channel and each pair.
+pub spec fn weighted_squares(
+  pairs: [Pair],
+  recording: [List<F64>],
+  curve: [List<F64>],
+  weights: [F64],
+) -> [F64] {
+  weight = weights.last() else return []
+  channel = weights.size - 1
+  weighted_squares(pairs, recording, curve, weights[..channel])
+    + channel_squares(pairs, recording, curve, channel, weight)
+}
+
+spec fn channel_squares(
+  pairs: [Pair],
+  recording: [List<F64>],
+  curve: [List<F64>],
+  channel: Int,
+  weight: F64,
+) -> [F64] {
+  pairs.map(pair => {
+    weight * square(value_at(recording, channel, pair.sample) - value_at(curve, channel, pair.step))
+  })
+}
+
+spec fn square(x: F64) -> F64 { x * x }
 
 fn extend_to(edit pairs: List<Pair>, to: Pair, recording: Series, curve: Series, warping: Warping) {
   require pairs.size > 0, pairs[pairs.size - 1].leads_to(to)

@@ -1,7 +1,7 @@
 // The rounds of aligning every recording with a curve, and averaging what was aligned.
 
 import parallel
-import ./alignment { align, cost }
+import ./alignment { align, cost, weighted_squares }
 import ./options { Options, Votes }
 import ./path { Pair, is_path }
 import ./peaks { Peak }
@@ -74,7 +74,10 @@ pub spec fn Fit.aligns(self, tracks: [Track]) -> Bool {
 // Whether each cost is that of the track's path against this curve.
 pub spec fn Fit.is_costed(self, tracks: [Track], weights: [F64]) -> Bool {
   @paths.size == tracks.size and @costs.size == tracks.size and every at, track in tracks {
-    identical(@costs[at], cost(@paths[at], track.series.channels, @curve.channels, weights))
+    identical(
+      @costs[at],
+      weighted_squares(@paths[at], track.series.channels, @curve.channels, weights).sum(),
+    )
   }
 }
 
@@ -84,7 +87,9 @@ pub spec fn never_rises(costs: [F64]) -> Bool {
 
 pub fn Fit.total_cost(self) -> F64 { total(@costs) }
 
-pub fn total(costs: [F64]) -> F64 {
+fn total(costs: [F64]) -> F64 {
+  claim identical(result, costs.sum())
+
   var sum = 0.0
   for part in costs { sum += part }
   sum
@@ -100,12 +105,12 @@ pub fn refine(
   claim result.fit.curve.is_sized_like(old start)
   claim result.fit.aligns(tracks) and result.fit.is_costed(tracks, warping.weights)
   claim never_rises(result.costs)
-  claim identical(result.costs.last(), some(result.fit.total_cost()))
+  claim identical(result.costs.last(), some(result.fit.costs.sum()))
 
   var fit = Fit(tracks, start, warping)
   var costs: List<F64> = [fit.total_cost()]
   for _ in 0..options.max_rounds {
-    invariant never_rises(costs) and identical(costs.last(), some(fit.total_cost()))
+    invariant never_rises(costs) and identical(costs.last(), some(fit.costs.sum()))
 
     next = Fit(tracks, updated(tracks, fit, peaks, options), warping)
     (before, after) = (fit.total_cost(), next.total_cost())

@@ -58,3 +58,9 @@ pub fn for_channels(options: Options, count: Size) -> List<ChannelOptions> fails
 pub spec fn Options.suit(self, channel_count: Int) -> Bool {
   @channels.size == 0 or @channels.size == channel_count
 }
+
+// Each channel's weight, which is 1 unless the caller gave one.
+pub spec fn Options.weights(self, channel_count: Int) -> [F64] {
+  if @channels.size > 0 { return @channels.map(channel => F64(channel.weight)) }
+  range_list(0, channel_count).map(_ => 1.0)
+}

@@ -16,6 +16,15 @@ pub spec fn is_grid(rows: [List<F64>], channels: Int, steps: Int) -> Bool {
   rows.size == channels and every row in rows { row.size == steps }
 }
 
+// It's NaN if there's no such value.
+pub spec fn value_at(rows: [List<F64>], channel: Int, at: Int) -> F64 {
+  if 0 <= channel < rows.size and 0 <= at < rows[channel].size {
+    rows[channel][at]
+  } else {
+    F64.nan()
+  }
+}
+
 pub spec fn Series.is_sized_like(self, other: Series) -> Bool {
   @channels.size == other.channels.size and @length == other.length
 }
