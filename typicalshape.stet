@@ -4,12 +4,12 @@
 pub module
 
 import ./src/alignment { weighted_squares }
-import ./src/band as bands
+import ./src/band as bands { are_all_outside, misses_none }
 import ./src/barycenter { Fit, Track, joins_landmarks, never_rises }
 import ./src/conflict { all_follow, has_conflict, is_conflict, one_order_has_no_conflict }
 import ./src/options as choices
 import ./src/order { Order, agree_on_order }
-import ./src/path { is_path }
+import ./src/path { is_path, runs_forward }
 import ./src/problem
 import ./src/recording as input { are_usable, is_fault_of }
 import ./src/routes { Warping }
@@ -134,6 +134,13 @@ pub fn average(recordings: [Recording], options: Options = Options {}) -> Shape 
     }
   }
 
+  // The excursions have every sample that's outside the band, and none that's inside it.
+  claim if succeeds {
+    every at, report in result.reports {
+      report.tells_of_band(result.band, recordings[at].channels)
+    }
+  }
+
   input.check_all(recordings)
   order = Order(recordings)
   channels = choices.for_channels(options, recordings[0].channels.size)
@@ -166,6 +173,8 @@ fn compare(
   options: Options,
 ) -> List<Report> {
   require fit.paths.size == recordings.size, fit.costs.size == recordings.size
+  proved require every path in fit.paths { runs_forward(path) }
+  claim every at, report in result { report.tells_of_band(band, tracks[at].series.channels) }
   claim identical(result.map(report => report.cost), fit.costs)
   claim every report in result { report.offsets.size == timing.typical.size }
   claim result.size == recordings.size and every at, report in result {
@@ -185,6 +194,11 @@ fn compare(
       offsets,
     }
   })
+}
+
+spec fn Report.tells_of_band(self, band: Band, channels: [List<F64>]) -> Bool {
+  misses_none(@excursions, band, channels, @alignment)
+    and are_all_outside(@excursions, band, channels, @alignment)
 }
 
 fn weights_of(channels: [ChannelOptions]) -> List<F64> { channels.map(channel => channel.weight) }
