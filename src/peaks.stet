@@ -25,6 +25,14 @@ pub table Turn | sign: F64 {
   dip          | -1.0
 }
 
+// Whether a value is at least as high as a height, or for a dip as low.
+pub fn Turn.reaches(self, value: F64, height: F64) -> Bool {
+  match self {
+    :peak => value >= height
+    :dip => value <= height
+  }
+}
+
 // The top of a peak or the bottom of a dip, at a sample of a recording or a step of a curve.
 pub data Peak {
   at: Size,
