@@ -1,6 +1,6 @@
 // Finds the curve that the rounds start from, and the step of each landmark.
 
-import ./barycenter { Fit, Track, averaged, updated }
+import ./barycenter { Fit, Track, averaged }
 import ./options { Options }
 import ./order { Order }
 import ./pacing { Pacing }
@@ -9,6 +9,7 @@ import ./recording { Recording, are_usable }
 import ./routes { Warping }
 import ./series { Series }
 import ./timing { Timing }
+import ./update { updated }
 
 // Trying a recording as the start costs as much as a round, so only this many are tried.
 const candidate_count = 8

@@ -1,0 +1,208 @@
+// How a round changes the curve, and how it looks after the peaks.
+
+import ./barycenter { Fit, Track, averaged }
+import ./options { Options }
+import ./path { Pair, runs_forward, steps_never_fall }
+import ./peaks { Peak, Turn }
+import ./series { Series, is_grid, value_at }
+
+// Where a peak has fewer steps than samples, the cheapest alignment may put a recording's top this
+// many steps from the curve's.
+const max_top_drift = 8
+
+// Returns the next curve. That's the mean at each step, except that the flanks which are matched
+// with a peak's top can't drag it below a height that every recording reaches, or move it from one
+// that they all share.
+pub fn updated(tracks: [Track], fit: Fit, peaks: [Peak], options: Options) -> Series {
+  claim result.is_sized_like(fit.curve)
+  claim if fit.aligns(tracks) {
+    every peak in peaks {
+      is_kept(peak, tracks, fit.paths, fit.curve.channels, result.channels)
+    }
+  }
+
+  var channels = averaged(tracks, fit, options.votes).channels
+  shared_drift = min(options.max_shift else max_top_drift, max_top_drift)
+  for at, peak in peaks {
+    invariant is_grid(channels, fit.curve.channels.size, fit.curve.length)
+    invariant if fit.aligns(tracks) {
+      every done in peaks[..at] {
+        is_kept(done, tracks, fit.paths, fit.curve.channels, channels)
+      }
+    }
+
+    // If the height isn't known to be shared, one at a nearby step may belong to another peak.
+    drift = if peak.is_shared { shared_drift } else { 0 }
+    spec before = channels
+    edit value = channels[peak.channel][peak.at]
+    if peak.is_shared and is_in_all(tracks, fit, peak, drift) {
+      value = fit.curve.channels[peak.channel][peak.at]
+    } else {
+      reached = reached_by_all(tracks, fit, peak, drift)
+      if not peak.turn.reaches(value, reached) { value = reached }
+    }
+
+    prove every done in peaks[..at] {
+      if done.channel != peak.channel or done.at != peak.at {
+        identical(
+          value_at(channels, done.channel, done.at),
+          value_at(before, done.channel, done.at),
+        )
+      }
+    }
+
+    prove if fit.aligns(tracks) {
+      is_kept(peak, tracks, fit.paths, fit.curve.channels, channels)
+    }
+
+    prove every done in peaks[..at] {
+      if fit.aligns(tracks) {
+        is_kept(done, tracks, fit.paths, fit.curve.channels, channels)
+      }
+    } by {
+      cases done.channel == peak.channel and done.at == peak.at
+    }
+  }
+
+  Series(channels)
+}
+
+// Whether a peak is still at any height that the old curve and every track have at its step. The
+// pairs say which of each track's samples are there.
+pub spec fn is_kept(
+  peak: Peak,
+  tracks: [Track],
+  pairs: [List<Pair>],
+  before: [List<F64>],
+  after: [List<F64>],
+) -> Bool {
+  (was, is_now) = (value_at(before, peak.channel, peak.at), value_at(after, peak.channel, peak.at))
+  (every height: F64 {
+    if peak.turn.reaches(was, height) and all_reach(height, peak, tracks, pairs) {
+      peak.turn.reaches(is_now, height)
+    }
+  }) and if peak.is_shared and all_have(was, peak, tracks, pairs) { is_now == was }
+}
+
+spec fn all_reach(height: F64, peak: Peak, tracks: [Track], pairs: [List<Pair>]) -> Bool {
+  pairs.size == tracks.size and every at, track in tracks {
+    any pair in pairs[at] {
+      pair.step == peak.at
+        and peak.turn.reaches(value_at(track.series.channels, peak.channel, pair.sample), height)
+    }
+  }
+}
+
+spec fn all_have(height: F64, peak: Peak, tracks: [Track], pairs: [List<Pair>]) -> Bool {
+  pairs.size == tracks.size > 0 and every at, track in tracks {
+    any pair in pairs[at] {
+      pair.step == peak.at and value_at(track.series.channels, peak.channel, pair.sample) == height
+    }
+  }
+}
+
+// An alignment has every anchor, so what one round keeps includes what the anchors are owed.
+pub proof fn stays_kept(
+  peak: Peak,
+  tracks: [Track],
+  fit: Fit,
+  first: [List<F64>],
+  next: [List<F64>],
+) {
+  spec anchors = tracks.map(track => track.anchors)
+
+  require fit.aligns(tracks), is_kept(peak, tracks, anchors, first, fit.curve.channels)
+  require is_kept(peak, tracks, fit.paths, fit.curve.channels, next)
+
+  claim is_kept(peak, tracks, anchors, first, next)
+
+  prove every height: F64 {
+    if all_reach(height, peak, tracks, anchors) { all_reach(height, peak, tracks, fit.paths) }
+  }
+
+  spec was = value_at(first, peak.channel, peak.at)
+  spec now = value_at(fit.curve.channels, peak.channel, peak.at)
+  prove if all_have(was, peak, tracks, anchors) and now == was {
+    all_have(now, peak, tracks, fit.paths)
+  }
+}
+
+// The height that the curve and every track reach at a peak, the tracks within some steps of it.
+fn reached_by_all(tracks: [Track], fit: Fit, peak: Peak, drift: Size) -> F64 {
+  spec was = value_at(fit.curve.channels, peak.channel, peak.at)
+  claim if was == was { peak.turn.reaches(was, result) }
+  claim every height: F64 {
+    if fit.aligns(tracks)
+        and peak.turn.reaches(was, height)
+        and all_reach(height, peak, tracks, fit.paths) {
+      peak.turn.reaches(result, height)
+    }
+  }
+
+  var reached = fit.curve.channels[peak.channel][peak.at]
+  for at, track in tracks {
+    invariant if was == was { peak.turn.reaches(was, reached) }
+    invariant every height: F64 {
+      if fit.aligns(tracks)
+          and peak.turn.reaches(was, height)
+          and all_reach(height, peak, tracks, fit.paths) {
+        peak.turn.reaches(reached, height)
+      }
+    }
+
+    samples = track.series.channels[peak.channel]
+    top = top_of(samples, pairs_near(fit.paths[at], peak.at, drift), peak.turn)
+    if peak.turn.reaches(reached, top) { reached = top }
+  }
+
+  reached
+}
+
+// The highest of the pairs' samples, or for a dip the lowest.
+fn top_of(samples: [F64], pairs: [Pair], turn: Turn) -> F64 {
+  claim every pair in pairs {
+    pair.sample < samples.size
+      and (turn.reaches(result, samples[pair.sample])
+        or samples[pair.sample] != samples[pair.sample]
+        or result != result)
+  }
+
+  first = pairs.first() else panic("an alignment covers every step")
+  var top = samples[first.sample]
+  for pair in pairs {
+    if turn.reaches(samples[pair.sample], top) { top = samples[pair.sample] }
+  }
+
+  top
+}
+
+// Whether every track has a sample of just the curve's height at a peak, within some steps of it.
+fn is_in_all(tracks: [Track], fit: Fit, peak: Peak, drift: Size) -> Bool {
+  claim if fit.aligns(tracks)
+      and all_have(value_at(fit.curve.channels, peak.channel, peak.at), peak, tracks, fit.paths) {
+    result
+  }
+
+  height = fit.curve.channels[peak.channel][peak.at]
+  for at, track in tracks {
+    samples = track.series.channels[peak.channel]
+    if not pairs_near(fit.paths[at], peak.at, drift).any(pair => samples[pair.sample] == height) {
+      return false
+    }
+  }
+
+  true
+}
+
+fn pairs_near(pairs: [Pair], step: Size, drift: Size) -> [Pair] {
+  claim if runs_forward(pairs) {
+    every pair in pairs {
+      if pair.step == step { result.has(pair) }
+    }
+  }
+
+  proof if runs_forward(pairs) { steps_never_fall(pairs) }
+  from = pairs.partition_point(pair => pair.step < step - drift)
+  to = pairs.partition_point(pair => pair.step <= step + drift)
+  pairs[from..to]
+}
