@@ -27,6 +27,8 @@ pub table Turn | sign: F64 {
 
 // Whether a value is at least as high as a height, or for a dip as low.
 pub fn Turn.reaches(self, value: F64, height: F64) -> Bool {
+  claim result == if self == :peak { height <= value } else { value <= height }
+
   match self {
     :peak => value >= height
     :dip => value <= height
@@ -52,9 +54,25 @@ data Height { turn: Turn, bits: u64 }
 pub type Evidence { in_all: Set<Height>, equally_often: Set<Height>, noise: F64 }
 
 pub fn Evidence.new(recordings: [Recording], channel: Size) -> Evidence {
+  claim every height: Height {
+    if every recording in recordings {
+      channel < recording.channels.size and has_lone_top(recording.channels[channel], height)
+    } {
+      result.in_all.has(height)
+    }
+  }
+
   expected = count_tops(recordings[0].channels[channel])
   var in_all = Set.of(expected.keys()), equally_often = copy in_all
   for recording in recordings[1..] {
+    invariant every height: Height {
+      if every each in recordings {
+        channel < each.channels.size and has_lone_top(each.channels[channel], height)
+      } {
+        in_all.has(height)
+      }
+    }
+
     if in_all.is_empty() { break }
     counts = count_tops(recording.channels[channel])
     in_all.retain(height => counts.has(height))
@@ -70,21 +88,65 @@ pub fn Evidence.has_shared_peaks(self) -> Bool { not @equally_often.is_empty() }
 // Returns the tops that are shared, and those that are sharp: they're the highest within reach, and
 // stand out from the noise at that distance. The marks are where the series has its landmarks.
 pub fn find(series: Series, marks: Set<Int>, evidence: [Evidence], reach: Size) -> List<Peak> {
+  claim every channel, values in series.channels {
+    channel < evidence.size and finds_shared(result, values, channel, marks, evidence[channel])
+  }
+
   var found = List<Peak>()
   for channel, values in series.channels {
-    known = evidence[channel]
-    noise = max(known.noise, min_noise_share * series.range(channel))
-    for top in tops(values) {
-      height = top.height(values)
-      stands_out = top.rise(values, reach) > noise
-      if not (stands_out or known.in_all.has(height)) { continue }
+    invariant every done in 0..channel {
+      done < evidence.size
+        and finds_shared(found, series.channels[done], done, marks, evidence[done])
+    }
 
-      for at in top.places(marks, values.size) {
-        // Noise that's rounded repeats its heights too, but seldom equally often everywhere.
-        is_shared = known.equally_often.has(height) or (marks.has(at) and known.in_all.has(height))
-        peak = Peak { at, channel, turn: top.turn, is_shared }
-        if is_shared or (stands_out and peak.is_highest(series, reach)) { found.push(peak) }
+    found += find_in_channel(series, channel, marks, evidence[channel], reach)
+  }
+
+  found
+}
+
+fn find_in_channel(
+  series: Series,
+  channel: Size,
+  marks: Set<Int>,
+  known: Evidence,
+  reach: Size,
+) -> List<Peak> {
+  require channel < series.channels.size
+  claim finds_shared(result, series.channels[channel], channel, marks, known)
+
+  values = series.channels[channel]
+  noise = max(known.noise, min_noise_share * series.range(channel))
+  var found = List<Peak>()
+  all_tops = tops(values)
+  for done, top in all_tops {
+    invariant every earlier in all_tops[..done] {
+      if earlier.first == earlier.last
+          and is_shared_top(values, earlier.first, earlier.turn, marks, known) {
+        found.has(Peak { at: earlier.first, channel, turn: earlier.turn, is_shared: true })
       }
+    }
+
+    height = top.height(values)
+    stands_out = top.rise(values, reach) > noise
+    if not (stands_out or known.in_all.has(height)) { continue }
+
+    spec before = found
+    places = top.places(marks, values.size)
+    for count, at in places {
+      invariant before.is_prefix_of(found)
+      invariant every earlier in places[..count] {
+        if top.first == top.last and is_shared_top(values, earlier, top.turn, marks, known) {
+          any peak in found {
+            peak == Peak { at: top.first, channel, turn: top.turn, is_shared: true }
+          }
+        }
+      }
+
+      // Noise that's rounded repeats its heights too, but seldom equally often everywhere.
+      is_shared = known.equally_often.has(height) or (marks.has(at) and known.in_all.has(height))
+      peak = Peak { at, channel, turn: top.turn, is_shared }
+      if is_shared or (stands_out and peak.is_highest(series, reach)) { found.push(peak) }
     }
   }
 
@@ -124,8 +186,22 @@ pub fn Peak.narrow_flank(self, series: Series, evidence: [Evidence], direction: 
 }
 
 fn tops(values: [F64]) -> List<Top> {
+  claim every at in 0..values.size {
+    every turn: Turn {
+      if is_lone_top(values, at, turn) { result.has(Top { first: at, last: at, turn }) }
+    }
+  }
+
   var found = List<Top>(), first = 0
   for last, value in values {
+    invariant 0 <= first <= last
+      and (first == last or last == values.size or values[last - 1] == values[last])
+    invariant every at in 0..last {
+      every turn: Turn {
+        if is_lone_top(values, at, turn) { found.has(Top { first: at, last: at, turn }) }
+      }
+    }
+
     if values.get(last + 1) == value { continue }
 
     // At an end there's only one side to compare with.
@@ -142,6 +218,10 @@ fn tops(values: [F64]) -> List<Top> {
 }
 
 fn count_tops(values: [F64]) -> Map<Height, Int> {
+  claim every height: Height {
+    if has_lone_top(values, height) { result.has(height) }
+  }
+
   var counts = Map<Height, Int>()
   for top in tops(values) { counts.increment(top.height(values)) }
   counts
@@ -155,6 +235,8 @@ fn Top.height(self, values: [F64]) -> Height {
 // The samples that stand for a flat top: the series' end, or else its landmarks, or else its
 // middle.
 fn Top.places(self, marks: Set<Int>, length: Size) -> List<Int> {
+  claim if @first == @last { result == [@first] }
+
   if @first == 0 { return [0] }
   if @last == length - 1 { return [@last] }
   marked = List.filled_by(@last + 1 - @first, at => @first + at).filter(at => marks.has(at))
@@ -172,4 +254,52 @@ fn usual_bend(values: [F64]) -> F64 {
   if values.size < min_samples_for_noise { return 0.0 }
   bends = List.filled_by(values.size - 2, at => values[at] - 2.0 * values[at + 1] + values[at + 2])
   median(bends.map(bend => bend.abs()))
+}
+
+// Whether a sample is higher than those on both sides of it, or for a dip lower.
+spec fn is_lone_top(values: [F64], at: Int, turn: Turn) -> Bool {
+  0 < at < values.size - 1 and match turn {
+    :peak => values[at - 1] < values[at] and values[at] > values[at + 1]
+    :dip => values[at - 1] > values[at] and values[at] < values[at + 1]
+  }
+}
+
+spec fn height_at(values: [F64], at: Int, turn: Turn) -> Height {
+  Height { turn, bits: ((values.get(at) else 0.0) + 0.0).bits() }
+}
+
+spec fn has_lone_top(values: [F64], height: Height) -> Bool {
+  any at in 0..values.size {
+    is_lone_top(values, at, height.turn) and height_at(values, at, height.turn) == height
+  }
+}
+
+// Whether a top's height is in every recording, and it's either marked or in each equally often.
+spec fn is_shared_top(
+  values: [F64],
+  at: Int,
+  turn: Turn,
+  marks: Set<Int>,
+  known: Evidence,
+) -> Bool {
+  height = height_at(values, at, turn)
+  known.in_all.has(height) and (marks.has(at) or known.equally_often.has(height))
+}
+
+spec fn finds_shared(
+  found: [Peak],
+  values: [F64],
+  channel: Size,
+  marks: Set<Int>,
+  known: Evidence,
+) -> Bool {
+  every at in 0..values.size {
+    every turn: Turn {
+      if is_lone_top(values, at, turn) and is_shared_top(values, at, turn, marks, known) {
+        any peak in found {
+          peak.at == at and peak.channel == channel and peak.turn == turn and peak.is_shared
+        }
+      }
+    }
+  }
 }
