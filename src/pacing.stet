@@ -5,7 +5,7 @@
 
 import ./path { Pair }
 import ./peaks { Evidence, Peak }
-import ./series { Series }
+import ./series { Series, value_at }
 
 // Resampling blends what's within this many steps.
 const blended_steps = 2
@@ -35,7 +35,7 @@ pub fn Pacing.new(
   evidence: [Evidence],
   known: [Peak] = [],
 ) -> Pacing {
-  claim result.times.size == times.size
+  claim result.times.size == times.size and result.pins_peaks(steps)
 
   places = times.map(time => time * F64(steps - 1))
   var reach = (blended_steps * series.length).ceil_div(steps)
@@ -67,12 +67,49 @@ pub fn Pacing.new(
 // Puts the pinned samples into what was resampled from the source.
 pub fn Pacing.restore(self, source: Series, take resampled: List<List<F64>>) -> Series {
   claim result.channels.size == (old resampled).size and result.length == (old resampled)[0].size
+  claim if steps_rise(@pins) { @is_restored(source.channels, result.channels) }
 
   for channel, samples in source.channels {
-    for pin in @pins { resampled[channel][pin.step] = samples[pin.sample] }
+    invariant if steps_rise(@pins) { @is_restored(source.channels[..channel], resampled) }
+    invariant resampled.size == (old resampled).size
+      and every at, row in resampled { row.size == (old resampled)[at].size }
+
+    for at, pin in @pins {
+      invariant resampled.size == (old resampled).size
+        and every each, row in resampled { row.size == (old resampled)[each].size }
+      invariant if steps_rise(@pins) {
+        @is_restored(source.channels[..channel], resampled) and every done in @pins[..at] {
+          identical(
+            value_at(resampled, channel, done.step),
+            value_at(source.channels, channel, done.sample),
+          )
+        }
+      }
+
+      resampled[channel][pin.step] = samples[pin.sample]
+    }
   }
 
   Series(resampled)
+}
+
+// Whether each pinned sample has a step to itself, in order, and each peak is at one of them.
+pub spec fn Pacing.pins_peaks(self, steps: Int) -> Bool {
+  samples_rise(@pins)
+    and steps_rise(@pins)
+    and (every pin in @pins { pin.step < steps })
+    and every peak in @peaks {
+      any pin in @pins { pin.step == peak.at }
+    }
+}
+
+// Whether the curve has each pinned sample of the source unchanged, in every channel.
+pub spec fn Pacing.is_restored(self, source: [List<F64>], curve: [List<F64>]) -> Bool {
+  every channel in 0..source.size {
+    every pin in @pins {
+      identical(value_at(curve, channel, pin.step), value_at(source, channel, pin.sample))
+    }
+  }
 }
 
 // The place, in steps, for each sample of a narrow flank. Each is at least a step further from the
@@ -110,14 +147,36 @@ fn flanks(
 
 // Pins the tops, and any other samples that want a place. Returns none if there's no room.
 fn pinned(kept: [Peak], take wanted: Map<Int, F64>, times: [F64], steps: Size) -> Pacing? {
-  claim if result is some(pacing) { pacing.times.size == times.size }
+  claim if result is some(pacing) { pacing.times.size == times.size and pacing.pins_peaks(steps) }
+  claim if result is some(pacing) {
+    pacing.peaks.size == kept.size and every at, peak in pacing.peaks {
+      peak == Peak { ..kept[at], at: peak.at }
+        and pacing.pins.has(Pair { sample: kept[at].at, step: peak.at })
+    }
+  }
 
   for peak in kept { wanted[peak.at] = times[peak.at] * F64(steps - 1) }
   held = wanted.keys().sorted()
+  prove every peak in kept { held.has(peak.at) }
+  prove every later in 0..held.size {
+    every at in 0..later { held[at] < held[later] }
+  }
+
   wanted[0] = 0.0
   wanted[times.size - 1] = F64(steps - 1)
   stops = try separated(wanted, steps)
   step_of = Map.of(stops, stop => (Int(stop.sample), stop.step))
+  prove every stop in stops { step_of.get(stop.sample) == stop.step }
+  prove every sample in held {
+    any stop in stops { stop.sample == sample }
+  }
+
+  prove every one in stops {
+    every other in stops {
+      if one.sample < other.sample { one.step < other.step }
+    }
+  }
+
   Pacing {
     times: through(stops, times, steps),
     pins: held.map(sample => Pair { sample, step: step_of[sample] }),
@@ -128,6 +187,10 @@ fn pinned(kept: [Peak], take wanted: Map<Int, F64>, times: [F64], steps: Size) -
 // Gives each sample its own step, in order, near the place that it wants. A crowd spreads out
 // equally to both sides. Returns none if there are too few steps, or one would be pushed too far.
 fn separated(wanted: Map<Int, F64>, steps: Size) -> List<Pair>? {
+  claim if result is some(pairs) {
+    steps_rise(pairs) and every pair in pairs { pair.step < steps }
+  }
+
   claim if result is some(pairs) {
     samples_rise(pairs) and every sample, _ in wanted {
       any pair in pairs { pair.sample == sample }
@@ -142,12 +205,16 @@ fn separated(wanted: Map<Int, F64>, steps: Size) -> List<Pair>? {
   for at in 1..samples.size { late[at] = max(late[at], late[at - 1]) }
   for at in reverse 1..samples.size { early[at - 1] = min(early[at - 1], early[at]) }
 
-  var pairs = List<Pair>()
+  var pairs = List<Pair>(), free = 0
   for at, sample in samples {
     invariant pairs.size == at and every done, pair in pairs { pair.sample == samples[done] }
+    invariant 0 <= free <= spare
+      and steps_rise(pairs)
+      and every pair in pairs { pair.step < at + free }
 
     // A crowd at an end can only spread inward.
-    step = at + ((early[at] + late[at]) / 2.0).round().to_int_clamped(0, spare)
+    free = ((early[at] + late[at]) / 2.0).round().to_int_clamped(free, spare)
+    step = at + free
     if (F64(step) - wanted[sample]).abs() > max_push { return none }
     pairs.push(Pair { sample, step })
   }
@@ -182,5 +249,11 @@ fn through(stops: [Pair], times: [F64], steps: Size) -> List<F64> {
 spec fn samples_rise(pairs: [Pair]) -> Bool {
   every later in 0..pairs.size {
     every at in 0..later { pairs[at].sample < pairs[later].sample }
+  }
+}
+
+spec fn steps_rise(pairs: [Pair]) -> Bool {
+  every later in 0..pairs.size {
+    every at in 0..later { pairs[at].step < pairs[later].step }
   }
 }

@@ -160,6 +160,8 @@ fn Trial.new(
 ) -> Trial {
   claim result.fit.curve.channels.size == candidate.channels.size
     and result.fit.curve.length == steps
+  claim result.pacing.pins_peaks(steps)
+    and result.pacing.is_restored(candidate.channels, result.fit.curve.channels)
 
   series = Series(candidate.channels)
   times = List.filled_by(series.length, sample => F64(sample) / F64(series.length - 1))
