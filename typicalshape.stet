@@ -5,7 +5,7 @@ pub module
 
 import ./src/alignment { weighted_squares }
 import ./src/band as bands { are_all_outside, misses_none }
-import ./src/barycenter { Fit, Track, joins_landmarks, never_rises }
+import ./src/barycenter { Fit, Track, ended_rightly, joins_landmarks, never_rises }
 import ./src/conflict { all_follow, has_conflict, is_conflict, one_order_has_no_conflict }
 import ./src/options as choices
 import ./src/order { Order, agree_on_order }
@@ -118,6 +118,8 @@ pub fn average(recordings: [Recording], options: Options = Options {}) -> Shape 
   claim if succeeds {
     identical(result.costs.last(), some(result.reports.map(report => report.cost).sum()))
   }
+
+  claim if succeeds { ended_rightly(result.costs, result.ending, options) }
 
   // A recording's cost is its weighted squared differences, added up over its alignment.
   claim if succeeds {

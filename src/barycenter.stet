@@ -82,6 +82,23 @@ pub spec fn never_rises(costs: [F64]) -> Bool {
   every at in 1..costs.size { costs[at] <= costs[at - 1] }
 }
 
+// Whether the rounds went on while each gained enough, up to max_rounds, and say why they ended.
+pub spec fn ended_rightly(costs: [F64], ending: Ending, options: Options) -> Bool {
+  rounds = costs.size - 1
+  (every round in 1..=rounds {
+    gained_little(costs, round, options) == (round == rounds and ending == :settled)
+  })
+    and match ending {
+      :settled => 0 < rounds <= options.max_rounds
+      :round_rejected => rounds < options.max_rounds
+      :out_of_rounds => rounds == options.max_rounds
+    }
+}
+
+spec fn gained_little(costs: [F64], round: Int, options: Options) -> Bool {
+  0 < round < costs.size and costs[round - 1] - costs[round] <= options.min_gain * costs[round - 1]
+}
+
 pub fn Fit.total_cost(self) -> F64 { total(@costs) }
 
 fn total(costs: [F64]) -> F64 {
@@ -101,7 +118,7 @@ pub fn refine(
 ) -> Refined {
   claim result.fit.curve.is_sized_like(old start)
   claim result.fit.aligns(tracks) and result.fit.is_costed(tracks, warping.weights)
-  claim never_rises(result.costs)
+  claim never_rises(result.costs) and ended_rightly(result.costs, result.ending, options)
   claim identical(result.costs.last(), some(result.fit.costs.sum()))
 
   // A peak that every track is anchored to keeps its height through all of the rounds.
@@ -113,7 +130,9 @@ pub fn refine(
 
   var fit = Fit(tracks, start, warping)
   var costs: List<F64> = [fit.total_cost()]
-  for _ in 0..options.max_rounds {
+  for done in 0..options.max_rounds {
+    invariant costs.size == done + 1
+      and every round in 1..=done { not gained_little(costs, round, options) }
     invariant never_rises(costs) and identical(costs.last(), some(fit.costs.sum()))
     invariant fit.aligns(tracks)
     invariant every peak in peaks { is_kept(peak, tracks, anchors, first, fit.curve.channels) }

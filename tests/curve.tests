@@ -95,3 +95,14 @@ test "the order of the recordings doesn't matter" {
   backward = average(shifted_bumps().reversed()).curve[0]
   for step, value in forward { expect backward[step].is_near(value, 1e-12) }
 }
+
+// With a vote for each sample and no peak to look after, the mean can only lower the cost.
+test "a round that lowers the cost isn't rejected" {
+  var rng = random.new(each(1, 2, 3))
+  recordings = List.filled_by(8, at => {
+    single("{at}", bump(150, 0.3 + 0.4 * rng.float()).map(value => value + 0.1 * rng.normal()))
+  })
+
+  shape = average(recordings, Options { votes: :per_sample })
+  expect shape.ending == :settled and shape.costs.size > 5
+}
