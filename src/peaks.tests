@@ -36,3 +36,21 @@ test "a flat top is kept at its landmark, or else in its middle" {
   expect kept([samples]) == [0, 3, 6]
   expect kept([samples], Set.of([4])) == [0, 4, 6]
 }
+
+test "a short recording is taken to have no noise" {
+  zigzags = [1.0, 2.0].map(
+    scale => [1.0, 9.0, 2.0, 3.0, 2.5, 3.5, 2.0, 7.0, 1.0].map(value => scale * value)
+  )
+  expect kept(zigzags).has(1) and kept(zigzags).has(7)
+}
+
+test "tops of 0 and -0 have the same height" {
+  var noisy = [1, 2].map(seed => {
+    var rng = random.new(seed)
+    List.filled_by(500, _ => rng.normal())
+  })
+
+  for offset, value in [-0.1, 0.0, -0.1] { noisy[0][99 + offset] = value }
+  for offset, value in [-0.1, -0.0, -0.1] { noisy[1][199 + offset] = value }
+  expect kept([noisy[0], noisy[1]]) == [100]
+}

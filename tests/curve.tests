@@ -106,3 +106,13 @@ test "a round that lowers the cost isn't rejected" {
   shape = average(recordings, Options { votes: :per_sample })
   expect shape.ending == :settled and shape.costs.size > 5
 }
+
+test "nor does it among many recordings of one length" {
+  var rng = random.new(1)
+  recordings = List.filled_by(20, at => {
+    single("{at}", bump(60, 0.3 + 0.4 * rng.float()).map(value => value + 0.05 * rng.normal()))
+  })
+
+  backward = average(recordings.reversed()).curve[0]
+  for step, value in average(recordings).curve[0] { expect backward[step].is_near(value, 1e-12) }
+}

@@ -166,3 +166,25 @@ test "marking the tops keeps their heights where the rests between them have no 
   shape = average(recordings.map(it => with_tops(it, [50.0, -50.0, 20.0])), Options { steps: 17 })
   expect shape.landmarks.values().map(step => shape.curve[0][step]) == [50.0, -50.0, 20.0]
 }
+
+test "a peak that can't be lined up isn't given a height that one recording alone has there" {
+  recordings = [single("a", spike(101, 20)), single("b", spike(101, 80))]
+  expect highest(average(recordings, Options { max_shift: 2 }).curve[0]) <= 5.0
+}
+
+test "with too few steps for every peak, a marked one outlasts higher ones" {
+  var samples = List.filled_by(201, at => F64(at % 2) * (5.0 + 0.01 * F64(at)))
+  samples[101] = 3.0
+  shape =
+    average(["a", "b"].map(name => marked(name, samples, [("low", 101)])), Options { steps: 21 })
+  expect shape.curve[0][shape.landmarks["low"]] == 3.0
+}
+
+test "crowded peaks give way, and aren't moved over 5 steps from their time" {
+  // All of the twenty peaks come between steps 48 and 52.
+  var samples = List.filled(1001, 0.0)
+  for number in 0..20 { samples[481 + 2 * number] = 10.0 + F64(number) }
+  curve = average([single("a", samples), single("b", samples)], Options { steps: 101 }).curve[0]
+  expect highest(curve) == 29.0
+  expect curve[..43].all(value => value == 0.0) and curve[58..].all(value => value == 0.0)
+}

@@ -30,11 +30,19 @@ fn random_case(edit rng: random.Rng) -> (List<Recording>, Options) {
   recordings = List.filled_by(count, at => random_recording(edit rng, "{at}", channel_count, scale))
   options = Options {
     steps: if rng.chance(0.5) { typicalshape.Steps(2 + rng.below(30)) } else { none },
-    channels: List.filled_by(channel_count, _ => ChannelOptions { weight: F64(rng.below(3)) }),
+    channels: List.filled_by(channel_count, _ => ChannelOptions {
+      weight: F64(rng.below(3)),
+      min_tolerance: if rng.chance(0.5) {
+        typicalshape.Amount(scale.abs() * rng.float())
+      } else {
+        none
+      },
+    }),
     max_shift: if rng.chance(0.3) { Size(rng.below(4)) } else { none },
     votes: if rng.chance(0.5) { :per_recording } else { :per_sample },
     max_rounds: rng.below(8),
     band_width: 2.0 * rng.float(),
+    timing_tolerance: [0.05, 0.0, 0.2][rng.below(3)],
   }
 
   (recordings, options)
@@ -63,6 +71,28 @@ test "every alignment runs forward, covers everything and joins its landmarks" (
   }
 
   expect shape.landmarks.values().is_sorted()
+}
+
+test "no sample is moved more than max_shift from even pacing between its landmarks" (seed: u32) {
+  var rng = random.new(seed)
+  (recordings, options) = random_case(edit rng)
+  shift = rng.below(4)
+  shape = average(recordings, Options { ..options, max_shift: shift })
+  for at, recording in recordings {
+    var stops = recording.landmarks.map(it => (it.sample, Int(shape.landmarks[it.name])))
+    stops += [(0, 0), (recording.channels[0].size - 1, shape.times.size - 1)]
+    stops.sort()
+    for Pair { sample, step } in shape.reports[at].alignment {
+      next = stops.partition_point(stop => stop < (sample, step))
+      if stops[next] == (sample, step) { continue }
+
+      // Even pacing may fall between whole samples and steps, so the nearest are always allowed.
+      (from, to) = (stops[next - 1], stops[next])
+      (samples, steps) = (to.0 - from.0, to.1 - from.1)
+      drift = ((step - from.1) * samples - (sample - from.0) * steps).abs()
+      expect drift <= shift * samples or 2 * drift <= max(samples, steps)
+    }
+  }
 }
 
 test "the costs never rise, and end at the cost of what's returned" (seed: u32) {
@@ -118,11 +148,29 @@ test "the spread is the root mean square of the votes at each step" (seed: u32) 
   }
 }
 
+test "the band reaches some spreads to each side, and at least its channel's tolerance" (
+  seed: u32,
+) {
+  var rng = random.new(seed)
+  (recordings, options) = random_case(edit rng)
+  Shape { curve, band, .. } = average(recordings, options)
+  for channel, values in curve {
+    in_order = values.sorted()
+    least = options.channels[channel].min_tolerance
+      else (0.05 * (in_order[values.size - 1] - in_order[0]))
+    for step, value in values {
+      reach = max(options.band_width * band.spread[channel][step], least)
+      expect band.low[channel][step] == value - reach and band.high[channel][step] == value + reach
+    }
+  }
+}
+
 test "a sample is in an excursion just when it's outside the band" (seed: u32) {
   var rng = random.new(seed)
   (recordings, options) = random_case(edit rng)
   shape = average(recordings, options)
   for at, report in shape.reports {
+    expect report.excursions.map(it => (it.channel, it.from.sample, it.from.step)).is_sorted()
     for channel, samples in recordings[at].channels {
       for side in Side.all {
         // How far each sample gets past this edge, at the worst of its steps.
@@ -155,9 +203,9 @@ test "time runs forward, and a step is in a slip just when it's off time" (seed:
   for report in shape.reports {
     for step, offset in report.offsets {
       found = report.slips.filter(slip => slip.from.step <= step <= slip.to.step)
-      expected: List<Direction> = if offset > 0.05 {
+      expected: List<Direction> = if offset > options.timing_tolerance {
         [:late]
-      } else if offset < -0.05 {
+      } else if offset < -options.timing_tolerance {
         [:early]
       } else {
         []

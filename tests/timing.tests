@@ -92,3 +92,9 @@ test "a channel with no weight has no say in where the rests are" {
   channels: List<ChannelOptions> = [ChannelOptions {}, ChannelOptions { weight: 0.0 }]
   expect only_first_is_late(recordings, Options { channels })
 }
+
+test "a duration is relative to the median, which may be between two" {
+  recordings = [41, 11, 31, 11].map(length => List.filled(length, 7.0))
+  shape = average(List.filled_by(4, at => single("{at}", recordings[at])))
+  expect shape.reports.map(report => report.relative_duration) == [2.0, 0.5, 1.5, 0.5]
+}
