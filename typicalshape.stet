@@ -70,15 +70,6 @@ pub data Report {
 
 // Finds the recordings' typical shape.
 pub fn average(recordings: [Recording], options: Options = Options {}) -> Shape fails Problem {
-  // There's a report for each recording, a row for each channel, and a value for each step.
-  claim if succeeds { result.reports.size == recordings.size }
-  claim if succeeds {
-    has_right_length(result.times.size, recordings, options)
-      and is_grid(result.curve, recordings[0].channels.size, result.times.size)
-      and result.band.has_size(recordings[0].channels.size, result.times.size)
-      and every report in result.reports { report.offsets.size == result.times.size }
-  }
-
   // Good input is accepted, bad input is refused, and what the failure says of it is true.
   spec is_well_formed = are_usable(recordings) and options.suit(recordings[0].channels.size)
   claim succeeds == (is_well_formed and not has_conflict(recordings))
@@ -100,56 +91,97 @@ pub fn average(recordings: [Recording], options: Options = Options {}) -> Shape 
   claim if succeeds { agree_on_order(recordings) }
   claim every ranks: Map<Text, Int> {
     if is_well_formed and all_follow(recordings, name => ranks.get(name) else 0) { succeeds }
+  }
+
+  claim if succeeds { has_right_length(result.times.size, recordings, options) }
+  claim if succeeds {
+    result.is_complete(recordings) and result.is_aligned(recordings)
+  }
+
+  claim if succeeds {
+    result.is_costed(recordings, options) and result.tells_of_band(recordings)
+  }
+
+  prove every ranks: Map<Text, Int> {
+    if all_follow(recordings, name => ranks.get(name) else 0) { not has_conflict(recordings) }
   } by {
     one_order_has_no_conflict(recordings, name => ranks.get(name) else 0)
-  }
-
-  // Every alignment runs forward, covers every sample and joins corresponding landmarks.
-  claim if succeeds {
-    every at, recording in recordings {
-      result.reports[at].name == recording.name
-        and is_path(result.reports[at].alignment, recording.channels[0].size, result.curve[0].size)
-        and joins_landmarks(result.reports[at].alignment, recording, result.landmarks)
-    }
-  }
-
-  // No accepted round raises the cost, and the last cost is that of what's returned.
-  claim if succeeds { never_rises(result.costs) }
-  claim if succeeds {
-    identical(result.costs.last(), some(result.reports.map(report => report.cost).sum()))
-  }
-
-  claim if succeeds { ended_rightly(result.costs, result.ending, options) }
-
-  // A recording's cost is its weighted squared differences, added up over its alignment.
-  claim if succeeds {
-    every at, recording in recordings {
-      identical(
-        result.reports[at].cost,
-        weighted_squares(
-          result.reports[at].alignment,
-          recording.channels,
-          result.curve,
-          options.weights(recording.channels.size),
-        ).sum(),
-      )
-    }
-  }
-
-  // The excursions have every sample that's outside the band, and none that's inside it.
-  claim if succeeds {
-    every at, report in result.reports {
-      report.tells_of_band(result.band, recordings[at].channels)
-    }
   }
 
   input.check_all(recordings)
   order = Order(recordings)
   channels = choices.for_channels(options, recordings[0].channels.size)
   warping = Warping { weights: weights_of(channels), max_shift: options.max_shift }
-  prove identical(warping.weights, options.weights(recordings[0].channels.size))
-  Start { curve, landmarks, peaks } = Start(recordings, order, warping, options)
+  shape_from(Start(recordings, order, warping, options), recordings, channels, warping, options)
+}
+
+// There's a report for each recording, a row for each channel, and a value for each step.
+spec fn Shape.is_complete(self, recordings: [Recording]) -> Bool {
+  @reports.size == recordings.size > 0
+    and is_grid(@curve, recordings[0].channels.size, @times.size)
+    and @band.has_size(recordings[0].channels.size, @times.size)
+    and every at, report in @reports {
+      report.name == recordings[at].name and report.offsets.size == @times.size
+    }
+}
+
+// Every alignment runs forward, covers every sample and joins corresponding landmarks.
+spec fn Shape.is_aligned(self, recordings: [Recording]) -> Bool {
+  @reports.size == recordings.size and every at, recording in recordings {
+    recording.channels.size > 0
+      and is_path(@reports[at].alignment, recording.channels[0].size, @times.size)
+      and joins_landmarks(@reports[at].alignment, recording, @landmarks)
+  }
+}
+
+// No accepted round raises the cost, and the last cost is that of what's returned: the weighted
+// squared differences, added up over each alignment and then over the recordings.
+spec fn Shape.is_costed(self, recordings: [Recording], options: Options) -> Bool {
+  never_rises(@costs)
+    and ended_rightly(@costs, @ending, options)
+    and identical(@costs.last(), some(@reports.map(report => report.cost).sum()))
+    and @reports.size == recordings.size
+    and every at, report in @reports {
+      channels = recordings[at].channels
+      squares = weighted_squares(report.alignment, channels, @curve, options.weights(channels.size))
+      identical(report.cost, squares.sum())
+    }
+}
+
+// The excursions have every sample that's outside the band, and none that's inside it.
+spec fn Shape.tells_of_band(self, recordings: [Recording]) -> Bool {
+  @reports.size == recordings.size
+    and every at, report in @reports { report.tells_of_band(@band, recordings[at].channels) }
+}
+
+spec fn Report.tells_of_band(self, band: Band, channels: [List<F64>]) -> Bool {
+  misses_none(@excursions, band, channels, @alignment)
+    and are_all_outside(@excursions, band, channels, @alignment)
+}
+
+// Runs the rounds, and compares each recording with the curve that they end at.
+fn shape_from(
+  take start: Start,
+  recordings: [Recording],
+  channels: [ChannelOptions],
+  warping: Warping,
+  options: Options,
+) -> Shape {
+  spec count = (old start).curve.channels.size
+  proved require recordings.size > 0
+    and every recording in recordings { recording.channels.size == count }
+  proved require identical(warping.weights, options.weights(count))
+  claim result.times.size == (old start).curve.length
+  claim result.is_complete(recordings) and result.is_aligned(recordings)
+  claim result.is_costed(recordings, options) and result.tells_of_band(recordings)
+
+  Start { curve, landmarks, peaks } = take start
   tracks = recordings.map(recording => Track(recording, landmarks))
+  prove tracks.size == recordings.size and every at, recording in recordings {
+    identical(tracks[at].series.channels, recording.channels)
+      and joins_landmarks(tracks[at].anchors, recording, landmarks)
+  }
+
   barycenter.Refined { fit, costs, ending } =
     barycenter.refine(tracks, curve, peaks, warping, options)
   band = bands.around(fit, tracks, channels, options)
@@ -196,11 +228,6 @@ fn compare(
       offsets,
     }
   })
-}
-
-spec fn Report.tells_of_band(self, band: Band, channels: [List<F64>]) -> Bool {
-  misses_none(@excursions, band, channels, @alignment)
-    and are_all_outside(@excursions, band, channels, @alignment)
 }
 
 fn weights_of(channels: [ChannelOptions]) -> List<F64> { channels.map(channel => channel.weight) }

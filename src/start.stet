@@ -46,6 +46,15 @@ pub fn Start.new(
     peaks: best.pacing.peaks,
   }
 
+  // The size is settled by now, and retiming keeps it.
+  prove steps >= 2 and has_right_length(steps, recordings, options)
+  prove mean.curve.length == steps and mean.curve.channels.size == recordings[0].channels.size by {
+    prove every trial in trials {
+      trial.fit.curve.length == steps
+        and trial.fit.curve.channels.size == recordings[0].channels.size
+    }
+  }
+
   mean.retimed(best.pacing.pins.map(pin => pin.step), recordings, evidence, loose, options)
 }
 
@@ -80,7 +89,8 @@ fn Start.retimed(
   warping: Warping,
   options: Options,
 ) -> Start {
-  claim if @curve.length >= 2 { result.curve.is_sized_like(@curve) }
+  proved require @curve.length >= 2
+  claim result.curve.is_sized_like(@curve)
 
   tracks = recordings.map(recording => Track(recording, @landmarks))
   fit = Fit(tracks, @curve, warping)
