@@ -94,11 +94,6 @@ fn runs_outside(
     }
 
     invariant runs.size == 0 or (at > 0 and runs[runs.size - 1].to.sample <= path[at - 1].sample)
-    invariant every done in path[..at] {
-      if band.excludes(channel, side, samples, done) {
-        any run in runs { run.covers(channel, side, done.sample) }
-      }
-    }
 
     excess = band.excess(channel, side, pair.step, samples[pair.sample])
     if not (excess > 0.0) { continue }

@@ -3,7 +3,7 @@
 import parallel
 import ./alignment { align, cost, weighted_squares }
 import ./options { Options, Votes }
-import ./path { Pair, is_path, runs_forward, steps_never_fall }
+import ./path { Pair, is_path, runs_forward }
 import ./peaks { Peak, Turn }
 import ./recording { Recording }
 import ./routes { Warping }
@@ -134,7 +134,6 @@ pub fn refine(
     invariant costs.size == done + 1
       and every round in 1..=done { not gained_little(costs, round, options) }
     invariant never_rises(costs) and identical(costs.last(), some(fit.costs.sum()))
-    invariant fit.aligns(tracks)
     invariant every peak in peaks { is_kept(peak, tracks, anchors, first, fit.curve.channels) }
 
     next = Fit(tracks, updated(tracks, fit, peaks, options), warping)

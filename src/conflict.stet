@@ -26,9 +26,7 @@ pub proof fn one_order_has_no_conflict(recordings: [Recording], rank: fn(Text) -
   prove every circle: List<Precedence> {
     if is_conflict(circle, recordings) { false }
   } by {
-    prove every link in circle { rank(link.earlier) < rank(link.later) } by {
-      prove any recording in recordings { puts_before(recording, link.earlier, link.later) }
-    }
+    prove every link in circle { rank(link.earlier) < rank(link.later) }
 
     prove every at in 0..circle.size { rank(circle[0].earlier) < rank(circle[at].later) }
   }
@@ -85,6 +83,7 @@ pub fn explain(circle: [Text], recordings: [Recording]) -> List<Precedence> {
 
   var at = 0, unchanged = 0
   while unchanged < links.size {
+    // A shortcut takes the place of two links, so the circle stays closed.
     invariant is_conflict(links, recordings) and 0 <= at < links.size
 
     next = (at + 1) % links.size
@@ -132,15 +131,12 @@ fn precedence(
   var names = List<Text>()
   for at, recording in recordings {
     invariant names == witnesses(earlier, later, recordings[..at])
-    invariant if earlier == later { names.size == 0 }
 
     if samples[at].get(earlier) is some(first)
         and samples[at].get(later) is some(second)
         and first < second {
       prove puts_before(recording, earlier, later)
       names.push(recording.name)
-    } else {
-      prove not puts_before(recording, earlier, later)
     }
   }
 

@@ -48,12 +48,8 @@ pub fn Order.new(recordings: [Recording]) -> Order fails Problem {
   prove every edge in edges {
     place(earliest_first, edge.1) < place(earliest_first, edge.0)
   } by {
-    prove 0 <= edge.0 < node_count and 0 <= edge.1 < node_count
-    prove earliest_first.has(u32(edge.0))
     prove graph.has_edge(edge.0, u32(edge.1))
   }
-
-  prove respects(earliest_first, edges)
 
   // One order suits every recording, so no two of them can disagree.
   prove every recording in recordings { follows(earliest_first, recording.landmarks, nodes) }

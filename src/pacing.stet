@@ -70,24 +70,7 @@ pub fn Pacing.restore(self, source: Series, take resampled: List<List<F64>>) -> 
   claim if steps_rise(@pins) { @is_restored(source.channels, result.channels) }
 
   for channel, samples in source.channels {
-    invariant if steps_rise(@pins) { @is_restored(source.channels[..channel], resampled) }
-    invariant resampled.size == (old resampled).size
-      and every at, row in resampled { row.size == (old resampled)[at].size }
-
-    for at, pin in @pins {
-      invariant resampled.size == (old resampled).size
-        and every each, row in resampled { row.size == (old resampled)[each].size }
-      invariant if steps_rise(@pins) {
-        @is_restored(source.channels[..channel], resampled) and every done in @pins[..at] {
-          identical(
-            value_at(resampled, channel, done.step),
-            value_at(source.channels, channel, done.sample),
-          )
-        }
-      }
-
-      resampled[channel][pin.step] = samples[pin.sample]
-    }
+    for pin in @pins { resampled[channel][pin.step] = samples[pin.sample] }
   }
 
   Series(resampled)

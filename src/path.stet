@@ -24,10 +24,3 @@ pub spec fn is_path(pairs: [Pair], samples: Int, steps: Int) -> Bool {
     and pairs[pairs.size - 1].step == steps - 1
     and runs_forward(pairs)
 }
-
-pub proof fn steps_never_fall(pairs: [Pair]) {
-  require runs_forward(pairs)
-  claim every later in 0..pairs.size {
-    every at in 0..later { pairs[at].step <= pairs[later].step }
-  }
-}

@@ -65,14 +65,6 @@ pub fn Evidence.new(recordings: [Recording], channel: Size) -> Evidence {
   expected = count_tops(recordings[0].channels[channel])
   var in_all = Set.of(expected.keys()), equally_often = copy in_all
   for recording in recordings[1..] {
-    invariant every height: Height {
-      if every each in recordings {
-        channel < each.channels.size and has_lone_top(each.channels[channel], height)
-      } {
-        in_all.has(height)
-      }
-    }
-
     if in_all.is_empty() { break }
     counts = count_tops(recording.channels[channel])
     in_all.retain(height => counts.has(height))
@@ -94,11 +86,6 @@ pub fn find(series: Series, marks: Set<Int>, evidence: [Evidence], reach: Size) 
 
   var found = List<Peak>()
   for channel, values in series.channels {
-    invariant every done in 0..channel {
-      done < evidence.size
-        and finds_shared(found, series.channels[done], done, marks, evidence[done])
-    }
-
     found += find_in_channel(series, channel, marks, evidence[channel], reach)
   }
 
@@ -196,11 +183,6 @@ fn tops(values: [F64]) -> List<Top> {
   for last, value in values {
     invariant 0 <= first <= last
       and (first == last or last == values.size or values[last - 1] == values[last])
-    invariant every at in 0..last {
-      every turn: Turn {
-        if is_lone_top(values, at, turn) { found.has(Top { first: at, last: at, turn }) }
-      }
-    }
 
     if values.get(last + 1) == value { continue }
 

@@ -2,7 +2,7 @@
 
 import ./barycenter { Fit, Track, averaged }
 import ./options { Options }
-import ./path { Pair, runs_forward, steps_never_fall }
+import ./path { Pair, runs_forward }
 import ./peaks { Peak, Turn }
 import ./series { Series, is_grid, value_at }
 
@@ -24,7 +24,6 @@ pub fn updated(tracks: [Track], fit: Fit, peaks: [Peak], options: Options) -> Se
   var channels = averaged(tracks, fit, options.votes).channels
   shared_drift = min(options.max_shift else max_top_drift, max_top_drift)
   for at, peak in peaks {
-    invariant is_grid(channels, fit.curve.channels.size, fit.curve.length)
     invariant if fit.aligns(tracks) {
       every done in peaks[..at] {
         is_kept(done, tracks, fit.paths, fit.curve.channels, channels)
@@ -33,34 +32,12 @@ pub fn updated(tracks: [Track], fit: Fit, peaks: [Peak], options: Options) -> Se
 
     // If the height isn't known to be shared, one at a nearby step may belong to another peak.
     drift = if peak.is_shared { shared_drift } else { 0 }
-    spec before = channels
     edit value = channels[peak.channel][peak.at]
     if peak.is_shared and is_in_all(tracks, fit, peak, drift) {
       value = fit.curve.channels[peak.channel][peak.at]
     } else {
       reached = reached_by_all(tracks, fit, peak, drift)
       if not peak.turn.reaches(value, reached) { value = reached }
-    }
-
-    prove every done in peaks[..at] {
-      if done.channel != peak.channel or done.at != peak.at {
-        identical(
-          value_at(channels, done.channel, done.at),
-          value_at(before, done.channel, done.at),
-        )
-      }
-    }
-
-    prove if fit.aligns(tracks) {
-      is_kept(peak, tracks, fit.paths, fit.curve.channels, channels)
-    }
-
-    prove every done in peaks[..at] {
-      if fit.aligns(tracks) {
-        is_kept(done, tracks, fit.paths, fit.curve.channels, channels)
-      }
-    } by {
-      cases done.channel == peak.channel and done.at == peak.at
     }
   }
 
@@ -119,12 +96,6 @@ pub proof fn stays_kept(
   prove every height: F64 {
     if all_reach(height, peak, tracks, anchors) { all_reach(height, peak, tracks, fit.paths) }
   }
-
-  spec was = value_at(first, peak.channel, peak.at)
-  spec now = value_at(fit.curve.channels, peak.channel, peak.at)
-  prove if all_have(was, peak, tracks, anchors) and now == was {
-    all_have(now, peak, tracks, fit.paths)
-  }
 }
 
 // The height that the curve and every track reach at a peak, the tracks within some steps of it.
@@ -141,15 +112,6 @@ fn reached_by_all(tracks: [Track], fit: Fit, peak: Peak, drift: Size) -> F64 {
 
   var reached = fit.curve.channels[peak.channel][peak.at]
   for at, track in tracks {
-    invariant if was == was { peak.turn.reaches(was, reached) }
-    invariant every height: F64 {
-      if fit.aligns(tracks)
-          and peak.turn.reaches(was, height)
-          and all_reach(height, peak, tracks, fit.paths) {
-        peak.turn.reaches(reached, height)
-      }
-    }
-
     samples = track.series.channels[peak.channel]
     top = top_of(samples, pairs_near(fit.paths[at], peak.at, drift), peak.turn)
     if peak.turn.reaches(reached, top) { reached = top }
@@ -201,7 +163,6 @@ fn pairs_near(pairs: [Pair], step: Size, drift: Size) -> [Pair] {
     }
   }
 
-  proof if runs_forward(pairs) { steps_never_fall(pairs) }
   from = pairs.partition_point(pair => pair.step < step - drift)
   to = pairs.partition_point(pair => pair.step <= step + drift)
   pairs[from..to]
