@@ -14,6 +14,9 @@
   that it needs, which may widen it or move it from an end or another peak.
 - **Is a peak shared if its samples differ a little?** If it's sharp, it's treated nearly so. A broad one
   isn't, since its highest sample is mostly noise.
+- **Should several unmarked peaks keep their heights when they're crowded into few steps?** They nearly
+  always do, but it isn't promised, and README.md lists it as a limit. Making sure would mean treating
+  shared tops as landmarks that the caller didn't give.
 
 ## Rules that must always hold
 1. An alignment never goes back in time, and leaves out none of my samples and no step of the curve.
@@ -24,6 +27,8 @@
 5. I'm told of every sample that's outside the band, and of none that's inside it.
 6. A peak or dip that my recordings share keeps its height, however sharp it is and however their
    timing varies. README.md gives the limits.
+7. Good input is never refused, and what a failure says about my input is true.
+8. The curve and the band have a row for each channel, each with the steps that I asked for.
 
 ## Other rules
 - A recording needs at least 2 samples, and the same number of channels as the others.

@@ -114,20 +114,55 @@ samples, 50 of 1,000 in three channels, 4 of 5,000, and 4 of 100,000 with 1,000 
 10,000 with no landmarks take 10 seconds and 500 MB.
 
 ## What's proved
-Whenever `average` returns a shape:
-- Each alignment goes from the first sample and step to the last, never goes back, and skips none.
-- It matches each of the recording's landmarks with that landmark's step.
-- No cost in `costs` is higher than the one before. The last is the total of the reports' costs, and
-  each of those is the cost of that report's alignment against the returned curve. The formula for
-  the cost, its weights and the adding up are only tested.
-- No two of the recordings have a pair of landmarks in opposite orders.
+The proofs are about calls that return a shape or fail with a `Problem`. That a call never
+panics or runs forever is only tested.
 
-These are only tested:
-- An alignment is the cheapest one allowed, compared with the textbook algorithm.
-- Landmarks are rejected just when no one order suits every recording, even if it takes three or more
-  to conflict, and the failure names the right recordings.
-- The curve keeps the height of a shared peak or dip, on drawn peaks of many shapes, and has the
-  typical timing.
-- The spread, the band, the excursions and all that's said about timing.
-- Good input is accepted, bad input is refused, and neither causes a panic. That every landmark has a
-  step, and that those steps are in each recording's order, is also checked on every call.
+**What's accepted**
+- `average` fails just when the input is bad or its landmarks conflict. Good input is one or more
+  recordings with different names and the same number of channels, at least one. A recording's channels
+  have one length of 2 or more, and values from -1e90 to 1e90. It marks each landmark at most once, on
+  one of its samples. The options describe every channel or none.
+- Landmarks conflict if they go round in a circle, each before the next in some recording, however
+  many recordings that takes. If one order of the landmarks suits every recording, they're accepted.
+- What a `Problem` says is true. A recording that it names has that flaw. A conflict is a closed
+  circle, and each link names all the recordings that have it that way round, and no others.
+- The circle comes from a library's search, so that it really is one is checked on every call. A false
+  one would panic, and wouldn't be reported as a conflict.
+
+**Every shape**
+- There's a report for each recording, in order. The curve, the spread and the band's edges have a row
+  for each channel. Every row, `times` and each report's `offsets` have the `steps` that you asked for,
+  or else the median length, which is the greater of two middle ones.
+- Each alignment goes from the first sample and step to the last, never goes back, and skips none.
+- It matches each of the recording's landmarks with that landmark's step. That every landmark has a
+  step, and that those steps are in each recording's order, is checked on every call.
+- A report's cost is its squared differences from the returned curve, times your weights, added up over
+  its alignment in each channel. The last of `costs` is the sum of the reports' costs.
+- No cost in `costs` is higher than the one before. The rounds stop at the first that saves no more than
+  `min_gain`, or after `max_rounds`, or at a rejected one, and `ending` says which.
+- Every sample that's above or below the returned band is in an excursion for that channel and side,
+  and every sample of an excursion is outside the band on that side.
+
+**Peaks.** These three stages are proved one by one. That together they keep a shared peak's height is
+only tested, since it also depends on there being room, and on the alignment.
+- A sample that's higher than both of its neighbors, or lower, is found as a shared peak if it's marked
+  and every recording has such a top of just that height.
+- Each top and flank that's pinned gets a step of its own, in order. When a recording is resampled to
+  start the curve, they keep their exact values.
+- Take a peak that the start has kept. A round never takes it below a height that the curve has there,
+  and that every recording reaches among the samples matched with its step. If it's shared, and every
+  recording has a sample of just the curve's height there, it doesn't move at all. Both hold through all
+  the rounds if those samples are landmarks at that step.
+
+**Only tested**
+- An alignment is the cheapest one allowed, compared with the textbook algorithm, and keeps within
+  `max_shift`.
+- The curve is the mean of what's matched with each step, and a round is rejected only if it would
+  raise the cost.
+- The curve keeps the height of a shared peak or dip, and has the typical timing. The drawn recordings
+  have up to five peaks and dips in two channels, and up to eleven landmarks. With several peaks in the
+  fewest steps allowed, they're drawn only with every top marked, because of the limit given above.
+- The spread and where the band's edges are. For an excursion, its `excess`, its steps, its place in the
+  list, and that it's the whole run.
+- All that's said about timing: the values in `times` and `offsets`, `slips` and `relative_duration`.
+- That a conflict leaves out the landmarks which only lie in between, and the wording of a `Problem`.
