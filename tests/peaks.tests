@@ -110,6 +110,11 @@ test "a shift that reaches from each peak to the typical time is enough" {
   expect average(recordings, Options { max_shift: 10 }).curve[0][50] == 10.0
 }
 
+test "that shift is enough for peaks that differ a little, too" {
+  recordings = [single("a", spike(101, 40)), single("b", spike(101, 60).map(value => value + 0.25))]
+  expect average(recordings, Options { max_shift: 10 }).curve[0][50] == 10.125
+}
+
 // Has these features, with rests of these lengths before, between and after them.
 fn laid_out(name: Str, features: [List<F64>], rests: [Size]) -> Recording {
   var samples = List.filled(rests[0], 0.0)
