@@ -2,6 +2,7 @@
 
 import random
 import typicalshape { ChannelOptions, Landmark, Options, Recording, Shape, Steps, Votes, average }
+import ./helpers { highest }
 
 // The samples that every recording has, and which of them is the highest.
 data Feature { samples: List<F64>, top: Size }
@@ -149,4 +150,21 @@ test "a shared peak keeps its height with the least shift that lines it up" (see
   max_shift = Size((farthest - 1e-9).ceil().to_int(0, 80) else panic("a top is at a sample"))
   shape = average(recordings, Options { max_shift, votes: Votes.all[rng.below(2)] })
   expect is_height(case.upright(shape).max(), 10.0)
+}
+
+// A limit that the recordings don't need to pass should cost them nothing.
+test "a noisy peak is as high with the least shift that lines it up as with no limit" (seed: u32) {
+  var rng = random.new(seed)
+  width = 1.0 + 5.0 * rng.float()
+  tops = List.filled_by(2 + rng.below(5), _ => 25 + rng.below(31)).sorted()
+  recordings = List.filled_by(tops.size, number => {
+    samples = List.filled_by(81, at => wave(at - tops[number], width) + 0.002 * rng.normal())
+    Recording { name: "{rng.below(100)} {number}", channels: [samples] }
+  })
+
+  twice_typical = tops[(tops.size - 1) / 2] + tops[tops.size / 2]
+  farthest = tops.map(top => (2 * top - twice_typical).abs().ceil_div(2)).max() else 0
+  free = highest(average(recordings).curve[0])
+  limited = highest(average(recordings, Options { max_shift: Size(farthest) }).curve[0])
+  expect limited.is_near(free, 0.02)
 }
