@@ -75,8 +75,6 @@ pub fn Evidence.new(recordings: [Recording], channel: Size) -> Evidence {
   Evidence { in_all, equally_often, noise: noise_in_bends * bend }
 }
 
-pub fn Evidence.has_shared_peaks(self) -> Bool { not @equally_often.is_empty() }
-
 // Returns the tops that are shared, and those that are sharp: they're the highest within reach, and
 // stand out from the noise at that distance. The marks are where the series has its landmarks.
 pub fn find(series: Series, marks: Set<Int>, evidence: [Evidence], reach: Size) -> List<Peak> {

@@ -35,7 +35,7 @@ pub fn Start.new(
 
   steps = options.steps else median(recordings.map(recording => recording.length()))
   evidence = List.filled_by(recordings[0].channels.size, channel => Evidence(recordings, channel))
-  loose = between_recordings(warping, evidence, steps)
+  loose = between_recordings(warping, steps)
   trials = candidates(recordings, steps)
     .map(at => Trial(recordings[at], recordings, evidence, steps, loose))
   best = trials.min_by(trial => trial.fit.total_cost()) else panic("there's a recording")
@@ -71,12 +71,9 @@ spec fn is_median(middle: Int, values: [Size]) -> Bool {
 
 // Until it's retimed, the curve has one recording's timing. Two peaks that can each be shifted to
 // the typical time may be twice that far from each other.
-fn between_recordings(warping: Warping, evidence: [Evidence], steps: Size) -> Warping {
-  if warping.max_shift is some(shift) and evidence.any(channel => channel.has_shared_peaks()) {
-    return Warping { ..warping, max_shift: 2 * min(shift, steps) }
-  }
-
-  warping
+fn between_recordings(warping: Warping, steps: Size) -> Warping {
+  shift = warping.max_shift else return warping
+  Warping { ..warping, max_shift: 2 * min(shift, steps) }
 }
 
 // The rounds change a curve's values but hardly its timing, which so far is that of one recording.
