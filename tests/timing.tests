@@ -78,6 +78,34 @@ test "noise during a rest doesn't make anyone early or late" {
   expect only_first_is_late(noisy_with_one_late(time => peak(time, 0.4)))
 }
 
+// One peak at the same time in every recording, with a slow ripple of 1% that's different in each.
+fn rippled(number: Int) -> Recording {
+  samples = List.filled_by(101, at => {
+    peak(F64(at) / 100.0, 0.2) + 0.01 * (F64(at * (number + 2)) / 10.0 + F64(number)).sin()
+  })
+
+  single("{number}", samples)
+}
+
+test "nor does noise that's smooth" {
+  reports = average(List.filled_by(5, at => rippled(at))).reports
+  expect reports.all(report => report.slips.is_empty())
+}
+
+test "nor does a blip that one recording has during a rest" {
+  var rng = random.new(each(1..=5))
+  recordings = List.filled_by(7, number => {
+    samples = List.filled_by(151, at => {
+      blip = if number == 0 and 119 <= at <= 121 { 0.8 } else { 0.0 }
+      peak(F64(at) / 150.0, 0.2) + blip + 0.01 * rng.normal()
+    })
+
+    single("{number}", samples)
+  })
+
+  expect average(recordings).reports[1..].all(report => report.slips.is_empty())
+}
+
 test "neither a slow ramp nor a small peak is taken for a rest" {
   expect only_first_is_late(noisy_with_one_late(time => time))
   expect only_first_is_late(noisy_with_one_late(time => peak(time, 0.05) + 0.15 * peak(time, 0.5)))
