@@ -42,14 +42,14 @@
 - A value on the band's edge is inside it, and an offset of exactly the tolerance is on time.
 - A sample that's matched with several steps is outside the band if it's outside at any of them.
 - Typical timing is the median over the recordings. Every recording is on time at both ends.
-- Timing is read at landmarks, and where the curve moves by clearly more than the noise. Across a rest,
-  or a feature that's lost in the noise, offsets change evenly from one reading to the next.
+- Timing is read at landmarks, and where most recordings move by clearly more than their noise. Across
+  a rest, or a feature that's lost in the noise, offsets change evenly from one reading to the next.
 - A round never takes a peak below a height that the curve and every recording reach there, even if
   the mean is lower and would cost less. That goes for either kind of vote. Nor does it raise a shared
   peak, while every recording has a sample of just that height there.
 - Every turn of a lone recording, or of copies, is a shared peak. So with few steps its noise is kept
   and not averaged away.
-- Noise is judged by the median bend from one sample to the next. A recording of under 20 samples is
-  taken to have none.
+- For peaks, noise is judged by the median bend from one sample to the next. A recording of under 20
+  samples is taken to have none.
 - Of equally cheap moves, an alignment takes the one that's closest to even pacing.
 - Nothing is random. The order of the recordings affects only rounding, which may settle a near tie.

@@ -3,27 +3,27 @@
 // Where the curve is at rest, an alignment follows nothing but noise. It wanders, and reading the
 // time there would make most recordings look early or late.
 
-import ./series { Series, median }
+import ./series { Series }
 
-// A move of the curve is put down to noise if it's within this many spreads.
-const noise_in_spreads = 4.0
+// A move of the curve is put down to noise if it's within this many of its standard deviations.
+const noise_in_deviations = 2.75
 
 // Limits on that, as shares of the curve's range. A drift that's too small to see is still a rest,
 // and large differences in height aren't noise.
 const min_noise_share = 0.005
 const max_noise_share = 0.1
 
-// Returns the steps where the curve is clearly moving, in order.
-pub fn moving_steps(curve: Series, spread: [List<F64>], weights: [F64]) -> List<Size> {
+// Returns the steps where the curve is clearly moving, in order. Each channel has a noise level.
+pub fn moving_steps(curve: Series, noise_levels: [F64], weights: [F64]) -> List<Size> {
   // Each channel counts for as much as it does in the alignment.
   scales = weights.map(weight => weight.sqrt())
   var noise = 0.0, range = 0.0
   for channel, scale in scales {
-    noise = max(noise, scale * median(spread[channel]))
+    noise = max(noise, scale * noise_levels[channel])
     range = max(range, scale * curve.range(channel))
   }
 
-  slack = (noise_in_spreads * noise).clamp(min_noise_share * range, max_noise_share * range)
+  slack = (noise_in_deviations * noise).clamp(min_noise_share * range, max_noise_share * range)
   pulls = pulls_on_leash(curve, scales, slack)
 
   // Noise still gives a small tug now and then. So the pulls are gathered until they add up to a

@@ -36,6 +36,14 @@ pub fn Series.range(self, channel: Size) -> F64 {
   high - low
 }
 
+// A channel's value at a time from 0 to 1, which may be between two of its values.
+pub fn Series.at_time(self, channel: Size, time: F64) -> F64 {
+  values = @channels[channel]
+  place = time * F64(@length - 1)
+  before = min(place.floor().to_int() else panic("a time is from 0 to 1"), @length - 2)
+  values[before] + (place - F64(before)) * (values[before + 1] - values[before])
+}
+
 // Of two middle values, this takes the mean.
 pub fn median(values: [F64]) -> F64 {
   (sorted.quantiles(values, [0.5]) else panic("a median is of at least one number"))[0]

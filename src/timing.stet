@@ -2,10 +2,10 @@
 //
 // A time here is a share of a recording's own duration: 0 at its first sample, and 1 at its last.
 
-import ./barycenter { Fit, Track, spread }
+import ./barycenter { Fit, Track }
 import ./path { Pair }
 import ./rests { moving_steps }
-import ./series { median }
+import ./series { Series, median }
 
 pub type Direction = early | late
 
@@ -29,10 +29,9 @@ pub data Timing {
 pub fn Timing.new(tracks: [Track], fit: Fit, weights: [F64], named: [Size] = []) -> Timing {
   claim result.typical.size == fit.curve.length
 
-  moving = moving_steps(fit.curve, spread(tracks, fit, :per_recording), weights) + named
+  moving = steps_above_noise(tracks, fit, weights) + named
   times = List.filled_by(tracks.size, at => times_of_steps(tracks[at], fit.paths[at], moving))
-  typical = List.filled_by(fit.curve.length, step => median(times.map(row => row[step])))
-  Timing { times, typical }
+  Timing { typical: median_by_step(times, fit.curve.length), times }
 }
 
 // How late one of the tracks is at each step. Early is negative.
@@ -62,6 +61,57 @@ pub fn relative_durations(tracks: [Track]) -> List<F64> {
 
 fn direction_of(offset: F64, tolerance: F64) -> Direction? {
   if offset > tolerance { :late } else if offset < -tolerance { :early } else { none }
+}
+
+// Returns the steps where most of the tracks move by more than their noise.
+//
+// An alignment matches noise with noise, so the spread says too little of how much there is. It
+// shows when the tracks are paced evenly between the moves. Each measure of it rules out some
+// moves, and the next is then truer.
+fn steps_above_noise(tracks: [Track], fit: Fit, weights: [F64]) -> List<Size> {
+  common = median_curve(tracks, fit)
+  var moving = moving_steps(common, List.filled(weights.size, 0.0), weights)
+  loop {
+    decreases moving.size
+
+    times = List.filled_by(tracks.size, at => times_of_steps(tracks[at], fit.paths[at], moving))
+    noise = List.filled_by(weights.size, channel => noise_level(tracks, times, common, channel))
+    fewer = moving_steps(common, noise, weights)
+    if fewer.size >= moving.size { return fewer }
+    moving = fewer
+  }
+}
+
+// The median of what the tracks have at each step. Unlike the mean, it leaves out a blip that few
+// of them have, which the others could match anywhere.
+fn median_curve(tracks: [Track], fit: Fit) -> Series {
+  Series(List.filled_by(fit.curve.channels.size, channel => {
+    rows = List.filled_by(tracks.size, at => {
+      samples = tracks[at].series.channels[channel]
+      runs = fit.paths[at].chunks_by(pair => pair.step)
+      runs.map(run => run.sum(pair => samples[pair.sample]) / F64(run.size))
+    })
+
+    median_by_step(rows, fit.curve.length)
+  }))
+}
+
+fn median_by_step(rows: [List<F64>], steps: Size) -> List<F64> {
+  claim result.size == steps
+
+  List.filled_by(steps, step => median(rows.map(row => row[step])))
+}
+
+// The usual standard deviation of the tracks around a curve, taking each at its time for the step.
+fn noise_level(tracks: [Track], times: [List<F64>], curve: Series, channel: Size) -> F64 {
+  var squares = List.filled(curve.length, 0.0)
+  for at, track in tracks {
+    for step, value in curve.channels[channel] {
+      squares[step] += (track.series.at_time(channel, times[at][step]) - value).powi(2)
+    }
+  }
+
+  (median(squares) / F64(max(tracks.size - 1, 1))).sqrt()
 }
 
 // The time is read where the curve is moving, as the middle of the samples that are matched with
