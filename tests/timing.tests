@@ -21,6 +21,17 @@ test "the recording whose peak is off time slips, and the others don't" {
   expect F64(slip.from.sample) < 100.0 * center < F64(slip.to.sample)
 }
 
+// A pulse of five samples, in 41.
+fn pulse(name: Str, start: Size) -> Recording {
+  single(name, List.filled_by(41, at => if start <= at < start + 5 { 1.0 } else { 0.0 }))
+}
+
+test "a sudden change has the typical time, and a late one is as late as it really is" {
+  shape = average([pulse("a", 30), pulse("b", 10), pulse("c", 10), pulse("d", 10)])
+  expect shape.curve == pulse("typical", 10).channels
+  expect shape.reports[0].offsets[10].is_near(0.5, 1e-9)
+}
+
 test "a recording that's slower throughout is longer, but not late" {
   recordings = [single("a", bump(51, 0.5)), single("b", bump(51, 0.5)), single("c", bump(151, 0.5))]
   reports = average(recordings).reports
