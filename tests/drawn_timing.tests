@@ -71,3 +71,40 @@ test "a delay is seldom missed in small features that are well above the noise" 
 
   expect wrong <= 1
 }
+
+// A recording that jumps from one level to the next at these times.
+fn stairs(edit rng: random.Rng, levels: [F64], jumps: [F64], noise_level: F64) -> List<F64> {
+  length = 100 + rng.below(41)
+  List.filled_by(length, at => {
+    levels[jumps.count(jump => jump <= F64(at) / F64(length - 1))] + noise_level * rng.normal()
+  })
+}
+
+test "each jump comes at its typical time, and every offset there is the true one" (seed: u32) {
+  var rng = random.new(seed)
+  count = 1 + rng.below(3)
+  levels = List.filled_by(count + 1, at => F64(at % 2) + 0.3 * rng.float())
+  jumps = List.filled_by(3 + 2 * rng.below(3), _ => {
+    List.filled_by(count, at => (F64(at) + 0.25 + 0.5 * rng.float()) / F64(count))
+  })
+
+  noise_level = [0.0, 0.01][rng.below(2)]
+  recordings = jumps.map(times => {
+    single("{rng.below(100)} {times}", stairs(edit rng, levels, times, noise_level))
+  })
+
+  shape = average(recordings, Options { steps: [none, 60, 300][rng.below(3)] })
+  var step = 0
+  for at in 0..count {
+    halfway = (levels[at] + levels[at + 1]) / 2.0
+    while (shape.curve[0][step] > halfway) == (levels[at] > halfway) { step += 1 }
+
+    // Time is known to a sample or two, and the curve has it to a step or two.
+    typical = jumps.map(times => times[at]).sorted()[jumps.size / 2]
+    expect shape.times[step].is_near(typical, 0.03)
+    expect (F64(step) / F64(shape.times.size - 1)).is_near(typical, 0.05)
+    for number, report in shape.reports {
+      expect report.offsets[step].is_near(jumps[number][at] - typical, 0.03)
+    }
+  }
+}
