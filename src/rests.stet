@@ -13,7 +13,8 @@ const noise_in_deviations = 2.75
 const min_noise_share = 0.005
 const max_noise_share = 0.1
 
-// Returns the steps where the curve is clearly moving, in order. Each channel has a noise level.
+// Returns the steps that the curve clearly moves to from the one before, in order. Each channel has
+// a noise level.
 pub fn moving_steps(curve: Series, noise_levels: [F64], weights: [F64]) -> List<Size> {
   // Each channel counts for as much as it does in the alignment.
   scales = weights.map(weight => weight.sqrt())

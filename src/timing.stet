@@ -29,8 +29,9 @@ pub data Timing {
 pub fn Timing.new(tracks: [Track], fit: Fit, weights: [F64], named: [Size] = []) -> Timing {
   claim result.typical.size == fit.curve.length
 
-  moving = steps_above_noise(tracks, fit, weights) + named
-  times = List.filled_by(tracks.size, at => times_of_steps(tracks[at], fit.paths[at], moving))
+  moving = steps_above_noise(tracks, fit, weights)
+  times =
+    List.filled_by(tracks.size, at => times_of_steps(tracks[at], fit.paths[at], moving, named))
   Timing { typical: median_by_step(times, fit.curve.length), times }
 }
 
@@ -114,12 +115,23 @@ fn noise_level(tracks: [Track], times: [List<F64>], curve: Series, channel: Size
   (median(squares) / F64(max(tracks.size - 1, 1))).sqrt()
 }
 
-// The time is read where the curve is moving, as the middle of the samples that are matched with
-// the step, and at the landmarks and the ends. In between, it passes evenly.
-fn times_of_steps(track: Track, path: [Pair], moving: [Size]) -> List<F64> {
+// The time is read on both sides of each move of the curve, and at the named steps, the landmarks
+// and the ends. In between, it passes evenly.
+fn times_of_steps(track: Track, path: [Pair], moving: [Size], named: [Size] = []) -> List<F64> {
   runs = path.chunks_by(pair => pair.step)
   var readings = List<F64?>.filled(runs.size, none)
-  for step in moving { readings[step] = middle_time(runs[step], track) }
+  for step in named { readings[step] = middle_time(runs[step], track) }
+
+  // A step beside a rest may be matched with any amount of it. So only a step's worth of its
+  // samples count, next to the move, unless there's a move on its other side too.
+  worth = track.series.length.ceil_div(runs.size)
+  for at, step in moving {
+    is_between_moves = moving.get(at - 1) == step - 1
+    before = if is_between_moves { runs[step - 1] } else { runs[step - 1].last_items(worth) }
+    readings[step - 1] = middle_time(before, track)
+    readings[step] = middle_time(runs[step].first_items(worth), track)
+  }
+
   for run in track.anchors.chunks_by(anchor => anchor.step) {
     readings[run[0].step] = middle_time(run, track)
   }
