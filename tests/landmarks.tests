@@ -73,3 +73,28 @@ test "a landmark's step is at its typical time" {
   ]
   expect average(recordings).landmarks["top"] == 50
 }
+
+// Rests until the onset, and then rises and falls.
+fn movement(name: Str, onset: Size) -> Recording {
+  samples = List.filled_by(101, at => F64(min(max(at - onset, 0), 100 - at)) / F64(100 - onset))
+  marked(name, samples, [("onset", onset)])
+}
+
+test "a landmark that one recording has at its very start is at its typical time too" {
+  recordings = [movement("trimmed", 0)] + ["a", "b", "c", "d"].map(name => movement(name, 30))
+  shape = average(recordings, Options { steps: 51 })
+  expect shape.landmarks["onset"] == 15 and shape.reports[0].offsets[15] == -0.3
+}
+
+// Rises, holds, and falls.
+fn lift(name: Str, up: Size, down: Size) -> Recording {
+  samples =
+    List.filled_by(101, at => min(1.0, min(F64(at) / F64(up), F64(100 - at) / F64(100 - down))))
+  marked(name, samples, [("up", up), ("down", down)])
+}
+
+test "so are two landmarks that one recording has on the same sample" {
+  recordings = [lift("no hold", 50, 50)] + ["a", "b", "c", "d"].map(name => lift(name, 20, 80))
+  shape = average(recordings, Options { steps: 51 })
+  expect shape.landmarks.values() == [10, 40]
+}
