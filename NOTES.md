@@ -38,6 +38,8 @@
   test a number first.
 - A recording marks each landmark at most once. Landmarks on one sample conflict with neither order,
   and several may share a step.
+- A landmark's step is at its typical time, even if some recordings have it at an end or on another's
+  sample. A recording that doesn't mark it counts with the time that its alignment gives.
 - A failure describes one problem. If there are several conflicts, the next shows once it's mended.
 - A value on the band's edge is inside it, and an offset of exactly the tolerance is on time.
 - A sample that's matched with several steps is outside the band if it's outside at any of them.

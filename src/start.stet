@@ -8,6 +8,7 @@ import ./peaks { Evidence, Peak }
 import ./recording { Recording, are_usable }
 import ./routes { Warping }
 import ./series { Series }
+import ./ties { Untied, untie }
 import ./timing { Timing }
 import ./update { updated }
 
@@ -46,16 +47,9 @@ pub fn Start.new(
     peaks: best.pacing.peaks,
   }
 
-  // The size is settled by now, and retiming keeps it.
-  prove steps >= 2 and has_right_length(steps, recordings, options)
-  prove mean.curve.length == steps and mean.curve.channels.size == recordings[0].channels.size by {
-    prove every trial in trials {
-      trial.fit.curve.length == steps
-        and trial.fit.curve.channels.size == recordings[0].channels.size
-    }
-  }
-
-  mean.retimed(best.pacing.pins.map(pin => pin.step), recordings, evidence, loose, options)
+  untied = untie(mean.landmarks, steps, recordings)
+  pinned = best.pacing.pins.flat_map(pin => untied.repeats_of(pin.step))
+  mean.lengthened(untied).retimed(steps, pinned, recordings, evidence, loose, options)
 }
 
 // The length is the one that was asked for, or else the median. Of two middle lengths, that's the
@@ -76,18 +70,35 @@ fn between_recordings(warping: Warping, steps: Size) -> Warping {
   Warping { ..warping, max_shift: 2 * min(shift, steps) }
 }
 
+fn Start.lengthened(self, untied: Untied) -> Start {
+  claim result.curve.channels.size == @curve.channels.size
+
+  // Of a top's repeats, it isn't known which has the height that the recordings share.
+  peaks = @peaks.flat_map(peak => {
+    repeats = untied.repeats_of(peak.at)
+    repeats.map(at => Peak { ..peak, at, is_shared: peak.is_shared and repeats.size == 1 })
+  })
+
+  Start {
+    curve: Series(@curve.channels.map(values => untied.origins.map(step => values[step]))),
+    landmarks: untied.landmarks,
+    peaks,
+  }
+}
+
 // The rounds change a curve's values but hardly its timing, which so far is that of one recording.
-// This moves each step to the time when the recordings typically reach it.
+// This moves each step to the time when the recordings typically reach it, and resamples the curve.
 fn Start.retimed(
   self,
+  steps: Size,
   pinned: [Size],
   recordings: [Recording],
   evidence: [Evidence],
   warping: Warping,
   options: Options,
 ) -> Start {
-  proved require @curve.length >= 2
-  claim result.curve.is_sized_like(@curve)
+  proved require steps >= 2
+  claim result.curve.channels.size == @curve.channels.size and result.curve.length == steps
 
   tracks = recordings.map(recording => Track(recording, @landmarks))
   fit = Fit(tracks, @curve, warping)
@@ -97,15 +108,15 @@ fn Start.retimed(
 
   // If the rest beside a marked top got no step, the top may not look like one any more.
   marked_tops = @peaks.filter(peak => peak.is_shared and marks.has(peak.at))
-  pacing = Pacing(mean, times, times.size, marks, evidence, marked_tops)
+  pacing = Pacing(mean, times, steps, marks, evidence, marked_tops)
   sample_counts = if pacing.peaks.is_empty() { none } else { some(samples_by_step(fit)) }
   Start {
     curve: pacing.restore(
       mean,
-      mean.channels.map(values => at_even_times(values, pacing.times, sample_counts)),
+      mean.channels.map(values => at_even_times(values, pacing.times, steps, sample_counts)),
     ),
     landmarks: Map.of_pairs(
-      @landmarks.map((name, step) => (name, step_at(pacing.times[step], times.size)))
+      @landmarks.map((name, step) => (name, step_at(pacing.times[step], steps)))
     ),
     peaks: pacing.peaks,
   }
@@ -115,16 +126,16 @@ fn Start.retimed(
 // would leave kinks, which the rounds don't smooth out. But a long ramp beside a peak draws its
 // samples away from its top. So a curve with peaks also gives how many samples each step has, and a
 // long gap is then filled with the rest that's next to it, or else with the nearest value.
-fn at_even_times(values: [F64], times: [F64], sample_counts: List<Int>?) -> List<F64> {
-  claim result.size == max(times.size, 2)
+fn at_even_times(values: [F64], times: [F64], steps: Size, sample_counts: List<Int>?) -> List<F64> {
+  claim result.size == max(steps, 2)
 
   var even: List<F64> = [values[0]], next = 1
-  for step in 1..times.size - 1 {
-    time = F64(step) / F64(times.size - 1)
+  for step in 1..steps - 1 {
+    time = F64(step) / F64(steps - 1)
     while times[next] < time { next += 1 }
     gap = times[next] - times[next - 1]
     share = (times[next] - time) / gap
-    if gap * F64(times.size - 1) > max_ramp_steps and sample_counts is some(counts) {
+    if gap * F64(steps - 1) > max_ramp_steps and sample_counts is some(counts) {
       nearest = if share > 0.5 { next - 1 } else { next }
       even.push(values[resting_step(counts, next) else nearest])
     } else {
