@@ -1,7 +1,7 @@
 // A few odd recordings don't decide the curve's shape.
 
 import random
-import typicalshape { Landmark, average }
+import typicalshape { Landmark, Options, average }
 import ./helpers { highest, single }
 
 fn wave(time: F64, center: F64, width: F64) -> F64 { (-((time - center) / width).powi(2)).exp() }
@@ -35,4 +35,25 @@ test "a landmark that only an upside-down recording has doesn't cost the curve a
 
   recordings[12].landmarks.push(Landmark { name: "fault", sample: 5 })
   expect is_heartbeat(average(recordings).curve[0])
+}
+
+// What sets the odd recordings apart, besides their values.
+type Sign = more_landmarks | first_names | nearest_length
+
+test "the curve has the features that nearly all have, whatever sets the others apart" (seed: u32) {
+  var rng = random.new(seed)
+  sign = Sign.all[rng.below(3)]
+  odd_count = if sign == :more_landmarks { 1 + rng.below(2) } else { 8 }
+  scale = [-1.0, 0.0][rng.below(2)]
+  var recordings = List.filled_by(9 * odd_count, at => single("beat {at}", heartbeat(edit rng, 80)))
+  for at in 0..odd_count {
+    name = if sign == :first_names { "artifact {at}" } else { "odd {at}" }
+    var odd =
+      single(name, heartbeat(edit rng, if sign == :nearest_length { 70 } else { 80 }, scale))
+    if sign == :more_landmarks { odd.landmarks.push(Landmark { name: "fault", sample: 5 }) }
+    recordings.push(odd)
+  }
+
+  options = Options { steps: if sign == :nearest_length { 70 } else { 80 } }
+  expect is_heartbeat(average(recordings, options).curve[0])
 }
