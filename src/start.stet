@@ -38,12 +38,12 @@ pub fn Start.new(
   evidence = List.filled_by(recordings[0].channels.size, channel => Evidence(recordings, channel))
   loose = between_recordings(warping, steps)
   trials = candidates(recordings, steps)
-    .map(at => Trial(recordings[at], recordings, evidence, steps, loose))
+    .map(at => Trial(recordings[at], recordings, order, evidence, steps, loose))
   best = trials.min_by(trial => trial.fit.total_cost()) else panic("there's a recording")
-  tracks = recordings.map(recording => partly_anchored(recording, best.landmarks))
+  tracks = recordings.map(recording => Track(recording, best.landmarks))
   mean = Start {
     curve: updated(tracks, best.fit, best.pacing.peaks, options),
-    landmarks: order.arrange(landmark_steps(recordings, best)),
+    landmarks: best.landmarks,
     peaks: best.pacing.peaks,
   }
 
@@ -166,12 +166,13 @@ fn step_at(time: F64, steps: Size) -> Size {
   (time * F64(steps - 1)).round().to_int(0, steps - 1) else panic("a time is from 0 to 1")
 }
 
-// How all the recordings fit one of them, and where that one has its landmarks and its peaks.
+// How all the recordings fit one of them, and where that puts the landmarks and the peaks.
 data Trial { fit: Fit, landmarks: Map<Text, Size>, pacing: Pacing }
 
 fn Trial.new(
   candidate: Recording,
   recordings: [Recording],
+  order: Order,
   evidence: [Evidence],
   steps: Size,
   warping: Warping,
@@ -185,15 +186,22 @@ fn Trial.new(
   times = List.filled_by(series.length, sample => F64(sample) / F64(series.length - 1))
   marks = Set.of(candidate.landmarks.map(landmark => landmark.sample))
   pacing = Pacing(series, times, steps, marks, evidence)
-  landmarks = Map.of(candidate.landmarks, landmark => {
+  own = Map.of(candidate.landmarks, landmark => {
     (landmark.name, step_at(pacing.times[landmark.sample], steps))
   })
 
-  var track = Track(candidate, landmarks)
+  var track = Track(candidate, own)
   track.anchors = (track.anchors + pacing.pins).sorted_by(anchor => (anchor.sample, anchor.step))
   curve = pacing.restore(series, stretched(track, steps).channels)
-  tracks = recordings.map(recording => partly_anchored(recording, landmarks))
-  Trial { fit: Fit(tracks, curve, warping), landmarks, pacing }
+  var fit = Fit(recordings.map(recording => partly_anchored(recording, own)), curve, warping)
+  landmarks = order.arrange(landmark_steps(recordings, fit, own))
+
+  // Otherwise a candidate with fewer landmarks would win just by holding the others to less.
+  if landmarks.size > own.size {
+    fit = Fit(recordings.map(recording => Track(recording, landmarks)), curve, warping)
+  }
+
+  Trial { fit, landmarks, pacing }
 }
 
 // Leaves out the landmarks that have no step yet.
@@ -202,25 +210,29 @@ fn partly_anchored(recording: Recording, steps: Map<Text, Size>) -> Track {
   Track(Recording { ..recording, landmarks }, steps)
 }
 
-// Returns the positions of the recordings to try. One with fewer landmarks isn't tried, since it
-// would win just by holding the others to less. Names settle ties, so the list's order doesn't.
+// Returns the positions of the recordings to try. Those with many landmarks and about the right
+// length make the best starts, but the very first few may be just the odd ones. So they're taken
+// evenly from the better half. Names settle ties, so the list's order doesn't.
 fn candidates(recordings: [Recording], steps: Size) -> List<Int> {
-  most = recordings.map(recording => recording.landmarks.size).max()
-  var found = List.filled_by(recordings.size, at => at)
-  found.retain(at => recordings[at].landmarks.size == most)
-  found.sort_by(at => ((recordings[at].length() - steps).abs(), recordings[at].name[..]))
-  found.truncate(candidate_count)
-  found
+  var ranked = List.filled_by(recordings.size, at => at)
+  ranked.sort_by(at => {
+    recording = recordings[at]
+    (-recording.landmarks.size, (recording.length() - steps).abs(), recordings[at].name[..])
+  })
+
+  count = min(candidate_count, ranked.size)
+  pool = max(count, ranked.size / 2)
+  List.filled_by(count, at => ranked[at * pool / count])
 }
 
 // A landmark that the trial's own recording doesn't mark goes where the others' marks were aligned.
-fn landmark_steps(recordings: [Recording], trial: Trial) -> Map<Text, Size> {
+fn landmark_steps(recordings: [Recording], fit: Fit, own: Map<Text, Size>) -> Map<Text, Size> {
   var found = Map<Text, List<Size>>()
   for at, recording in recordings {
-    runs = trial.fit.paths[at].chunks_by(pair => pair.sample)
+    runs = fit.paths[at].chunks_by(pair => pair.sample)
     for landmark in recording.landmarks {
       aligned = median(runs[landmark.sample].map(pair => pair.step))
-      found.get_or_insert(landmark.name, []).push(trial.landmarks.get(landmark.name) else aligned)
+      found.get_or_insert(landmark.name, []).push(own.get(landmark.name) else aligned)
     }
   }
 
