@@ -40,3 +40,21 @@ test "a landmark that all mark is at its typical time, whoever skips a rest" (se
     expect F64(shape.landmarks[landmark.name]).is_near(typical * last_step, 5.5)
   }
 }
+
+// Has no two values alike, so that rounding has no ties to settle. Its landmarks often share a
+// sample or are at an end.
+fn with_tied_landmarks(edit rng: random.Rng, name: Str) -> Recording {
+  length = 20 + rng.below(21)
+  samples = List.filled_by(5, _ => [0, length / 2, length - 1, rng.below(length)][rng.below(4)])
+  in_order = samples.sorted()
+  var landmarks = List.filled_by(5, at => Landmark { name: "{at}", sample: in_order[at] })
+  landmarks.retain(_ => rng.chance(0.6))
+  Recording { name, channels: [List.filled_by(length, _ => rng.float())], landmarks }
+}
+
+test "the order of the recordings and of their landmarks doesn't move a landmark" (seed: u32) {
+  var rng = random.new(each(2248917280, seed))
+  recordings = List.filled_by(2 + rng.below(5), at => with_tied_landmarks(edit rng, "{at}"))
+  turned = recordings.reversed().map(it => Recording { ..it, landmarks: it.landmarks.reversed() })
+  expect average(recordings).landmarks == average(turned).landmarks
+}
