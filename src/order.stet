@@ -134,14 +134,19 @@ spec fn follows(order: [u32], landmarks: [Landmark], nodes: Map<Text, Int>) -> B
 
 // Takes a step for each landmark, and puts off any that would come before an earlier landmark. That
 // can happen when the steps were estimated from different recordings. The result is in order of
-// time.
+// time. On one step, it's by how many have to come first and then by name, and not as they're
+// listed.
 pub fn Order.arrange(self, wanted: Map<Text, Size>) -> Map<Text, Size> {
-  var steps = @names.map(name => wanted[name])
+  var steps = @names.map(name => wanted[name]), depths = List.filled(@graph.node_count, 0)
   steps.grow_to(@graph.node_count, 0)
   for node in @earliest_first {
-    for earlier in @graph.successors(node) { steps[node] = max(steps[node], steps[earlier]) }
+    for earlier in @graph.successors(node) {
+      steps[node] = max(steps[node], steps[earlier])
+      depths[node] = max(depths[node], depths[earlier] + 1)
+    }
   }
 
-  landmarks = @earliest_first.filter(node => node < @names.size).sorted_by(node => steps[node])
+  var landmarks = List.filled_by(@names.size, node => node)
+  landmarks.sort_by(node => (steps[node], depths[node], @names[node][..]))
   Map.of(landmarks, node => (@names[node], steps[node]))
 }
