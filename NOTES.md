@@ -17,6 +17,17 @@
 - **Should several unmarked peaks keep their heights when they're crowded into few steps?** They nearly
   always do, but it isn't promised, and README.md lists it as a limit. Making sure would mean treating
   shared tops as landmarks that the caller didn't give.
+- **Should a recording count toward the band that it's judged by?** It does, so there's one band for all.
+  But then, of five or fewer, one that's twice as high as the rest can have no excursion. The other way
+  is to judge each by the spread of the others, or to use a median spread.
+- **Should differences in level or height be taken out before aligning?** They aren't, so the cost is in
+  the caller's units. But they then pass for timing: eight baselines from 0 to 0.14 average to 0.12, and
+  peaks that differ only in height get slips. The other way is an option to level or scale each recording
+  for the alignment, or a default `max_shift`.
+- **With few steps, does the curve keep a peak's width or lower the cost?** It lowers the cost, which
+  widens the peak. The other way is to average at full length and resample at the end.
+- **Is it worse to report a false slip, or to miss one in a faint feature?** A false one. So a feature of
+  under about 8 times the noise isn't timed.
 
 ## Rules that must always hold
 1. An alignment never goes back in time, and leaves out none of my samples and no step of the curve.

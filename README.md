@@ -102,8 +102,15 @@ A wide one shares its top step with its flanks, so the spread there may not be 0
 
 ## What to expect
 - The rounds find a good curve, which may not be the best possible.
-- Time warping can pass off some of a difference in height as one in timing. Landmarks, `max_shift`,
-  or giving the weight to a steadier channel all limit that.
+- Time warping can pass off some of a difference in height as one in timing. A low, broad peak may be
+  reported as late going up and early coming down. If the recordings rest at different levels, the
+  curve may rest near the highest or the lowest, with too thin a band. Take out each recording's
+  baseline first. Landmarks, `max_shift`, or giving the weight to a steadier channel all limit it too.
+- A feature of under about 8 times the noise isn't timed unless you mark it. A slow drift in a rest can
+  now and then be taken for a feature, and give a false slip. A slip that starts or ends in a rest has
+  only a rough sample there.
+- With few steps, the rounds take some from the rests and give them to the slopes. A peak that's 3 or 4
+  steps wide at half its height can come out over half as wide again. At 15 steps it keeps its width.
 - Each recording counts toward the spread that it's judged by. With five or fewer, even an odd one
   seldom leaves a band of 2 spreads, so set `band_width: 0.0` and a `min_tolerance` of your own.
 - An alignment takes time, and a byte of memory, for every pair of a sample and a step, and one runs
@@ -135,7 +142,8 @@ panics or runs forever is only tested.
   or else the median length, which is the greater of two middle ones.
 - Each alignment goes from the first sample and step to the last, never goes back, and skips none.
 - It matches each of the recording's landmarks with that landmark's step. That every landmark has a
-  step, and that those steps are in each recording's order, is checked on every call.
+  step, and that those steps are in each recording's order, is checked on every call. Which step it is
+  isn't proved.
 - A report's cost is its squared differences from the returned curve, times your weights, added up over
   its alignment in each channel. The last of `costs` is the sum of the reports' costs.
 - No cost in `costs` is higher than the one before. The rounds stop at the first that saves no more than
@@ -145,8 +153,9 @@ panics or runs forever is only tested.
 
 **Peaks.** These three stages are proved one by one. That together they keep a shared peak's height is
 only tested, since it also depends on there being room, and on the alignment.
-- A sample that's higher than both of its neighbors, or lower, is found as a shared peak if it's marked
-  and every recording has such a top of just that height.
+- The curve starts from one of the recordings. A sample of it that's higher than both of its neighbors,
+  or lower, is found as a shared peak if that recording marks it, and every recording has such a top of
+  just that height.
 - Each top and flank that's pinned gets a step of its own, in order. When a recording is resampled to
   start the curve, they keep their exact values.
 - Take a peak that the start has kept. A round never takes it below a height that the curve has there,
@@ -157,12 +166,15 @@ only tested, since it also depends on there being room, and on the alignment.
 **Only tested**
 - An alignment is the cheapest one allowed, compared with the textbook algorithm, and keeps within
   `max_shift`.
-- The curve is the mean of what's matched with each step, and a round is rejected only if it would
-  raise the cost.
+- A round moves the curve to the mean of what's matched with each step, and is rejected only if it would
+  raise the cost. The recordings are then aligned again, so the returned curve is only near the mean of
+  the returned alignments.
+- A few odd recordings don't cost the curve a feature that nine in ten have.
 - The curve keeps the height of a shared peak or dip, and has the typical timing. The drawn recordings
   have up to five peaks and dips in two channels, and up to eleven landmarks. With several peaks in the
   fewest steps allowed, they're drawn only with every top marked, because of the limit given above.
 - The spread and where the band's edges are. For an excursion, its `excess`, its steps, its place in the
   list, and that it's the whole run.
-- All that's said about timing: the values in `times` and `offsets`, `slips` and `relative_duration`.
+- All that's said about timing: that a landmark's step is at its typical time, the values in `times` and
+  `offsets`, `slips` and `relative_duration`.
 - That a conflict leaves out the landmarks which only lie in between, and the wording of a `Problem`.
