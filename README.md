@@ -70,6 +70,7 @@ It fails with a `Problem` that names any recording at fault, as in:
 | `alignment`, `cost` | Which samples are matched with which steps, and their weighted squared differences |
 | `offsets[step]`, `slips` | How late it is at each step (negative for early), and the runs that are past the tolerance |
 | `relative_duration` | Its duration over the median. Being slower throughout shows here, and isn't a slip |
+| `relative_sizes[channel]` | Its range as recorded, highest less lowest, over the mean of all the ranges. It's 1 if all are flat |
 | `excursions` | The runs of samples that are above or below the band |
 
 ## Peak heights

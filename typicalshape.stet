@@ -7,6 +7,7 @@ import ./src/alignment { weighted_squares }
 import ./src/band as bands { are_all_outside, misses_none }
 import ./src/barycenter { Fit, Track, ended_rightly, joins_landmarks, never_rises }
 import ./src/conflict { all_follow, has_conflict, is_conflict, one_order_has_no_conflict }
+import ./src/extent { relative_sizes }
 import ./src/options as choices
 import ./src/order { Order, agree_on_order }
 import ./src/path { is_path, runs_forward }
@@ -62,6 +63,8 @@ pub data Report {
   excursions: List<Excursion>,
   // Its duration divided by the median duration. Being slower throughout doesn't make it late.
   relative_duration: F64,
+  // For each channel, its range as recorded divided by the mean range. It's 1 if all are flat.
+  relative_sizes: List<F64>,
   // How much later than is typical it reaches each step, as a share of its own duration.
   offsets: List<F64>,
   // Where it's early or late by more than the tolerance, in order of time.
@@ -216,6 +219,7 @@ fn compare(
   }
 
   durations = timings.relative_durations(tracks)
+  sizes = relative_sizes(recordings)
   List.filled_by(recordings.size, at => {
     offsets = timing.offsets(at)
     Report {
@@ -224,6 +228,7 @@ fn compare(
       cost: fit.costs[at],
       excursions: bands.excursions(band, tracks[at].series, fit.paths[at]),
       relative_duration: durations[at],
+      relative_sizes: sizes[at],
       slips: timings.slips(offsets, fit.paths[at], options.timing_tolerance),
       offsets,
     }

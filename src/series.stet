@@ -1,4 +1,5 @@
 import sorted
+import ./extent { Extent }
 
 // Values over time, in one or more channels. Both a recording's samples and a curve are a Series.
 pub type Series { pub readonly channels: List<List<F64>>, pub readonly length: Size }
@@ -30,11 +31,7 @@ pub spec fn Series.is_sized_like(self, other: Series) -> Bool {
 }
 
 // The distance from a channel's lowest value to its highest.
-pub fn Series.range(self, channel: Size) -> F64 {
-  var low = F64.infinity(), high = -F64.infinity()
-  for value in @channels[channel] { (low, high) = (min(low, value), max(high, value)) }
-  high - low
-}
+pub fn Series.range(self, channel: Size) -> F64 { Extent(@channels[channel]).range() }
 
 // A channel's value at a time from 0 to 1, which may be between two of its values.
 pub fn Series.at_time(self, channel: Size, time: F64) -> F64 {

@@ -17,3 +17,11 @@ pub fn bump(length: Size, center: F64, height: F64 = 1.0) -> List<F64> {
 }
 
 pub fn highest(values: [F64]) -> F64 { values.max() else panic("there are no values") }
+
+pub fn lowest(values: [F64]) -> F64 { values.min() else panic("there are no values") }
+
+// Whether two lists are the same, up to rounding.
+pub fn are_near(found: [F64], expected: [F64], tolerance: F64 = 1e-9) -> Bool {
+  found.size == expected.size
+    and List.filled_by(found.size, at => found[at] - expected[at]).all(it => it.abs() <= tolerance)
+}

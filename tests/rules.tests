@@ -4,7 +4,7 @@ import random
 import typicalshape {
   ChannelOptions, Direction, Landmark, Options, Pair, Recording, Report, Shape, Side, average,
 }
-import ./helpers { highest, single }
+import ./helpers { are_near, highest, lowest, single }
 
 // Has flat stretches, ties, noise, and landmarks that are missing, shared or at an end.
 fn random_recording(edit rng: random.Rng, name: Str, channel_count: Size, scale: F64) -> Recording {
@@ -214,6 +214,20 @@ test "time runs forward, and a step is in a slip just when it's off time" (seed:
       expect found.map(slip => slip.direction) == expected
       expect found.all(slip => offset.abs() <= slip.amount <= 1.0)
     }
+  }
+}
+
+test "a relative size is the recording's range over the mean range" (seed: u32) {
+  var rng = random.new(seed)
+  (recordings, options) = random_case(edit rng)
+  ranges = recordings.map(it => it.channels.map(samples => highest(samples) - lowest(samples)))
+  for at, report in average(recordings, options).reports {
+    expected = List.filled_by(ranges[at].size, channel => {
+      mean = ranges.sum(row => row[channel]) / F64(ranges.size)
+      if mean == 0.0 { 1.0 } else { ranges[at][channel] / mean }
+    })
+
+    expect are_near(report.relative_sizes, expected)
   }
 }
 
