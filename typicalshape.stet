@@ -7,6 +7,7 @@ import ./src/alignment { weighted_squares }
 import ./src/band as bands { are_all_outside, misses_none }
 import ./src/barycenter { Fit, Track, ended_rightly, joins_landmarks, never_rises }
 import ./src/conflict { all_follow, has_conflict, is_conflict, one_order_has_no_conflict }
+import ./src/evening { evened }
 import ./src/extent { relative_sizes }
 import ./src/options as choices
 import ./src/order { Order, agree_on_order }
@@ -57,7 +58,8 @@ pub data Report {
   name: Text,
   // Which samples are matched with which steps, from first to last.
   alignment: List<Pair>,
-  // The weighted squared differences from the curve, added up over the alignment.
+  // The weighted squared differences from the curve, added up over the alignment. In a channel
+  // that's evened out, they're those of the evened samples.
   cost: F64,
   // Where it's outside the band, by channel and then in order of time.
   excursions: List<Excursion>,
@@ -115,7 +117,9 @@ pub fn average(recordings: [Recording], options: Options = Options {}) -> Shape 
   order = Order(recordings)
   channels = choices.for_channels(options, recordings[0].channels.size)
   warping = Warping { weights: weights_of(channels), max_shift: options.max_shift }
-  shape_from(Start(recordings, order, warping, options), recordings, channels, warping, options)
+  aligned = evened(recordings, channels)
+  start = Start(aligned, order, warping, options)
+  shape_from(start, recordings, aligned, channels, warping, options)
 }
 
 // There's a report for each recording, a row for each channel, and a value for each step.
@@ -162,10 +166,12 @@ spec fn Report.tells_of_band(self, band: Band, channels: [List<F64>]) -> Bool {
     and are_all_outside(@excursions, band, channels, @alignment)
 }
 
-// Runs the rounds, and compares each recording with the curve that they end at.
+// Runs the rounds, and compares each recording with the curve that they end at. The band is about
+// the recordings as they were given, and all else is about the samples that are aligned.
 fn shape_from(
   take start: Start,
   recordings: [Recording],
+  aligned: [Recording],
   channels: [ChannelOptions],
   warping: Warping,
   options: Options,
@@ -179,7 +185,7 @@ fn shape_from(
   claim result.is_costed(recordings, options) and result.tells_of_band(recordings)
 
   Start { curve, landmarks, peaks } = take start
-  tracks = recordings.map(recording => Track(recording, landmarks))
+  tracks = aligned.map(recording => Track(recording, landmarks))
   prove tracks.size == recordings.size and every at, recording in recordings {
     identical(tracks[at].series.channels, recording.channels)
       and joins_landmarks(tracks[at].anchors, recording, landmarks)
@@ -187,9 +193,10 @@ fn shape_from(
 
   barycenter.Refined { fit, costs, ending } =
     barycenter.refine(tracks, curve, peaks, warping, options)
-  band = bands.around(fit, tracks, channels, options)
+  recorded = recordings.map(recording => Track(recording, landmarks))
+  band = bands.around(fit, recorded, channels, options)
   timing = Timing(tracks, fit, warping.weights)
-  reports = compare(recordings, tracks, fit, band, timing, options)
+  reports = compare(recordings, recorded, fit, band, timing, options)
   Shape {
     curve: fit.curve.channels,
     band,

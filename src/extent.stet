@@ -13,6 +13,15 @@ pub fn Extent.new(samples: [F64]) -> Extent {
 
 pub fn Extent.range(self) -> F64 { @high - @low }
 
+pub fn Extent.is_flat(self) -> Bool { @low == @high }
+
+// How far up a value is, from 0 at the lowest to 1 at the highest. Stretching goes by way of this,
+// since the ratio of two ranges could overflow.
+pub fn Extent.share_of(self, value: F64) -> F64 { (value - @low) / @range() }
+
+// The value that's a share of the way up.
+pub fn Extent.at(self, share: F64) -> F64 { @low + share * @range() }
+
 // Each recording's range over the mean range, by recording and then by channel.
 pub fn relative_sizes(recordings: [Recording]) -> List<List<F64>> {
   ranges = recordings.map(recording => recording.channels.map(samples => Extent(samples).range()))

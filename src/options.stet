@@ -21,6 +21,9 @@ pub data ChannelOptions {
   // The band reaches at least this far to each side of the curve, in the channel's units. With
   // none, that's 5% of the curve's range.
   min_tolerance: Amount? = none,
+  // Whether to give the recordings the same level and size before they're aligned and averaged. The
+  // band and the excursions are still about the samples as recorded.
+  even_out: Bool = false,
 }
 
 pub data Options {

@@ -1,4 +1,4 @@
-import typicalshape { Landmark, Recording }
+import typicalshape { ChannelOptions, Landmark, Options, Recording }
 
 pub fn single(name: Str, samples: List<F64>) -> Recording {
   Recording { name, channels: [samples] }
@@ -24,4 +24,9 @@ pub fn lowest(values: [F64]) -> F64 { values.min() else panic("there are no valu
 pub fn are_near(found: [F64], expected: [F64], tolerance: F64 = 1e-9) -> Bool {
   found.size == expected.size
     and List.filled_by(found.size, at => found[at] - expected[at]).all(it => it.abs() <= tolerance)
+}
+
+// Evens out every channel.
+pub fn evening(channel_count: Size = 1) -> Options {
+  Options { channels: List.filled(channel_count, ChannelOptions { even_out: true }) }
 }

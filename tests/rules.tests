@@ -27,6 +27,7 @@ fn random_case(edit rng: random.Rng) -> (List<Recording>, Options) {
   channel_count = 1 + rng.below(3)
   scale = [1.0, 1.0, -1e-30, 1e89][rng.below(4)]
   count = 1 + rng.below(10)
+  share_evened = [0.0, 0.0, 0.5, 1.0][rng.below(4)]
   recordings = List.filled_by(count, at => random_recording(edit rng, "{at}", channel_count, scale))
   options = Options {
     steps: if rng.chance(0.5) { typicalshape.Steps(2 + rng.below(30)) } else { none },
@@ -37,6 +38,7 @@ fn random_case(edit rng: random.Rng) -> (List<Recording>, Options) {
       } else {
         none
       },
+      even_out: rng.chance(share_evened),
     }),
     max_shift: if rng.chance(0.3) { Size(rng.below(4)) } else { none },
     votes: if rng.chance(0.5) { :per_recording } else { :per_sample },
@@ -53,6 +55,26 @@ fn is_close(a: F64, b: F64) -> Bool { (a - b).abs() <= 1e-9 * a.abs() }
 fn difference(recording: Recording, shape: Shape, channel: Int, pair: Pair) -> F64 {
   recording.channels[channel][pair.sample] - shape.curve[channel][pair.step]
 }
+
+// The recordings as they're to be aligned, straight from the rule for evening out.
+fn as_aligned(recordings: [Recording], options: Options) -> List<Recording> {
+  recordings.map(recording => {
+    channels = List.filled_by(recording.channels.size, channel => {
+      samples = recording.channels[channel]
+      if not options.channels[channel].even_out or is_flat(samples) { return samples }
+
+      counted = recordings.map(it => it.channels[channel]).filter(it => not is_flat(it))
+      low = counted.sum(it => lowest(it)) / F64(counted.size)
+      high = counted.sum(it => highest(it)) / F64(counted.size)
+      factor = (high - low) / (highest(samples) - lowest(samples))
+      samples.map(value => low + factor * (value - lowest(samples)))
+    })
+
+    Recording { ..recording, channels }
+  })
+}
+
+fn is_flat(samples: [F64]) -> Bool { samples.all(value => value == samples[0]) }
 
 test "every alignment runs forward, covers everything and joins its landmarks" (seed: u32) {
   var rng = random.new(seed)
@@ -99,16 +121,23 @@ test "the costs never rise, and end at the cost of what's returned" (seed: u32) 
   var rng = random.new(seed)
   (recordings, options) = random_case(edit rng)
   shape = average(recordings, options)
-  var total = 0.0
-  for at, recording in recordings {
+  var total = 0.0, rounding = 0.0
+  for at, recording in as_aligned(recordings, options) {
     for pair in shape.reports[at].alignment {
       for channel, settings in options.channels {
         total += settings.weight * difference(recording, shape, channel, pair).powi(2)
+
+        // Evening rounds, so a cost of 0 may be worked out here as a trace above it.
+        if settings.even_out {
+          rounding += (1e-12 * shape.curve[channel][pair.step]).powi(2)
+        }
       }
     }
   }
 
-  expect shape.costs.reversed().is_sorted() and is_close(shape.costs[shape.costs.size - 1], total)
+  last = shape.costs[shape.costs.size - 1]
+  expect shape.costs.reversed().is_sorted()
+  expect is_close(last, total) or (last - total).abs() <= rounding
   expect shape.costs.size <= options.max_rounds + 1
 }
 
@@ -242,11 +271,15 @@ test "copies of any recording average to it, and none of them is reported" (seed
 
 test "any floats are either refused or give finite results" (first: List<F64>, second: List<F64>) {
   is_usable = first.size >= 2 and second.size >= 2 and (first + second).all(x => -1e90 <= x <= 1e90)
-  shape = average([single("a", first), single("b", second)]) catch _ {
+  options = Options { channels: [ChannelOptions { even_out: each(false, true) }] }
+  shape = average([single("a", first), single("b", second)], options) catch _ {
     expect not is_usable
     return
   }
 
   numbers = shape.curve[0] + shape.band.low[0] + shape.band.high[0] + shape.costs + shape.times
   expect is_usable and numbers.all(x => x.is_finite())
+  expect shape.reports.all(
+    report => (report.relative_sizes + report.offsets).all(x => x.is_finite())
+  )
 }
