@@ -25,6 +25,8 @@ None.
   recording is left as it is there, and counts toward neither mean.
 - The alignments, the curve, the costs and all timing use the evened samples. The spread, the band and
   the excursions use the samples as recorded, over the same alignments.
+- Evened samples that differ only by rounding count as equal. That's up to 1e-13 of a recording's
+  largest magnitude, and never over a millionth of its range.
 - A relative size is a recording's range as recorded, over the mean of all the recordings' ranges, flat
   ones included. If all are flat in that channel, it's 1.
 - A recording needs at least 2 samples, and the same number of channels as the others.

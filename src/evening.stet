@@ -4,6 +4,14 @@ import ./extent { Extent }
 import ./options { ChannelOptions }
 import ./recording { Recording }
 
+// How far rounding may have moved a sample, as a share of the recording's largest magnitude. It
+// leaves room for the caller's own arithmetic.
+const rounding_share = 1e-13
+
+// No more than this share of a range is put down to rounding, so that a recording which is nearly
+// flat keeps its own shape.
+const max_blur = 1e-6
+
 // Returns the recordings to align. In the channels that ask for it, all but the flat ones reach
 // from the mean of their lowest samples to the mean of their highest.
 pub fn evened(recordings: [Recording], channels: [ChannelOptions]) -> List<Recording> {
@@ -11,19 +19,67 @@ pub fn evened(recordings: [Recording], channels: [ChannelOptions]) -> List<Recor
   for channel, settings in channels {
     if not settings.even_out { continue }
 
-    extents = recordings.map(recording => Extent(recording.channels[channel]))
-    common = mean_extent(extents.filter(extent => not extent.is_flat())) else continue
-    for at, extent in extents {
-      if extent.is_flat() { continue }
-      for edit value in found[at].channels[channel] { value = common.at(extent.share_of(value)) }
+    target = Target(recordings.map(recording => recording.channels[channel])) else continue
+    for edit recording in found {
+      recording.channels[channel] = target.applied_to(recording.channels[channel])
     }
   }
 
   found
 }
 
-fn mean_extent(extents: [Extent]) -> Extent? {
-  if extents.is_empty() { return none }
+// The extent that one channel's recordings are given, and the shape of the most precise of them.
+//
+// Samples that ought to come out equal would differ by rounding. That's enough to settle a tie in
+// two alignments differently, or to hide that a peak is shared. So they take that one's values.
+type Target { extent: Extent, shares: List<F64>, sorted_shares: List<F64> }
+
+// Returns none if all are flat.
+fn Target.new(rows: [List<F64>]) -> Target? {
+  counted = rows.filter(samples => not Extent(samples).is_flat())
+  extents = counted.map(samples => Extent(samples))
+  precise = try extents.find_min_by(extent => blur(extent))
+  shares = extents[precise].shares_of(counted[precise])
   count = F64(extents.size)
-  Extent { low: extents.sum(it => it.low) / count, high: extents.sum(it => it.high) / count }
+  Target {
+    extent: Extent {
+      low: extents.sum(extent => extent.low) / count,
+      high: extents.sum(extent => extent.high) / count,
+    },
+    sorted_shares: shares.sorted(),
+    shares,
+  }
+}
+
+fn Target.applied_to(self, samples: [F64]) -> List<F64> {
+  own = Extent(samples)
+  if own.is_flat() { return copy samples }
+
+  (shares, tolerance) = (own.shares_of(samples), blur(own))
+  if @has_shape(shares, tolerance) { return @shares.map(share => @extent.at(share)) }
+  shares.map(share => @extent.at(@snapped(share, tolerance)))
+}
+
+fn Target.has_shape(self, shares: [F64], tolerance: F64) -> Bool {
+  if shares.size != @shares.size { return false }
+  for at, share in shares {
+    if not share.is_near(@shares[at], tolerance) { return false }
+  }
+
+  true
+}
+
+// Returns the nearest of the target's shares if that's within the tolerance, or else the same one.
+fn Target.snapped(self, share: F64, tolerance: F64) -> F64 {
+  // Shares run from 0 to 1, so there's always one that's as high.
+  next = @sorted_shares.partition_point(known => known < share)
+  above = @sorted_shares[next]
+  below = @sorted_shares.get(next - 1) else above
+  nearest = if share - below < above - share { below } else { above }
+  if share.is_near(nearest, tolerance) { nearest } else { share }
+}
+
+// How far rounding may have moved a sample, as a share of the range.
+fn blur(extent: Extent) -> F64 {
+  min(rounding_share * (max(extent.low.abs(), extent.high.abs()) / extent.range()), max_blur)
 }

@@ -15,9 +15,11 @@ pub fn Extent.range(self) -> F64 { @high - @low }
 
 pub fn Extent.is_flat(self) -> Bool { @low == @high }
 
-// How far up a value is, from 0 at the lowest to 1 at the highest. Stretching goes by way of this,
+// How far up each value is, from 0 at the lowest to 1 at the highest. Stretching goes through this,
 // since the ratio of two ranges could overflow.
-pub fn Extent.share_of(self, value: F64) -> F64 { (value - @low) / @range() }
+pub fn Extent.shares_of(self, values: [F64]) -> List<F64> {
+  values.map(value => (value - @low) / @range())
+}
 
 // The value that's a share of the way up.
 pub fn Extent.at(self, share: F64) -> F64 { @low + share * @range() }

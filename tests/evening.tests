@@ -96,6 +96,16 @@ test "the largest values are accepted, though their mean may round to more" {
   expect are_near(average(recordings, evening()).curve[0], [-1e90, 1e90, -1e90], 1e80)
 }
 
+test "a recording that's flat but for its last digit is stretched, and keeps its own timing" {
+  nearly_one = 1.0 + F64.epsilon()
+  recordings = unnamed([[0.0, 8.0, 0.0, 0.0, 0.0], [1.0, 1.0, 1.0, nearly_one, 1.0]])
+  shape = average(recordings, evening())
+  by_hand = unnamed([[0.5, 4.5, 0.5, 0.5, 0.5], [0.5, 0.5, 0.5, 4.5, 0.5]])
+  expect are_near(shape.curve[0], average(by_hand).curve[0])
+  expect shape.reports.map(report => report.slips.map(slip => slip.direction))
+    == [[:early], [:late]]
+}
+
 test "if all are flat, there's nothing to even out" {
   shape = average(unnamed([[2.0, 2.0, 2.0], [4.0, 4.0, 4.0]]), evening())
   expect shape.curve == [[3.0, 3.0, 3.0]] and shape.band.spread == [[1.0, 1.0, 1.0]]
