@@ -27,6 +27,8 @@ None.
   the excursions use the samples as recorded, over the same alignments.
 - Evened samples that differ only by rounding count as equal. That's up to 1e-13 of a recording's
   largest magnitude, and never over a millionth of its range.
+- A flat recording's level still counts in the cost, and so in its alignment. But if such levels are all
+  that the evened recordings differ in, every offset is 0, however they're aligned.
 - A relative size is a recording's range as recorded, over the mean of all the recordings' ranges, flat
   ones included. If all are flat in that channel, it's 1.
 - A recording needs at least 2 samples, and the same number of channels as the others.

@@ -7,7 +7,7 @@ import ./src/alignment { weighted_squares }
 import ./src/band as bands { are_all_outside, misses_none }
 import ./src/barycenter { Fit, Track, ended_rightly, joins_landmarks, never_rises }
 import ./src/conflict { all_follow, has_conflict, is_conflict, one_order_has_no_conflict }
-import ./src/evening { evened }
+import ./src/evening { are_alike, evened }
 import ./src/extent { relative_sizes }
 import ./src/options as choices
 import ./src/order { Order, agree_on_order }
@@ -195,7 +195,8 @@ fn shape_from(
     barycenter.refine(tracks, curve, peaks, warping, options)
   recorded = recordings.map(recording => Track(recording, landmarks))
   band = bands.around(fit, recorded, channels, options)
-  timing = Timing(tracks, fit, warping.weights)
+  var timing = Timing(tracks, fit, warping.weights)
+  if are_alike(tracks, channels) { timing.make_all_typical() }
   reports = compare(recordings, recorded, fit, band, timing, options)
   Shape {
     curve: fit.curve.channels,

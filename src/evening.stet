@@ -1,5 +1,6 @@
 // Evens out the recordings' level and size, so that an alignment can't pass them off as timing.
 
+import ./barycenter { Track }
 import ./extent { Extent }
 import ./options { ChannelOptions }
 import ./recording { Recording }
@@ -26,6 +27,23 @@ pub fn evened(recordings: [Recording], channels: [ChannelOptions]) -> List<Recor
   }
 
   found
+}
+
+// Whether the evened tracks differ in nothing but the levels of channels that were too flat to
+// even out. Those levels add to the cost of every pair, and so can tip an alignment, but they say
+// nothing about time.
+pub fn are_alike(tracks: [Track], channels: [ChannelOptions]) -> Bool {
+  first = tracks[0]
+  for track in tracks[1..] {
+    if track.series.length != first.series.length or track.anchors != first.anchors { return false }
+    for channel, settings in channels {
+      (own, other) = (track.series.channels[channel], first.series.channels[channel])
+      both_left_flat = settings.even_out and Extent(own).is_flat() and Extent(other).is_flat()
+      if not (both_left_flat or own == other) { return false }
+    }
+  }
+
+  true
 }
 
 // The extent that one channel's recordings are given, and the shape of the most precise of them.

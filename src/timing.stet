@@ -35,6 +35,9 @@ pub fn Timing.new(tracks: [Track], fit: Fit, weights: [F64], named: [Size] = [])
   Timing { typical: median_by_step(times, fit.curve.length), times }
 }
 
+// Puts every track at the typical times.
+pub fn Timing.make_all_typical(edit self) { @times = List.filled(@times.size, @typical) }
+
 // How late one of the tracks is at each step. Early is negative.
 pub fn Timing.offsets(self, track: Size) -> List<F64> {
   List.filled_by(@typical.size, step => @times[track][step] - @typical[step])

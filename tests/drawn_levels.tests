@@ -17,11 +17,12 @@ fn Sensor.read(self, movement: [F64]) -> List<F64> {
 
 // Most of these repeat their values, exactly or nearly, so that alignments have ties.
 fn random_movement(edit rng: random.Rng, length: Size) -> List<F64> {
-  match rng.below(5) {
+  match rng.below(6) {
     0 => [3.0, 0.0] + List.filled_by(length - 2, _ => F64(rng.below(4)))
     1 => List.filled_by(length, at => F64(min(at, length - at)))
     2 => List.filled_by(length, at => (720.0 * F64(at) / F64(length)).to_radians().sin())
     3 => bump(length, 0.4 * rng.float())
+    4 => List.filled(length, 0.1)
     else => List.filled_by(length, _ => rng.normal())
   }
 }

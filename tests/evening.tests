@@ -1,4 +1,4 @@
-import typicalshape { ChannelOptions, Options, Recording, Shape, average }
+import typicalshape { ChannelOptions, Landmark, Options, Recording, Shape, average }
 import ./helpers { are_near, evening, single }
 
 fn unnamed(samples: List<List<F64>>) -> List<Recording> {
@@ -110,4 +110,28 @@ test "if all are flat, there's nothing to even out" {
   shape = average(unnamed([[2.0, 2.0, 2.0], [4.0, 4.0, 4.0]]), evening())
   expect shape.curve == [[3.0, 3.0, 3.0]] and shape.band.spread == [[1.0, 1.0, 1.0]]
   expect shape.sizes() == [1.0, 1.0]
+}
+
+test "flat recordings at different levels have no slips in any number of steps" {
+  length = each(7, 12, 20)
+  recordings = unnamed([0.1, 17.3, -22.9].map(level => List.filled(length, level)))
+  shape = average(recordings, Options { ..evening(), steps: typicalshape.Steps(each(2..12)) })
+  expect shape.reports.all(report => report.slips.is_empty())
+}
+
+test "beside a flat channel, a late movement or a late landmark still shows" {
+  (on_time, late) = ([0.0, 4.0, 0.0, 0.0, 0.0, 0.0], [0.0, 0.0, 0.0, 0.0, 4.0, 0.0])
+  is_marked = each(false, true)
+  recordings = List.filled_by(3, at => {
+    level = List.filled(6, 0.1 * F64(at))
+    top = Landmark { name: "top", sample: if at == 2 { 4 } else { 1 } }
+    Recording {
+      name: "{at}",
+      channels: [level, if is_marked { level } else if at == 2 { late } else { on_time }],
+      landmarks: if is_marked { [top] } else { [] },
+    }
+  })
+
+  reports = average(recordings, evening(2)).reports
+  expect reports.map(report => report.slips.map(slip => slip.direction)) == [[], [], [:late]]
 }
