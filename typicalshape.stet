@@ -7,7 +7,7 @@ import ./src/alignment { weighted_squares }
 import ./src/band as bands { are_all_outside, misses_none }
 import ./src/barycenter { Fit, Track, ended_rightly, joins_landmarks, never_rises }
 import ./src/conflict { all_follow, has_conflict, is_conflict, one_order_has_no_conflict }
-import ./src/evening { are_alike, evened }
+import ./src/evening { are_alike, changes_only_evened, evened }
 import ./src/extent { relative_sizes }
 import ./src/options as choices
 import ./src/order { Order, agree_on_order }
@@ -103,8 +103,12 @@ pub fn average(recordings: [Recording], options: Options = Options {}) -> Shape 
     result.is_complete(recordings) and result.is_aligned(recordings)
   }
 
+  // The band is about the samples as recorded, and the cost is about those that were aligned.
+  claim if succeeds { result.tells_of_band(recordings) }
   claim if succeeds {
-    result.is_costed(recordings, options) and result.tells_of_band(recordings)
+    samples = evened(recordings, options.channels)
+    result.is_costed(samples, options)
+      and changes_only_evened(samples, recordings, options.channels)
   }
 
   prove every ranks: Map<Text, Int> {
@@ -117,7 +121,7 @@ pub fn average(recordings: [Recording], options: Options = Options {}) -> Shape 
   order = Order(recordings)
   channels = choices.for_channels(options, recordings[0].channels.size)
   warping = Warping { weights: weights_of(channels), max_shift: options.max_shift }
-  aligned = evened(recordings, channels)
+  aligned = evened(recordings, options.channels)
   start = Start(aligned, order, warping, options)
   shape_from(start, recordings, aligned, channels, warping, options)
 }
@@ -128,7 +132,9 @@ spec fn Shape.is_complete(self, recordings: [Recording]) -> Bool {
     and is_grid(@curve, recordings[0].channels.size, @times.size)
     and @band.has_size(recordings[0].channels.size, @times.size)
     and every at, report in @reports {
-      report.name == recordings[at].name and report.offsets.size == @times.size
+      report.name == recordings[at].name
+        and report.offsets.size == @times.size
+        and report.relative_sizes.size == recordings[0].channels.size
     }
 }
 
@@ -179,15 +185,16 @@ fn shape_from(
   spec count = (old start).curve.channels.size
   proved require recordings.size > 0
     and every recording in recordings { recording.channels.size == count }
+  proved require changes_only_evened(aligned, recordings, options.channels)
   proved require identical(warping.weights, options.weights(count))
   claim result.times.size == (old start).curve.length
   claim result.is_complete(recordings) and result.is_aligned(recordings)
-  claim result.is_costed(recordings, options) and result.tells_of_band(recordings)
+  claim result.is_costed(aligned, options) and result.tells_of_band(recordings)
 
   Start { curve, landmarks, peaks } = take start
   tracks = aligned.map(recording => Track(recording, landmarks))
   prove tracks.size == recordings.size and every at, recording in recordings {
-    identical(tracks[at].series.channels, recording.channels)
+    identical(tracks[at].series.channels, aligned[at].channels)
       and joins_landmarks(tracks[at].anchors, recording, landmarks)
   }
 
@@ -223,7 +230,9 @@ fn compare(
   claim identical(result.map(report => report.cost), fit.costs)
   claim every report in result { report.offsets.size == timing.typical.size }
   claim result.size == recordings.size and every at, report in result {
-    report.name == recordings[at].name and identical(report.alignment, fit.paths[at])
+    report.name == recordings[at].name
+      and identical(report.alignment, fit.paths[at])
+      and report.relative_sizes.size == recordings[at].channels.size
   }
 
   durations = timings.relative_durations(tracks)

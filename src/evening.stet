@@ -1,7 +1,7 @@
 // Evens out the recordings' level and size, so that an alignment can't pass them off as timing.
 
 import ./barycenter { Track }
-import ./extent { Extent }
+import ./extent { Extent, is_constant }
 import ./options { ChannelOptions }
 import ./recording { Recording }
 
@@ -16,17 +16,44 @@ const max_blur = 1e-6
 // Returns the recordings to align. In the channels that ask for it, all but the flat ones reach
 // from the mean of their lowest samples to the mean of their highest.
 pub fn evened(recordings: [Recording], channels: [ChannelOptions]) -> List<Recording> {
-  var found = copy recordings
-  for channel, settings in channels {
-    if not settings.even_out { continue }
+  claim changes_only_evened(result, recordings, channels)
 
-    target = Target(recordings.map(recording => recording.channels[channel])) else continue
-    for edit recording in found {
-      recording.channels[channel] = target.applied_to(recording.channels[channel])
-    }
+  targets = List.filled_by(channels.size, channel => {
+    if channels[channel].even_out { Target(recordings, channel) } else { none }
+  })
+
+  recordings.map(recording => Recording {
+    name: recording.name,
+    channels: List.filled_by(recording.channels.size, channel => {
+      samples = recording.channels[channel]
+      if channel < targets.size and targets[channel] is some(target) {
+        target.applied_to(samples)
+      } else {
+        samples
+      }
+    }),
+    landmarks: recording.landmarks,
+  })
+}
+
+// Whether the landmarks and the lengths are as recorded, and so are the samples wherever they're
+// flat or the setting is off.
+pub spec fn changes_only_evened(
+  aligned: [Recording],
+  recordings: [Recording],
+  channels: [ChannelOptions],
+) -> Bool {
+  aligned.size == recordings.size and every at, recording in recordings {
+    aligned[at].landmarks == recording.landmarks
+      and aligned[at].channels.size == recording.channels.size
+      and every channel, samples in recording.channels {
+        is_on = channel < channels.size and channels[channel].even_out
+        aligned[at].channels[channel].size == samples.size
+          and if is_constant(samples) or not is_on {
+            identical(aligned[at].channels[channel], samples)
+          }
+      }
   }
-
-  found
 }
 
 // Whether the evened tracks differ in nothing but the levels of channels that were too flat to
@@ -53,7 +80,8 @@ pub fn are_alike(tracks: [Track], channels: [ChannelOptions]) -> Bool {
 type Target { extent: Extent, shares: List<F64>, sorted_shares: List<F64> }
 
 // Returns none if all are flat.
-fn Target.new(rows: [List<F64>]) -> Target? {
+fn Target.new(recordings: [Recording], channel: Size) -> Target? {
+  rows = recordings.map(recording => recording.channels[channel])
   counted = rows.filter(samples => not Extent(samples).is_flat())
   extents = counted.map(samples => Extent(samples))
   precise = try extents.find_min_by(extent => blur(extent))
@@ -70,6 +98,9 @@ fn Target.new(rows: [List<F64>]) -> Target? {
 }
 
 fn Target.applied_to(self, samples: [F64]) -> List<F64> {
+  claim result.size == samples.size
+  claim if is_constant(samples) { identical(result, samples) }
+
   own = Extent(samples)
   if own.is_flat() { return copy samples }
 

@@ -6,9 +6,21 @@ import ./recording { Recording }
 pub data Extent { low: F64, high: F64 }
 
 pub fn Extent.new(samples: [F64]) -> Extent {
+  claim if samples.size > 0 and is_constant(samples) { result.is_flat() }
+
   var low = F64.infinity(), high = -F64.infinity()
-  for value in samples { (low, high) = (min(low, value), max(high, value)) }
+  for at, value in samples {
+    invariant if at == 0 { low == F64.infinity() and high == -F64.infinity() }
+    invariant if at > 0 and is_constant(samples) { low == samples[0] and high == samples[0] }
+
+    (low, high) = (min(low, value), max(high, value))
+  }
+
   Extent { low, high }
+}
+
+pub spec fn is_constant(samples: [F64]) -> Bool {
+  every value in samples { value == samples[0] }
 }
 
 pub fn Extent.range(self) -> F64 { @high - @low }
@@ -26,6 +38,9 @@ pub fn Extent.at(self, share: F64) -> F64 { @low + share * @range() }
 
 // Each recording's range over the mean range, by recording and then by channel.
 pub fn relative_sizes(recordings: [Recording]) -> List<List<F64>> {
+  claim result.size == recordings.size
+    and every at, sizes in result { sizes.size == recordings[at].channels.size }
+
   ranges = recordings.map(recording => recording.channels.map(samples => Extent(samples).range()))
   totals = List.filled_by(ranges[0].size, channel => ranges.sum(row => row[channel]))
 

@@ -5,7 +5,7 @@ import ./options { Options }
 import ./order { Order }
 import ./pacing { Pacing }
 import ./peaks { Evidence, Peak }
-import ./recording { Recording, are_usable }
+import ./recording { Recording }
 import ./routes { Warping }
 import ./series { Series }
 import ./ties { Untied, untie }
@@ -30,7 +30,10 @@ pub fn Start.new(
   warping: Warping,
   options: Options,
 ) -> Start {
-  proved require are_usable(recordings)
+  proved require recordings.size > 0 and every recording in recordings {
+    recording.channels.size == recordings[0].channels.size > 0 and recording.channels[0].size >= 2
+  }
+
   claim result.curve.channels.size == recordings[0].channels.size
   claim has_right_length(result.curve.length, recordings, options)
 
