@@ -1,7 +1,7 @@
 // Averages large inputs in a built program, checks the results, and prints how long each took.
 
 import random
-import typicalshape { Landmark, Options, Recording, average }
+import typicalshape { ChannelOptions, Landmark, Options, Recording, average }
 
 data WrongResult { case: Text }
 
@@ -51,6 +51,14 @@ fn main() {
     "4 of 20,000 samples, max_shift 500",
     List.filled_by(4, at => wave(at, 20_000, 1, 3, 0)),
     Options { max_shift: 500 },
+  )
+
+  evening = Options { channels: [ChannelOptions { even_out: true }] }
+  run("1,000 of 200 samples, evened", List.filled_by(1_000, at => wave(at, 200, 1, 3, 0)), evening)
+  run(
+    "4 of 100,000 samples, 1,000 landmarks, evened",
+    List.filled_by(4, at => wave(at, 100_000, 1, 1_000, 1_000)),
+    evening,
   )
 
   // Copies share every turn of their noise, which is far more peaks than these steps can hold.
