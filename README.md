@@ -43,9 +43,10 @@ landmarks. Landmarks with the same name correspond, and a recording needn't mark
 | Option | Default | What it sets |
 |-|-|-|
 | `steps` | the median length | The curve's length |
-| `channels` | | A `ChannelOptions` for each channel, with the next two |
-| … `weight` | 1 | Its share in the cost. Channels aren't rescaled, so use this if their units differ |
+| `channels` | | A `ChannelOptions` for each channel, with the next three |
+| … `weight` | 1 | Its share in the cost. Channels keep their units, so use this if those differ |
 | … `min_tolerance` | 5% of the curve's range | The least that the band reaches to each side |
+| … `even_out` | `false` | Whether the recordings get the same level and size before they're aligned. See below |
 | `band_width` | 2 | How many spreads the band reaches to each side |
 | `timing_tolerance` | 0.05 | How early or late a recording may be, as a share of its duration |
 | `max_shift` | no limit | How many steps a sample may move from even pacing between landmarks |
@@ -60,7 +61,7 @@ It fails with a `Problem` that names any recording at fault, as in:
 | In the `Shape` | |
 |-|-|
 | `curve[channel][step]` | The typical curve |
-| `band.spread`, `band.low`, `band.high` | The root mean square difference from the curve, and the band's edges, indexed likewise |
+| `band.spread`, `band.low`, `band.high` | The recorded samples' root mean square difference from the curve, and the band's edges, indexed likewise |
 | `times[step]`, `landmarks[name]` | When a step is typically reached, from 0 to 1, and each landmark's step |
 | `costs`, `ending` | The total cost at the start and after each accepted round, and why the rounds ended |
 | `reports` | One for each recording, in order |
@@ -71,12 +72,40 @@ It fails with a `Problem` that names any recording at fault, as in:
 | `offsets[step]`, `slips` | How late it is at each step (negative for early), and the runs that are past the tolerance |
 | `relative_duration` | Its duration over the median. Being slower throughout shows here, and isn't a slip |
 | `relative_sizes[channel]` | Its range as recorded, highest less lowest, over the mean of all the ranges. It's 1 if all are flat |
-| `excursions` | The runs of samples that are above or below the band |
+| `excursions` | The runs of samples that are above or below the band, as recorded |
+
+## Evening out level and size
+Time warping can pass off a difference in level or size as one in timing. A stride that bends the knee
+less is then reported as late going up and early coming down, and it distorts the curve's peak. Turn on
+`even_out` for a channel in which every recording has the same clear movement, but some are shallower
+or deeper, or come from a sensor that sits high or low.
+
+```stet
+shape = average(strides, Options { channels: [ChannelOptions { even_out: true }] })
+```
+
+In that channel, each recording is shifted and stretched so that its lowest sample is at the mean of the
+recordings' lowest samples, and its highest at the mean of their highest. One that's flat there is left
+as it is, and counts toward neither mean.
+
+The alignments, the curve, the costs and all timing use the evened samples. The spread, the band and the
+excursions use the samples as recorded, over the same alignments. So a shallow stride is reported as too
+low, in your units, and not as late. `relative_sizes` says how shallow, with the setting on or off.
+
+It has these limits:
+- **One stray spike sets a recording's range.** The rest of that recording is then squeezed, and the
+  means move for all. Take out spikes first. Ordinary noise does a little of the same, so noisy
+  recordings that already agree in level and size get somewhat more false slips with it on.
+- **A channel that's only noise is stretched like any other.** So is a recording that holds nothing but
+  noise, which becomes as large as the others' movement. Leave it off for such a channel.
+- **A small feature is stretched along with the large one.** If a recording is shallow only in its main
+  peak, its other peaks come out too high, and that can pass for timing.
 
 ## Peak heights
 A peak or a dip that has the same samples in every recording has that height in the curve, up to
 rounding, however sharp it is. It comes at the typical time, and a marked top is at its landmark's
-step. It may be off in these cases, and nothing in the result says so but the spread there:
+step. In a channel that's evened out, all of this is about the evened samples. The height may be off in
+these cases, and nothing in the result says so but the spread there:
 
 - **`max_shift` is too small.** It has to reach from each recording's peak to the typical time.
 - **There are too few `steps`.** Allow one for each of the peak's samples, each landmark and each end.
@@ -105,15 +134,16 @@ A wide one shares its top step with its flanks, so the spread there may not be 0
 - The rounds find a good curve, which may not be the best possible.
 - Time warping can pass off some of a difference in height as one in timing. A low, broad peak may be
   reported as late going up and early coming down. If the recordings rest at different levels, the
-  curve may rest near the highest or the lowest, with too thin a band. Take out each recording's
-  baseline first. Landmarks, `max_shift`, or giving the weight to a steadier channel all limit it too.
+  curve may rest near the highest or the lowest, with too thin a band. Turn on `even_out` for that.
+  Landmarks, `max_shift`, or giving the weight to a steadier channel all limit it too.
 - A feature of under about 8 times the noise isn't timed unless you mark it. A slow drift in a rest can
   now and then be taken for a feature, and give a false slip. A slip that starts or ends in a rest has
   only a rough sample there.
 - With few steps, the rounds take some from the rests and give them to the slopes. A peak that's 3 or 4
   steps wide at half its height can come out over half as wide again. At 15 steps it keeps its width.
-- Each recording counts toward the spread that it's judged by. With five or fewer, even an odd one
-  seldom leaves a band of 2 spreads, so set `band_width: 0.0` and a `min_tolerance` of your own.
+- There's one band for all, and each recording counts toward it. With five or fewer, even an odd one
+  seldom leaves a band of 2 spreads. Look at `relative_sizes`, or set `band_width: 0.0` and a
+  `min_tolerance` of your own.
 - An alignment takes time, and a byte of memory, for every pair of a sample and a step, and one runs
   on each core. For recordings of over 10,000 samples, mark landmarks or set `max_shift`.
 
@@ -138,22 +168,27 @@ panics or runs forever is only tested.
   one would panic, and wouldn't be reported as a conflict.
 
 **Every shape**
-- There's a report for each recording, in order. The curve, the spread and the band's edges have a row
-  for each channel. Every row, `times` and each report's `offsets` have the `steps` that you asked for,
-  or else the median length, which is the greater of two middle ones.
+- There's a report for each recording, in order. It has a relative size for each channel, and the curve,
+  the spread and the band's edges have a row for each. Every row, `times` and each report's `offsets`
+  have the `steps` that you asked for, or else the median length, which is the greater of two middle ones.
 - Each alignment goes from the first sample and step to the last, never goes back, and skips none.
 - It matches each of the recording's landmarks with that landmark's step. That every landmark has a
   step, and that those steps are in each recording's order, is checked on every call. Which step it is
   isn't proved.
-- A report's cost is its squared differences from the returned curve, times your weights, added up over
-  its alignment in each channel. The last of `costs` is the sum of the reports' costs.
+- A report's cost is the squared differences of its aligned samples from the returned curve, times your
+  weights, added up over its alignment in each channel. The last of `costs` is the sum of the reports'
+  costs.
+- The aligned samples are just those that you recorded, wherever `even_out` is off or a recording is flat.
+  Elsewhere they're the evened ones, and that those have the right values is only tested.
 - No cost in `costs` is higher than the one before. The rounds stop at the first that saves no more than
   `min_gain`, or after `max_rounds`, or at a rejected one, and `ending` says which.
 - Every sample that's above or below the returned band is in an excursion for that channel and side,
-  and every sample of an excursion is outside the band on that side.
+  and every sample of an excursion is outside the band on that side. Both are about the samples as you
+  recorded them, with `even_out` on or off.
 
 **Peaks.** These three stages are proved one by one. That together they keep a shared peak's height is
-only tested, since it also depends on there being room, and on the alignment.
+only tested, since it also depends on there being room, and on the alignment. They're about the aligned
+samples.
 - The curve starts from one of the recordings. A sample of it that's higher than both of its neighbors,
   or lower, is found as a shared peak if that recording marks it, and every recording has such a top of
   just that height.
@@ -174,6 +209,10 @@ only tested, since it also depends on there being room, and on the alignment.
 - The curve keeps the height of a shared peak or dip, and has the typical timing. The drawn recordings
   have up to five peaks and dips in two channels, and up to eleven landmarks. With several peaks in the
   fewest steps allowed, they're drawn only with every top marked, because of the limit given above.
+- The values of the evened samples and of `relative_sizes`, and that the numbers returned are finite.
+- With `even_out` on, recordings that differ only in level and in a positive factor have no slips, and at
+  the default length their curve is their point-by-point mean. Both are up to rounding, which can change
+  the shape of a recording whose range is under about a billionth of its level.
 - The spread and where the band's edges are. For an excursion, its `excess`, its steps, its place in the
   list, and that it's the whole run.
 - All that's said about timing: that a landmark's step is at its typical time, the values in `times` and
