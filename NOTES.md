@@ -18,6 +18,11 @@ None.
 9. With `even_out` on, recordings that differ only in level and in a positive factor have no slips. At
    the default length, their curve is their point-by-point mean, up to rounding.
 10. Every number that I'm given is finite.
+11. Judging a recording that a norm was made from gives just the report that it had in the average.
+    Saving and loading changes no report.
+12. A judged recording's report keeps rules 1, 2, 5, 7 and 10, and its cost is that of its alignment with
+    the norm's curve. It counts toward nothing in the norm.
+13. Whatever loads as a norm can be judged against without a panic.
 
 ## Other rules
 - `even_out` is set for each channel, and is off by default. It shifts and stretches each recording so
@@ -29,8 +34,9 @@ None.
   largest magnitude, and never over a millionth of its range.
 - A flat recording's level still counts in the cost, and so in its alignment. But if such levels are all
   that the evened recordings differ in, every offset is 0, however they're aligned.
-- A relative size is a recording's range as recorded, over the mean of all the recordings' ranges, flat
-  ones included. If all are flat in that channel, it's 1.
+- A relative size is a recording's range as recorded, over the mean range of those that were averaged,
+  flat ones included. It's at most 1e90. If they were all flat in that channel, it's 1 for a flat
+  recording and otherwise 1e90.
 - A recording needs at least 2 samples, and the same number of channels as the others.
 - Values have to be numbers from -1e90 to 1e90, so that no cost overflows. There are no missing
   values. Differences under about 1e-160 square to 0, and so don't guide an alignment.
@@ -42,7 +48,7 @@ None.
   sample. A recording that doesn't mark it counts with the time that its alignment gives.
 - A conflict among landmarks rejects the whole call, since nothing says which side is mistaken.
 - A failure describes one problem. If there are several conflicts, the next shows once it's mended.
-- There's one band for all, and each recording counts toward it.
+- There's one band for all, and each recording that's averaged counts toward it.
 - A value on the band's edge is inside it, and an offset of exactly the tolerance is on time.
 - A sample that's matched with several steps is outside the band if it's outside at any of them.
 - Early and late are shares of a recording's own duration, so one that's slower throughout isn't late.
@@ -63,3 +69,18 @@ None.
   samples is taken to have none.
 - Of equally cheap moves, an alignment takes the one that's closest to even pacing.
 - Nothing is random. The order of the recordings affects only rounding, which may settle a near tie.
+- A sample's distance at a step is its difference from the curve, as recorded, over that of the band's
+  edge on the same side. It's at most 1e90, which any difference counts as if the edge is on the curve.
+- A channel's score is the root of the mean, over the steps, of each step's mean squared distance.
+  Weights and `votes` play no part. The overall score is the largest of them.
+- A norm keeps the options that judging uses: the weights, `even_out`, `max_shift` and
+  `timing_tolerance`. The others have already gone into its curve and band.
+- A judged recording is evened to the lowest and highest that the norm's recordings were. It's left as it
+  is if it's flat there, or if they all were.
+- Its timing is read where most of the norm's recordings moved, and at the landmarks that it marks. If
+  they differed only in flat levels, and it differs from them in no more, its offsets are 0.
+- It may have any name, and mark any of the norm's landmarks. It's refused if it marks another, or has
+  two in the opposite order to their steps. Two on one sample, or at one step, conflict with neither
+  order. It's refused too for any flaw that averaging refuses, or if its number of channels isn't the norm's.
+- A norm's text has a version, holds no recording's name, and doesn't grow with their number. Loading
+  refuses text with a part that's missing, unknown, out of range or at odds with another, and says why.
