@@ -15,6 +15,7 @@ import ./src/path { is_path, runs_forward }
 import ./src/problem
 import ./src/recording as input { are_usable, is_fault_of }
 import ./src/routes { Warping }
+import ./src/score as scoring
 import ./src/series { is_grid }
 import ./src/start { Start, has_right_length }
 import ./src/timing as timings { Timing }
@@ -63,6 +64,11 @@ pub data Report {
   cost: F64,
   // Where it's outside the band, by channel and then in order of time.
   excursions: List<Excursion>,
+  // For each channel, how far its recorded samples are from the curve, as a root mean square over
+  // the steps. A distance is 0 on the curve, and 1 on the band's edge.
+  scores: List<F64>,
+  // The largest of the scores.
+  score: F64,
   // Its duration divided by the median duration. Being slower throughout doesn't make it late.
   relative_duration: F64,
   // For each channel, its range as recorded divided by the mean range. It's 1 if all are flat.
@@ -239,11 +245,14 @@ fn compare(
   sizes = relative_sizes(recordings)
   List.filled_by(recordings.size, at => {
     offsets = timing.offsets(at)
+    scores = scoring.scores(band, fit.curve.channels, recordings[at].channels, fit.paths[at])
     Report {
       name: recordings[at].name,
       alignment: fit.paths[at],
       cost: fit.costs[at],
       excursions: bands.excursions(band, tracks[at].series, fit.paths[at]),
+      score: scores.max() else panic("a recording has a channel"),
+      scores,
       relative_duration: durations[at],
       relative_sizes: sizes[at],
       slips: timings.slips(offsets, fit.paths[at], options.timing_tolerance),

@@ -224,6 +224,37 @@ test "a sample is in an excursion just when it's outside the band" (seed: u32) {
   }
 }
 
+test "a score is the root mean square of the distances, in which each step counts once" (
+  seed: u32,
+) {
+  var rng = random.new(seed)
+  (recordings, options) = random_case(edit rng)
+  shape = average(recordings, options)
+  for at, report in shape.reports {
+    expect report.scores.size == shape.curve.size and report.score == highest(report.scores)
+    for channel, values in shape.curve {
+      by_step = List.filled_by(values.size, step => {
+        squares = report.alignment.filter(pair => pair.step == step).map(pair => {
+          off = difference(recordings[at], shape, channel, pair)
+          edges = if off < 0.0 { shape.band.low } else { shape.band.high }
+          reach = edges[channel][step] - values[step]
+          if off == 0.0 {
+            0.0
+          } else if reach == 0.0 {
+            1e180
+          } else {
+            min(off / reach, 1e90).powi(2)
+          }
+        })
+
+        squares.sum() / F64(squares.size)
+      })
+
+      expect is_close(report.scores[channel], (by_step.sum() / F64(values.size)).sqrt())
+    }
+  }
+}
+
 test "time runs forward, and a step is in a slip just when it's off time" (seed: u32) {
   var rng = random.new(seed)
   (recordings, options) = random_case(edit rng)
@@ -280,6 +311,6 @@ test "any floats are either refused or give finite results" (first: List<F64>, s
   numbers = shape.curve[0] + shape.band.low[0] + shape.band.high[0] + shape.costs + shape.times
   expect is_usable and numbers.all(x => x.is_finite())
   expect shape.reports.all(
-    report => (report.relative_sizes + report.offsets).all(x => x.is_finite())
+    report => (report.relative_sizes + report.offsets + report.scores).all(x => x.is_finite())
   )
 }
