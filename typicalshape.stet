@@ -4,21 +4,20 @@
 pub module
 
 import ./src/alignment { weighted_squares }
-import ./src/band as bands { are_all_outside, misses_none }
-import ./src/barycenter { Fit, Track, ended_rightly, joins_landmarks, never_rises }
+import ./src/band as bands
+import ./src/barycenter { Track, ended_rightly, joins_landmarks, never_rises }
 import ./src/conflict { all_follow, has_conflict, is_conflict, one_order_has_no_conflict }
-import ./src/evening { are_alike, changes_only_evened, evened }
-import ./src/extent { relative_sizes }
+import ./src/evening { Evening, changes_only_evened, evened, evenings_for }
+import ./src/norm as norms
 import ./src/options as choices
 import ./src/order { Order, agree_on_order }
-import ./src/path { is_path, runs_forward }
+import ./src/path { is_path }
 import ./src/problem
 import ./src/recording as input { are_usable, is_fault_of }
 import ./src/routes { Warping }
-import ./src/score as scoring
 import ./src/series { is_grid }
 import ./src/start { Start, has_right_length }
-import ./src/timing as timings { Timing }
+import ./src/timing as timings
 
 pub type Recording = input.Recording
 pub type Landmark = input.Landmark
@@ -27,6 +26,8 @@ pub type ChannelOptions = choices.ChannelOptions
 pub type Votes = choices.Votes
 pub type Steps = choices.Steps
 pub type Amount = choices.Amount
+pub type Norm = norms.Norm
+pub type Report = norms.Report
 pub type Pair = path.Pair
 pub type Band = bands.Band
 pub type Excursion = bands.Excursion
@@ -52,31 +53,8 @@ pub data Shape {
   // The total squared alignment cost at the start, and after each accepted round.
   costs: List<F64>,
   ending: Ending,
-}
-
-// How one recording compares with the typical curve.
-pub data Report {
-  name: Text,
-  // Which samples are matched with which steps, from first to last.
-  alignment: List<Pair>,
-  // The weighted squared differences from the curve, added up over the alignment. In a channel
-  // that's evened out, they're those of the evened samples.
-  cost: F64,
-  // Where it's outside the band, by channel and then in order of time.
-  excursions: List<Excursion>,
-  // For each channel, how far its recorded samples are from the curve, as a root mean square over
-  // the steps. A distance is 0 on the curve, and 1 on the band's edge.
-  scores: List<F64>,
-  // The largest of the scores.
-  score: F64,
-  // Its duration divided by the median duration. Being slower throughout doesn't make it late.
-  relative_duration: F64,
-  // For each channel, its range as recorded divided by the mean range. It's 1 if all are flat.
-  relative_sizes: List<F64>,
-  // How much later than is typical it reaches each step, as a share of its own duration.
-  offsets: List<F64>,
-  // Where it's early or late by more than the tolerance, in order of time.
-  slips: List<Slip>,
+  // What the reports were measured against.
+  norm: Norm,
 }
 
 // Finds the recordings' typical shape.
@@ -112,7 +90,7 @@ pub fn average(recordings: [Recording], options: Options = Options {}) -> Shape 
   // The band is about the samples as recorded, and the cost is about those that were aligned.
   claim if succeeds { result.tells_of_band(recordings) }
   claim if succeeds {
-    samples = evened(recordings, options.channels)
+    samples = recordings.map(it => evened(it, evenings_for(recordings, options.channels)))
     result.is_costed(samples, options)
       and changes_only_evened(samples, recordings, options.channels)
   }
@@ -127,9 +105,10 @@ pub fn average(recordings: [Recording], options: Options = Options {}) -> Shape 
   order = Order(recordings)
   channels = choices.for_channels(options, recordings[0].channels.size)
   warping = Warping { weights: weights_of(channels), max_shift: options.max_shift }
-  aligned = evened(recordings, options.channels)
+  evenings = evenings_for(recordings, options.channels)
+  aligned = recordings.map(recording => evened(recording, evenings))
   start = Start(aligned, order, warping, options)
-  shape_from(start, recordings, aligned, channels, warping, options)
+  shape_from(start, recordings, evenings, aligned, channels, warping, options)
 }
 
 // There's a report for each recording, a row for each channel, and a value for each step.
@@ -139,8 +118,7 @@ spec fn Shape.is_complete(self, recordings: [Recording]) -> Bool {
     and @band.has_size(recordings[0].channels.size, @times.size)
     and every at, report in @reports {
       report.name == recordings[at].name
-        and report.offsets.size == @times.size
-        and report.relative_sizes.size == recordings[0].channels.size
+        and report.has_size(recordings[0].channels.size, @times.size)
     }
 }
 
@@ -173,16 +151,12 @@ spec fn Shape.tells_of_band(self, recordings: [Recording]) -> Bool {
     and every at, report in @reports { report.tells_of_band(@band, recordings[at].channels) }
 }
 
-spec fn Report.tells_of_band(self, band: Band, channels: [List<F64>]) -> Bool {
-  misses_none(@excursions, band, channels, @alignment)
-    and are_all_outside(@excursions, band, channels, @alignment)
-}
-
 // Runs the rounds, and compares each recording with the curve that they end at. The band is about
 // the recordings as they were given, and all else is about the samples that are aligned.
 fn shape_from(
   take start: Start,
   recordings: [Recording],
+  evenings: [Evening],
   aligned: [Recording],
   channels: [ChannelOptions],
   warping: Warping,
@@ -208,57 +182,21 @@ fn shape_from(
     barycenter.refine(tracks, curve, peaks, warping, options)
   recorded = recordings.map(recording => Track(recording, landmarks))
   band = bands.around(fit, recorded, channels, options)
-  var timing = Timing(tracks, fit, warping.weights)
-  if are_alike(tracks, channels) { timing.make_all_typical() }
-  reports = compare(recordings, recorded, fit, band, timing, options)
+  norm = norms.from_average(recordings, evenings, tracks, fit, landmarks, band, warping, options)
+  reports = List.filled_by(recordings.size, at => {
+    norms.report_on(norm, recordings[at], tracks[at], fit.paths[at], fit.costs[at])
+  })
+
   Shape {
     curve: fit.curve.channels,
     band,
-    times: timing.typical,
+    times: norm.times,
     landmarks,
     reports,
     costs,
     ending,
+    norm,
   }
-}
-
-fn compare(
-  recordings: [Recording],
-  tracks: [Track],
-  fit: Fit,
-  band: Band,
-  timing: Timing,
-  options: Options,
-) -> List<Report> {
-  require fit.paths.size == recordings.size, fit.costs.size == recordings.size
-  proved require every path in fit.paths { runs_forward(path) }
-  claim every at, report in result { report.tells_of_band(band, tracks[at].series.channels) }
-  claim identical(result.map(report => report.cost), fit.costs)
-  claim every report in result { report.offsets.size == timing.typical.size }
-  claim result.size == recordings.size and every at, report in result {
-    report.name == recordings[at].name
-      and identical(report.alignment, fit.paths[at])
-      and report.relative_sizes.size == recordings[at].channels.size
-  }
-
-  durations = timings.relative_durations(tracks)
-  sizes = relative_sizes(recordings)
-  List.filled_by(recordings.size, at => {
-    offsets = timing.offsets(at)
-    scores = scoring.scores(band, fit.curve.channels, recordings[at].channels, fit.paths[at])
-    Report {
-      name: recordings[at].name,
-      alignment: fit.paths[at],
-      cost: fit.costs[at],
-      excursions: bands.excursions(band, tracks[at].series, fit.paths[at]),
-      score: scores.max() else panic("a recording has a channel"),
-      scores,
-      relative_duration: durations[at],
-      relative_sizes: sizes[at],
-      slips: timings.slips(offsets, fit.paths[at], options.timing_tolerance),
-      offsets,
-    }
-  })
 }
 
 fn weights_of(channels: [ChannelOptions]) -> List<F64> { channels.map(channel => channel.weight) }

@@ -3,7 +3,7 @@
 import ./barycenter { Fit, Track }
 import ./options { ChannelOptions, Options }
 import ./path { Pair, runs_forward }
-import ./series { Series, is_grid, value_at }
+import ./series { is_grid, value_at }
 
 // The default for min_tolerance, as a share of the curve's range. Where the recordings happen to
 // agree closely, the spread alone would make the band so thin that any ripple left it.
@@ -55,13 +55,13 @@ pub fn around(fit: Fit, tracks: [Track], channels: [ChannelOptions], options: Op
 }
 
 // Returns them by channel, and then in order of time.
-pub fn excursions(band: Band, recording: Series, path: [Pair]) -> List<Excursion> {
+pub fn excursions(band: Band, channels: [List<F64>], path: [Pair]) -> List<Excursion> {
   proved require runs_forward(path)
-  claim misses_none(result, band, recording.channels, path)
-  claim are_all_outside(result, band, recording.channels, path)
+  claim misses_none(result, band, channels, path)
+  claim are_all_outside(result, band, channels, path)
 
   var found = List<Excursion>()
-  for channel, samples in recording.channels {
+  for channel, samples in channels {
     found += runs_outside(band, channel, :above, samples, path)
     found += runs_outside(band, channel, :below, samples, path)
   }

@@ -13,27 +13,32 @@ const rounding_share = 1e-13
 // flat keeps its own shape.
 const max_blur = 1e-6
 
-// Returns the recordings to align. In the channels that ask for it, all but the flat ones reach
-// from the mean of their lowest samples to the mean of their highest.
-pub fn evened(recordings: [Recording], channels: [ChannelOptions]) -> List<Recording> {
-  claim changes_only_evened(result, recordings, channels)
+// What's done to one channel before it's aligned.
+pub type Evening =
+  | off
+  // It's on, but every recording that was averaged is flat there.
+  | all_flat
+  | toward(Target)
 
-  targets = List.filled_by(channels.size, channel => {
-    if channels[channel].even_out { Target(recordings, channel) } else { none }
+// Returns one for each channel. Where it's on, the target reaches from the mean of the recordings'
+// lowest samples to the mean of their highest, leaving out the flat ones.
+pub fn evenings_for(recordings: [Recording], channels: [ChannelOptions]) -> List<Evening> {
+  List.filled_by(recordings[0].channels.size, channel => {
+    if channel >= channels.size or not channels[channel].even_out { return Evening.off }
+    if Target(recordings, channel) is some(target) { :toward(target) } else { :all_flat }
   })
+}
 
-  recordings.map(recording => Recording {
+// Returns the recording to align.
+pub fn evened(recording: Recording, evenings: [Evening]) -> Recording {
+  Recording {
     name: recording.name,
     channels: List.filled_by(recording.channels.size, channel => {
       samples = recording.channels[channel]
-      if channel < targets.size and targets[channel] is some(target) {
-        target.applied_to(samples)
-      } else {
-        samples
-      }
+      if evenings[channel] is :toward(target) { target.applied_to(samples) } else { samples }
     }),
     landmarks: recording.landmarks,
-  })
+  }
 }
 
 // Whether the landmarks and the lengths are as recorded, and so are the samples wherever they're
@@ -56,18 +61,29 @@ pub spec fn changes_only_evened(
   }
 }
 
-// Whether the evened tracks differ in nothing but the levels of channels that were too flat to
-// even out. Those levels add to the cost of every pair, and so can tip an alignment, but they say
-// nothing about time.
-pub fn are_alike(tracks: [Track], channels: [ChannelOptions]) -> Bool {
+// Returns one of the tracks, if they're all alike and have a channel that was too flat to even out.
+// With no such channel, tracks that are alike have the same alignment anyway.
+pub fn pattern_of(tracks: [Track], evenings: [Evening]) -> Track? {
   first = tracks[0]
-  for track in tracks[1..] {
-    if track.series.length != first.series.length or track.anchors != first.anchors { return false }
-    for channel, settings in channels {
-      (own, other) = (track.series.channels[channel], first.series.channels[channel])
-      both_left_flat = settings.even_out and Extent(own).is_flat() and Extent(other).is_flat()
-      if not (both_left_flat or own == other) { return false }
-    }
+  if evenings.has(:all_flat) and tracks.all(track => is_alike(track, first, evenings)) {
+    first
+  } else {
+    none
+  }
+}
+
+// Whether two evened tracks differ in nothing but the levels of channels that were too flat to even
+// out. Those levels add to the cost of every pair, and so can tip an alignment, but they say
+// nothing about time.
+pub fn is_alike(track: Track, pattern: Track, evenings: [Evening]) -> Bool {
+  if track.series.length != pattern.series.length or track.anchors != pattern.anchors {
+    return false
+  }
+
+  for channel, evening in evenings {
+    (own, other) = (track.series.channels[channel], pattern.series.channels[channel])
+    both_left_flat = evening is :all_flat and Extent(own).is_flat() and Extent(other).is_flat()
+    if not (both_left_flat or own == other) { return false }
   }
 
   true
@@ -77,7 +93,9 @@ pub fn are_alike(tracks: [Track], channels: [ChannelOptions]) -> Bool {
 //
 // Samples that ought to come out equal would differ by rounding. That's enough to settle a tie in
 // two alignments differently, or to hide that a peak is shared. So they take that one's values.
-type Target { extent: Extent, shares: List<F64>, sorted_shares: List<F64> }
+pub type Target { extent: Extent, shares: List<F64>, sorted_shares: List<F64> }
+
+pub Target is Equal
 
 // Returns none if all are flat.
 fn Target.new(recordings: [Recording], channel: Size) -> Target? {

@@ -1,6 +1,6 @@
 // The level and size of a recording in one channel.
 
-import ./recording { Recording }
+import ./recording { Recording, max_magnitude }
 
 // The lowest and the highest of some samples.
 pub data Extent { low: F64, high: F64 }
@@ -36,16 +36,24 @@ pub fn Extent.shares_of(self, values: [F64]) -> List<F64> {
 // The value that's a share of the way up.
 pub fn Extent.at(self, share: F64) -> F64 { @low + share * @range() }
 
-// Each recording's range over the mean range, by recording and then by channel.
-pub fn relative_sizes(recordings: [Recording]) -> List<List<F64>> {
-  claim result.size == recordings.size
-    and every at, sizes in result { sizes.size == recordings[at].channels.size }
+// The recordings' ranges, added up in each channel. Their mean could round to 0 if they're tiny.
+pub data Ranges { count: Size, totals: List<F64> }
 
-  ranges = recordings.map(recording => recording.channels.map(samples => Extent(samples).range()))
-  totals = List.filled_by(ranges[0].size, channel => ranges.sum(row => row[channel]))
+pub fn Ranges.new(recordings: [Recording]) -> Ranges {
+  totals = List.filled_by(recordings[0].channels.size, channel => {
+    recordings.sum(recording => Extent(recording.channels[channel]).range())
+  })
 
-  // This divides by the total, since the mean of tiny ranges could round to 0.
-  ranges.map(row => List.filled_by(row.size, channel => {
-    if totals[channel] == 0.0 { 1.0 } else { F64(ranges.size) * row[channel] / totals[channel] }
-  }))
+  Ranges { count: recordings.size, totals }
+}
+
+// A recording's range over the mean range, in each channel.
+pub fn Ranges.relative_sizes(self, recording: Recording) -> List<F64> {
+  claim result.size == recording.channels.size
+
+  List.filled_by(recording.channels.size, channel => {
+    (range, total) = (Extent(recording.channels[channel]).range(), @totals[channel])
+    if range == 0.0 and total == 0.0 { return 1.0 }
+    if total == 0.0 { max_magnitude } else { min(F64(@count) * range / total, max_magnitude) }
+  })
 }

@@ -5,6 +5,8 @@ import ./extent { Extent }
 pub type Series { pub readonly channels: List<List<F64>>, pub readonly length: Size }
   where length > 0 and channels.size > 0 and channels.all(values => values.size == length)
 
+pub Series is Equal
+
 pub fn Series.new(take channels: List<List<F64>>) -> Series {
   claim identical(result.channels, old channels)
 

@@ -19,9 +19,9 @@ pub data Slip {
 }
 
 pub data Timing {
-  // When each track reaches each step.
-  times: List<List<F64>>,
-  // The median for each step. With a mean, one very late recording would make the rest look early.
+  // The steps that most of the tracks clearly move to, in order.
+  moving: List<Size>,
+  // The median time for each step. With a mean, one very late track would make the rest look early.
   typical: List<F64>,
 }
 
@@ -32,15 +32,7 @@ pub fn Timing.new(tracks: [Track], fit: Fit, weights: [F64], named: [Size] = [])
   moving = steps_above_noise(tracks, fit, weights)
   times =
     List.filled_by(tracks.size, at => times_of_steps(tracks[at], fit.paths[at], moving, named))
-  Timing { typical: median_by_step(times, fit.curve.length), times }
-}
-
-// Puts every track at the typical times.
-pub fn Timing.make_all_typical(edit self) { @times = List.filled(@times.size, @typical) }
-
-// How late one of the tracks is at each step. Early is negative.
-pub fn Timing.offsets(self, track: Size) -> List<F64> {
-  List.filled_by(@typical.size, step => @times[track][step] - @typical[step])
+  Timing { typical: median_by_step(times, fit.curve.length), moving }
 }
 
 pub fn slips(offsets: [F64], path: [Pair], tolerance: F64) -> List<Slip> {
@@ -56,12 +48,9 @@ pub fn slips(offsets: [F64], path: [Pair], tolerance: F64) -> List<Slip> {
   found
 }
 
-// Each track's duration, divided by the median duration.
-pub fn relative_durations(tracks: [Track]) -> List<F64> {
-  durations = tracks.map(track => F64(track.series.length - 1))
-  typical = median(durations)
-  durations.map(duration => duration / typical)
-}
+pub fn duration(track: Track) -> F64 { F64(track.series.length - 1) }
+
+pub fn median_duration(tracks: [Track]) -> F64 { median(tracks.map(track => duration(track))) }
 
 fn direction_of(offset: F64, tolerance: F64) -> Direction? {
   if offset > tolerance { :late } else if offset < -tolerance { :early } else { none }
@@ -120,7 +109,7 @@ fn noise_level(tracks: [Track], times: [List<F64>], curve: Series, channel: Size
 
 // The time is read on both sides of each move of the curve, and at the named steps, the landmarks
 // and the ends. In between, it passes evenly.
-fn times_of_steps(track: Track, path: [Pair], moving: [Size], named: [Size] = []) -> List<F64> {
+pub fn times_of_steps(track: Track, path: [Pair], moving: [Size], named: [Size] = []) -> List<F64> {
   runs = path.chunks_by(pair => pair.step)
   var readings = List<F64?>.filled(runs.size, none)
   for step in named { readings[step] = middle_time(runs[step], track) }

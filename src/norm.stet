@@ -1,0 +1,133 @@
+// What recordings are measured against, and the report that each one gets.
+
+import ./band as bands { Band, Excursion, are_all_outside, misses_none }
+import ./barycenter { Fit, Track }
+import ./evening { Evening, is_alike, pattern_of }
+import ./extent { Ranges }
+import ./options { Options }
+import ./path { Pair, runs_forward }
+import ./recording { Recording }
+import ./routes { Warping }
+import ./score as scoring
+import ./timing as timings { Slip, Timing }
+
+// All that a report needs to know about the recordings that were averaged, and about the options.
+pub type Norm {
+  // These four are as in the shape that it came from.
+  pub readonly curve: List<List<F64>>,
+  pub readonly band: Band,
+  pub readonly times: List<F64>,
+  pub readonly landmarks: Map<Text, Size>,
+  warping: Warping,
+  timing_tolerance: F64,
+  evenings: List<Evening>,
+  // What every recording was evened to, if they differed only in the levels of flat channels.
+  pattern: Track?,
+  // The steps that the recordings clearly moved to, which is where time is read.
+  moving_steps: List<Size>,
+  median_duration: F64,
+  ranges: Ranges,
+}
+
+pub Norm is Equal
+
+// How one recording compares with the typical curve.
+pub data Report {
+  name: Text,
+  // Which samples are matched with which steps, from first to last.
+  alignment: List<Pair>,
+  // The weighted squared differences from the curve, added up over the alignment. In a channel
+  // that's evened out, they're those of the evened samples.
+  cost: F64,
+  // Where it's outside the band, by channel and then in order of time.
+  excursions: List<Excursion>,
+  // For each channel, how far its recorded samples are from the curve, as a root mean square over
+  // the steps. A distance is 0 on the curve, and 1 on the band's edge.
+  scores: List<F64>,
+  // The largest of the scores.
+  score: F64,
+  // Its duration divided by the median duration. Being slower throughout doesn't make it late.
+  relative_duration: F64,
+  // For each channel, its range as recorded divided by the mean range, up to 1e90. It's 1 if it's
+  // flat and so are all that were averaged.
+  relative_sizes: List<F64>,
+  // How much later than is typical it reaches each step, as a share of its own duration.
+  offsets: List<F64>,
+  // Where it's early or late by more than the tolerance, in order of time.
+  slips: List<Slip>,
+}
+
+// Sums up the recordings that were averaged. The tracks have the samples that were aligned.
+pub fn from_average(
+  recordings: [Recording],
+  evenings: [Evening],
+  tracks: [Track],
+  fit: Fit,
+  landmarks: Map<Text, Size>,
+  band: Band,
+  warping: Warping,
+  options: Options,
+) -> Norm {
+  timing = Timing(tracks, fit, warping.weights)
+  Norm {
+    curve: fit.curve.channels,
+    band,
+    times: timing.typical,
+    landmarks,
+    warping,
+    timing_tolerance: options.timing_tolerance,
+    evenings: copy evenings,
+    pattern: pattern_of(tracks, evenings),
+    moving_steps: timing.moving,
+    median_duration: timings.median_duration(tracks),
+    ranges: Ranges(recordings),
+  }
+}
+
+// Reports on a recording, given the track that was aligned for it. The band and the sizes are about
+// the recording as it was given, and the timing is about the track.
+pub fn report_on(
+  norm: Norm,
+  recording: Recording,
+  track: Track,
+  path: [Pair],
+  cost: F64,
+) -> Report {
+  proved require runs_forward(path)
+  claim result.name == recording.name
+    and identical(result.alignment, path)
+    and identical(result.cost, cost)
+  claim result.has_size(recording.channels.size, norm.times.size)
+  claim result.tells_of_band(norm.band, recording.channels)
+
+  times = if norm.pattern is some(pattern) and is_alike(track, pattern, norm.evenings) {
+    norm.times
+  } else {
+    timings.times_of_steps(track, path, norm.moving_steps)
+  }
+
+  offsets = List.filled_by(norm.times.size, step => times[step] - norm.times[step])
+  scores = scoring.scores(norm.band, norm.curve, recording.channels, path)
+  Report {
+    name: recording.name,
+    alignment: copy path,
+    cost,
+    excursions: bands.excursions(norm.band, recording.channels, path),
+    score: scores.max() else panic("a recording has a channel"),
+    scores,
+    relative_duration: timings.duration(track) / norm.median_duration,
+    relative_sizes: norm.ranges.relative_sizes(recording),
+    slips: timings.slips(offsets, path, norm.timing_tolerance),
+    offsets,
+  }
+}
+
+pub spec fn Report.has_size(self, channels: Int, steps: Int) -> Bool {
+  @offsets.size == steps and @relative_sizes.size == channels and @scores.size == channels
+}
+
+// The excursions have every sample that's outside the band, and none that's inside it.
+pub spec fn Report.tells_of_band(self, band: Band, channels: [List<F64>]) -> Bool {
+  misses_none(@excursions, band, channels, @alignment)
+    and are_all_outside(@excursions, band, channels, @alignment)
+}
