@@ -53,7 +53,7 @@ pub data Shape {
   // The total squared alignment cost at the start, and after each accepted round.
   costs: List<F64>,
   ending: Ending,
-  // What the reports were measured against.
+  // What the reports were measured against. It can judge other recordings too.
   norm: Norm,
 }
 

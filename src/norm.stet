@@ -1,14 +1,18 @@
 // What recordings are measured against, and the report that each one gets.
 
+import ./alignment { align }
 import ./band as bands { Band, Excursion, are_all_outside, misses_none }
 import ./barycenter { Fit, Track }
-import ./evening { Evening, is_alike, pattern_of }
+import ./evening { Evening, evened, is_alike, pattern_of }
 import ./extent { Ranges }
 import ./options { Options }
 import ./path { Pair, runs_forward }
+import ./problem { Problem }
 import ./recording { Recording }
 import ./routes { Warping }
 import ./score as scoring
+import ./series { Series }
+import ./suiting { check_against }
 import ./timing as timings { Slip, Timing }
 
 // All that a report needs to know about the recordings that were averaged, and about the options.
@@ -55,6 +59,15 @@ pub data Report {
   offsets: List<F64>,
   // Where it's early or late by more than the tolerance, in order of time.
   slips: List<Slip>,
+}
+
+// Compares a recording with the norm. It may have any length, and any of the norm's landmarks.
+pub fn Norm.judge(self, recording: Recording) -> Report fails Problem {
+  check_against(recording, @curve.size, @landmarks)
+  track = Track(evened(recording, @evenings), @landmarks)
+  path = align(track.series, Series(@curve), track.anchors, @warping)
+  cost = alignment.cost(path, track.series.channels, @curve, @warping.weights)
+  report_on(self, recording, track, path, cost)
 }
 
 // Sums up the recordings that were averaged. The tracks have the samples that were aligned.

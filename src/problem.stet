@@ -1,4 +1,4 @@
-// Why recordings can't be averaged.
+// Why recordings can't be averaged or judged.
 
 pub type Problem =
   | no_recordings
@@ -19,6 +19,11 @@ pub type Flaw =
   | bad_value(channel: Size, sample: Size)
   | landmark_outside(landmark: Text)
   | repeated_landmark(landmark: Text)
+  // The rest come only from judging.
+  | channels_unlike_norm(found: Size, expected: Size)
+  | unknown_landmark(landmark: Text)
+  // The recording has them in this order, and the norm has them the other way round.
+  | reversed_landmarks(earlier: Text, later: Text)
 
 Problem is Shown {
   fn text(self) -> Text {
@@ -57,6 +62,13 @@ Flaw is Shown {
       }
       :landmark_outside(landmark) => "has the landmark \"{landmark}\" outside its samples"
       :repeated_landmark(landmark) => "marks \"{landmark}\" more than once"
+      :channels_unlike_norm(found, expected) => {
+        "has {found.with_noun("channel", "channels")}, but the norm has {expected}"
+      }
+      :unknown_landmark(landmark) => "marks \"{landmark}\", which the norm doesn't have"
+      :reversed_landmarks(earlier, later) => {
+        "has \"{earlier}\" before \"{later}\", but the norm has them the other way round"
+      }
     }
   }
 }

@@ -41,7 +41,7 @@ pub fn check_all(recordings: [Recording]) fails Problem {
   }
 }
 
-fn Recording.flaw(self, channel_count: Size) -> Flaw? {
+internal fn Recording.flaw(self, channel_count: Size) -> Flaw? {
   claim (result is none) == @is_usable(channel_count)
   claim if result is some(flaw) { @has_flaw(flaw, channel_count) }
 
@@ -117,7 +117,9 @@ pub spec fn is_fault_of(problem: Problem, recordings: [Recording]) -> Bool {
 
 spec fn Recording.has_flaw(self, flaw: Flaw, channel_count: Int) -> Bool {
   match flaw {
-    :repeated_name => false
+    // These depend on other recordings, or on a norm.
+    :repeated_name | :channels_unlike_norm(_, _) => false
+    :unknown_landmark(_) | :reversed_landmarks(_, _) => false
     :no_channels => @channels.size == 0
     :channel_count(found, expected) => {
       found == @channels.size and expected == channel_count and found != expected

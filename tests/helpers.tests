@@ -30,3 +30,7 @@ pub fn are_near(found: [F64], expected: [F64], tolerance: F64 = 1e-9) -> Bool {
 pub fn evening(channel_count: Size = 1) -> Options {
   Options { channels: List.filled(channel_count, ChannelOptions { even_out: true }) }
 }
+
+pub fn twice(recording: Recording) -> List<Recording> {
+  [Recording { ..recording, name: "first" }, Recording { ..recording, name: "second" }]
+}
