@@ -49,7 +49,9 @@ test "recordings that differ only in level and size have no slips, in any number
       timing_tolerance: 0.0,
     }
 
-    expect average(recordings, options).reports.all(report => report.slips.is_empty())
+    shape = average(recordings, options)
+    expect shape.reports.all(report => report.slips.is_empty())
+    expect recordings.map(recording => shape.norm.judge(recording)) == shape.reports
   }
 }
 

@@ -53,7 +53,22 @@ test "whatever goes on in a rest, recordings that are on time seldom slip" {
   expect wrong <= 5
 }
 
-// The other way round, a ripple can look like noise, in about 1 draw of 500 with two recordings.
+test "a judged recording that's on time seldom slips in a rest, and a late one shows" {
+  var rng = random.new(1), wrong = 0
+  for _ in 0..100 {
+    center = 0.15 + 0.2 * rng.float()
+    recordings = noisy(edit rng, 0.15, time => peak(time, center))
+    if recordings.size < 4 { continue }
+
+    norm = average(recordings[2..], random_steps(edit rng)).norm
+    expect norm.judge(recordings[0]).slips.any(slip => slip.direction == :late)
+    if not norm.judge(recordings[1]).slips.is_empty() { wrong += 1 }
+  }
+
+  expect wrong <= 5
+}
+
+// A ripple can look like noise, in about 1 draw of 500 with two recordings.
 test "a delay is seldom missed in small features that are well above the noise" {
   var rng = random.new(1), wrong = 0
   for _ in 0..100 {

@@ -1,4 +1,4 @@
-import typicalshape { ChannelOptions, Landmark, Options, Recording }
+import typicalshape { ChannelOptions, Landmark, Options, Recording, Report }
 
 pub fn single(name: Str, samples: List<F64>) -> Recording {
   Recording { name, channels: [samples] }
@@ -33,4 +33,10 @@ pub fn evening(channel_count: Size = 1) -> Options {
 
 pub fn twice(recording: Recording) -> List<Recording> {
   [Recording { ..recording, name: "first" }, Recording { ..recording, name: "second" }]
+}
+
+pub fn is_finite(report: Report) -> Bool {
+  amounts = report.excursions.map(it => it.excess) + report.slips.map(it => it.amount)
+  numbers = amounts + report.scores + report.relative_sizes + report.offsets
+  (numbers + [report.cost, report.score, report.relative_duration]).all(x => x.is_finite())
 }

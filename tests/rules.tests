@@ -2,9 +2,10 @@
 
 import random
 import typicalshape {
-  ChannelOptions, Direction, Landmark, Options, Pair, Recording, Report, Shape, Side, average,
+  ChannelOptions, Direction, Landmark, Norm, Options, Pair, Problem, Recording, Report, Shape, Side,
+  average,
 }
-import ./helpers { are_near, highest, lowest, single }
+import ./helpers { are_near, highest, is_finite, lowest, single }
 
 // Has flat stretches, ties, noise, and landmarks that are missing, shared or at an end.
 fn random_recording(edit rng: random.Rng, name: Str, channel_count: Size, scale: F64) -> Recording {
@@ -50,36 +51,65 @@ fn random_case(edit rng: random.Rng) -> (List<Recording>, Options) {
   (recordings, options)
 }
 
+// A recording that the norm has to accept. Its scale may be far from that of the others.
+fn stranger(edit rng: random.Rng, norm: Norm) -> Recording {
+  scale = [1.0, 1.0, -1e-30, 1e89][rng.below(4)]
+  recording = random_recording(edit rng, "0", norm.curve.size, scale)
+  names = norm.landmarks.keys()
+  samples = names.map(_ => rng.below(recording.channels[0].size)).sorted()
+  var landmarks =
+    List.filled_by(names.size, at => Landmark { name: names[at], sample: samples[at] })
+  landmarks.retain(_ => rng.chance(0.5))
+  rng.shuffle(edit landmarks)
+  Recording { ..recording, landmarks }
+}
+
+// Averages the recordings. It then judges a few more, and adds them and their reports to the lists.
+fn average_and_judge(
+  edit rng: random.Rng,
+  edit recordings: List<Recording>,
+  options: Options,
+) -> Shape {
+  var shape = average(recordings, options)
+  for _ in 0..3 {
+    recording = stranger(edit rng, shape.norm)
+    shape.reports.push(shape.norm.judge(recording))
+    recordings.push(recording)
+  }
+
+  shape
+}
+
 fn is_close(a: F64, b: F64) -> Bool { (a - b).abs() <= 1e-9 * a.abs() }
 
 fn difference(recording: Recording, shape: Shape, channel: Int, pair: Pair) -> F64 {
   recording.channels[channel][pair.sample] - shape.curve[channel][pair.step]
 }
 
-// The recordings as they're to be aligned, straight from the rule for evening out.
-fn as_aligned(recordings: [Recording], options: Options) -> List<Recording> {
-  recordings.map(recording => {
-    channels = List.filled_by(recording.channels.size, channel => {
-      samples = recording.channels[channel]
-      if not options.channels[channel].even_out or is_flat(samples) { return samples }
+// A recording as it's to be aligned, straight from the rule for evening out.
+fn as_aligned(recording: Recording, averaged: [Recording], options: Options) -> Recording {
+  channels = List.filled_by(recording.channels.size, channel => {
+    samples = recording.channels[channel]
+    counted = averaged.map(it => it.channels[channel]).filter(it => not is_flat(it))
+    if not options.channels[channel].even_out or is_flat(samples) or counted.is_empty() {
+      return samples
+    }
 
-      counted = recordings.map(it => it.channels[channel]).filter(it => not is_flat(it))
-      low = counted.sum(it => lowest(it)) / F64(counted.size)
-      high = counted.sum(it => highest(it)) / F64(counted.size)
-      factor = (high - low) / (highest(samples) - lowest(samples))
-      samples.map(value => low + factor * (value - lowest(samples)))
-    })
-
-    Recording { ..recording, channels }
+    low = counted.sum(it => lowest(it)) / F64(counted.size)
+    high = counted.sum(it => highest(it)) / F64(counted.size)
+    factor = (high - low) / (highest(samples) - lowest(samples))
+    samples.map(value => low + factor * (value - lowest(samples)))
   })
+
+  Recording { ..recording, channels }
 }
 
 fn is_flat(samples: [F64]) -> Bool { samples.all(value => value == samples[0]) }
 
 test "every alignment runs forward, covers everything and joins its landmarks" (seed: u32) {
   var rng = random.new(seed)
-  (recordings, options) = random_case(edit rng)
-  shape = average(recordings, options)
+  var (recordings, options) = random_case(edit rng)
+  shape = average_and_judge(edit rng, edit recordings, options)
   for at, recording in recordings {
     pairs = shape.reports[at].alignment
     var samples = pairs.map(pair => pair.sample), steps = pairs.map(pair => pair.step)
@@ -97,9 +127,9 @@ test "every alignment runs forward, covers everything and joins its landmarks" (
 
 test "no sample is moved more than max_shift from even pacing between its landmarks" (seed: u32) {
   var rng = random.new(seed)
-  (recordings, options) = random_case(edit rng)
+  var (recordings, options) = random_case(edit rng)
   shift = rng.below(4)
-  shape = average(recordings, Options { ..options, max_shift: shift })
+  shape = average_and_judge(edit rng, edit recordings, Options { ..options, max_shift: shift })
   for at, recording in recordings {
     var stops = recording.landmarks.map(it => (it.sample, Int(shape.landmarks[it.name])))
     stops += [(0, 0), (recording.channels[0].size - 1, shape.times.size - 1)]
@@ -122,7 +152,7 @@ test "the costs never rise, and end at the cost of what's returned" (seed: u32) 
   (recordings, options) = random_case(edit rng)
   shape = average(recordings, options)
   var total = 0.0, rounding = 0.0
-  for at, recording in as_aligned(recordings, options) {
+  for at, recording in recordings.map(it => as_aligned(it, recordings, options)) {
     for pair in shape.reports[at].alignment {
       for channel, settings in options.channels {
         total += settings.weight * difference(recording, shape, channel, pair).powi(2)
@@ -196,8 +226,8 @@ test "the band reaches some spreads to each side, and at least its channel's tol
 
 test "a sample is in an excursion just when it's outside the band" (seed: u32) {
   var rng = random.new(seed)
-  (recordings, options) = random_case(edit rng)
-  shape = average(recordings, options)
+  var (recordings, options) = random_case(edit rng)
+  shape = average_and_judge(edit rng, edit recordings, options)
   for at, report in shape.reports {
     expect report.excursions.map(it => (it.channel, it.from.sample, it.from.step)).is_sorted()
     for channel, samples in recordings[at].channels {
@@ -228,8 +258,8 @@ test "a score is the root mean square of the distances, in which each step count
   seed: u32,
 ) {
   var rng = random.new(seed)
-  (recordings, options) = random_case(edit rng)
-  shape = average(recordings, options)
+  var (recordings, options) = random_case(edit rng)
+  shape = average_and_judge(edit rng, edit recordings, options)
   for at, report in shape.reports {
     expect report.scores.size == shape.curve.size and report.score == highest(report.scores)
     for channel, values in shape.curve {
@@ -257,8 +287,8 @@ test "a score is the root mean square of the distances, in which each step count
 
 test "time runs forward, and a step is in a slip just when it's off time" (seed: u32) {
   var rng = random.new(seed)
-  (recordings, options) = random_case(edit rng)
-  shape = average(recordings, options)
+  var (recordings, options) = random_case(edit rng)
+  shape = average_and_judge(edit rng, edit recordings, options)
   expect shape.times.is_sorted() and shape.times.first() == 0.0 and shape.times.last() == 1.0
   for report in shape.reports {
     for step, offset in report.offsets {
@@ -291,6 +321,77 @@ test "a relative size is the recording's range over the mean range" (seed: u32) 
   }
 }
 
+test "judging a recording that was averaged gives just the report that it had" (seed: u32) {
+  var rng = random.new(seed)
+  (recordings, options) = random_case(edit rng)
+  shape = average(recordings, options)
+  expect recordings.map(recording => shape.norm.judge(recording)) == shape.reports
+}
+
+test "a judged recording's cost, duration and sizes go by those that were averaged" (seed: u32) {
+  var rng = random.new(seed)
+  (recordings, options) = random_case(edit rng)
+  shape = average(recordings, options)
+  recording = stranger(edit rng, shape.norm)
+  report = shape.norm.judge(recording)
+
+  aligned = as_aligned(recording, recordings, options)
+  var total = 0.0, rounding = 0.0
+  for channel, settings in options.channels {
+    for pair in report.alignment {
+      total += settings.weight * difference(aligned, shape, channel, pair).powi(2)
+      if settings.even_out {
+        rounding += (1e-12 * shape.curve[channel][pair.step]).powi(2)
+      }
+    }
+  }
+
+  expect is_close(report.cost, total) or (report.cost - total).abs() <= rounding
+
+  durations = recordings.map(it => F64(it.channels[0].size - 1)).sorted()
+  median = (durations[(durations.size - 1) / 2] + durations[durations.size / 2]) / 2.0
+  expect report.relative_duration == F64(recording.channels[0].size - 1) / median
+
+  for channel, samples in recording.channels {
+    range = highest(samples) - lowest(samples)
+    ranges = recordings.map(it => highest(it.channels[channel]) - lowest(it.channels[channel]))
+    mean = ranges.sum() / F64(ranges.size)
+    expected = if mean > 0.0 { min(range / mean, 1e90) } else if range > 0.0 { 1e90 } else { 1.0 }
+    expect is_close(report.relative_sizes[channel], expected)
+  }
+}
+
+test "a recording is refused just when a landmark is unknown, or two are reversed" (seed: u32) {
+  var rng = random.new(seed)
+  (recordings, options) = random_case(edit rng)
+  norm = average(recordings, options).norm
+  var recording = random_recording(edit rng, "new", norm.curve.size, 1.0)
+  for edit landmark in recording.landmarks {
+    landmark.sample = rng.below(recording.channels[0].size)
+  }
+
+  var faults = List<Problem>()
+  for a in recording.landmarks {
+    step = norm.landmarks.get(a.name) else {
+      faults.push(:bad_recording("new", :unknown_landmark(a.name)))
+      continue
+    }
+
+    for b in recording.landmarks {
+      if a.sample < b.sample and norm.landmarks.get(b.name) is some(other) and other < step {
+        faults.push(:bad_recording("new", :reversed_landmarks(a.name, b.name)))
+      }
+    }
+  }
+
+  _ = norm.judge(recording) catch problem {
+    expect faults.has(problem)
+    return
+  }
+
+  expect faults.is_empty()
+}
+
 test "copies of any recording average to it, and none of them is reported" (seed: u32) {
   var rng = random.new(seed)
   original = random_recording(edit rng, "", 2, 0.1)
@@ -313,4 +414,19 @@ test "any floats are either refused or give finite results" (first: List<F64>, s
   expect shape.reports.all(
     report => (report.relative_sizes + report.offsets + report.scores).all(x => x.is_finite())
   )
+}
+
+test "any floats are either refused or judged with finite results" (
+  first: List<F64>,
+  second: List<F64>,
+) {
+  options = Options { channels: [ChannelOptions { even_out: each(false, true) }] }
+  shape = average([single("a", first)], options) catch _ { return }
+  is_usable = second.size >= 2 and second.all(x => -1e90 <= x <= 1e90)
+  report = shape.norm.judge(single("b", second)) catch _ {
+    expect not is_usable
+    return
+  }
+
+  expect is_usable and is_finite(report)
 }
