@@ -31,7 +31,8 @@ None.
 - The alignments, the curve, the costs and all timing use the evened samples. The spread, the band and
   the excursions use the samples as recorded, over the same alignments.
 - Evened samples that differ only by rounding count as equal. That's up to 1e-13 of a recording's
-  largest magnitude, and never over a millionth of its range.
+  largest magnitude, and never over a millionth of its range. A judged recording is allowed at least
+  the share of its range that the most precise of the norm's was.
 - A flat recording's level still counts in the cost, and so in its alignment. But if such levels are all
   that the evened recordings differ in, every offset is 0, however they're aligned.
 - A relative size is a recording's range as recorded, over the mean range of those that were averaged,

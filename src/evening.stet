@@ -93,7 +93,7 @@ pub fn is_alike(track: Track, pattern: Track, evenings: [Evening]) -> Bool {
 //
 // Samples that ought to come out equal would differ by rounding. That's enough to settle a tie in
 // two alignments differently, or to hide that a peak is shared. So they take that one's values.
-pub type Target { extent: Extent, shares: List<F64>, sorted_shares: List<F64> }
+pub type Target { extent: Extent, shares: List<F64>, sorted_shares: List<F64>, blur: F64 }
 
 pub Target is Equal
 
@@ -112,6 +112,7 @@ fn Target.new(recordings: [Recording], channel: Size) -> Target? {
     },
     sorted_shares: shares.sorted(),
     shares,
+    blur: blur(extents[precise]),
   }
 }
 
@@ -122,7 +123,8 @@ fn Target.applied_to(self, samples: [F64]) -> List<F64> {
   own = Extent(samples)
   if own.is_flat() { return copy samples }
 
-  (shares, tolerance) = (own.shares_of(samples), blur(own))
+  // A recording that's judged may be more precise than any that was averaged.
+  (shares, tolerance) = (own.shares_of(samples), max(blur(own), @blur))
   if @has_shape(shares, tolerance) { return @shares.map(share => @extent.at(share)) }
   shares.map(share => @extent.at(@snapped(share, tolerance)))
 }

@@ -55,6 +55,25 @@ test "recordings that differ only in level and size have no slips, in any number
   }
 }
 
+// The norm's recordings are far from 0, so rounding has moved their samples more than the new
+// one's.
+test "nor has one more of them that's judged, even if it's more precise than they are" {
+  var rng = random.new(1)
+  for _ in 0..400 {
+    copies = scaled_copies(edit rng)
+    raised = Sensor { level: 1e6, factor: 1.0 }
+    recordings =
+      copies[1..].map(it => Recording { ..it, channels: it.channels.map(row => raised.read(row)) })
+    options = Options {
+      ..evening(copies[0].channels.size),
+      steps: Steps(2 + rng.below(2 * copies[0].channels[0].size)),
+      timing_tolerance: 0.0,
+    }
+
+    expect average(recordings, options).norm.judge(copies[0]).slips.is_empty()
+  }
+}
+
 test "at the default length, their curve is their point-by-point mean" (seed: u32) {
   var rng = random.new(seed)
   recordings = scaled_copies(edit rng)
