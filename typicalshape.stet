@@ -36,6 +36,7 @@ pub type Slip = timings.Slip
 pub type Direction = timings.Direction
 pub type Ending = barycenter.Ending
 pub type Problem = problem.Problem
+pub type BadNorm = norms.BadNorm
 pub type Flaw = problem.Flaw
 pub type Precedence = problem.Precedence
 

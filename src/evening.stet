@@ -3,7 +3,7 @@
 import ./barycenter { Track }
 import ./extent { Extent, is_constant }
 import ./options { ChannelOptions }
-import ./recording { Recording }
+import ./recording { Recording, max_mean }
 
 // How far rounding may have moved a sample, as a share of the recording's largest magnitude. It
 // leaves room for the caller's own arithmetic.
@@ -96,6 +96,24 @@ pub fn is_alike(track: Track, pattern: Track, evenings: [Evening]) -> Bool {
 pub type Target { extent: Extent, shares: List<F64>, sorted_shares: List<F64>, blur: F64 }
 
 pub Target is Equal
+
+pub data SavedTarget { extent: Extent, shares: List<F64>, blur: F64 }
+
+pub Target is StandIn {
+  fn stand_in(self) -> SavedTarget {
+    SavedTarget { extent: @extent, shares: @shares, blur: @blur }
+  }
+
+  rejection = "must have an extent and a blur that are in range, and shares that run from 0 to 1"
+
+  fn from_stand_in(take saved: SavedTarget) -> Target? {
+    SavedTarget { extent, shares, blur } = take saved
+    is_in_range = -max_mean <= extent.low <= extent.high <= max_mean and 0.0 <= blur <= max_blur
+    is_whole = shares.has(0.0) and shares.has(1.0) and shares.all(share => 0.0 <= share <= 1.0)
+    if not (is_in_range and is_whole) { return none }
+    Target { extent, sorted_shares: shares.sorted(), shares, blur }
+  }
+}
 
 // Returns none if all are flat.
 fn Target.new(recordings: [Recording], channel: Size) -> Target? {

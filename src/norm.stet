@@ -1,14 +1,17 @@
 // What recordings are measured against, and the report that each one gets.
 
+part saving
+
+import json { Json }
 import ./alignment { align }
 import ./band as bands { Band, Excursion, are_all_outside, misses_none }
 import ./barycenter { Fit, Track }
 import ./evening { Evening, evened, is_alike, pattern_of }
 import ./extent { Ranges }
-import ./options { Options }
+import ./options { Amount, Options }
 import ./path { Pair, runs_forward }
 import ./problem { Problem }
-import ./recording { Recording }
+import ./recording { Recording, max_mean }
 import ./routes { Warping }
 import ./score as scoring
 import ./series { Series }

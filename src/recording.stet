@@ -5,6 +5,9 @@ import ./problem { Flaw, Problem }
 // Values and weights up to this size can be squared, multiplied and added up without overflow.
 pub const max_magnitude = 1e90
 
+// A mean of such values may round to a little more, and this size is still safe.
+pub const max_mean = 2e90
+
 // A moment that the caller has identified. Landmarks correspond if they have the same name.
 pub data Landmark { name: Text, sample: Int }
 

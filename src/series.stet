@@ -1,3 +1,4 @@
+import json { Json }
 import sorted
 import ./extent { Extent }
 
@@ -6,6 +7,7 @@ pub type Series { pub readonly channels: List<List<F64>>, pub readonly length: S
   where length > 0 and channels.size > 0 and channels.all(values => values.size == length)
 
 pub Series is Equal
+pub Series is Json
 
 pub fn Series.new(take channels: List<List<F64>>) -> Series {
   claim identical(result.channels, old channels)

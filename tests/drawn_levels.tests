@@ -1,7 +1,7 @@
 // Draws recordings that differ in level and size, and checks that evening out hides only that.
 
 import random
-import typicalshape { Landmark, Options, Recording, Steps, Votes, average }
+import typicalshape { Landmark, Norm, Options, Recording, Steps, Votes, average }
 import ./helpers { are_near, bump, evening, marked, single }
 
 // Another sensor's reading of the same movement.
@@ -52,6 +52,7 @@ test "recordings that differ only in level and size have no slips, in any number
     shape = average(recordings, options)
     expect shape.reports.all(report => report.slips.is_empty())
     expect recordings.map(recording => shape.norm.judge(recording)) == shape.reports
+    expect Norm.load(shape.norm.text()) == shape.norm
   }
 }
 

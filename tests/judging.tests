@@ -5,8 +5,10 @@ fn low_and_high() -> List<Recording> {
   [single("low", [0.0, 4.0, 8.0, 4.0, 0.0]), single("high", [0.0, 6.0, 12.0, 6.0, 0.0])]
 }
 
+// Each test runs with the norm as it's made, and again after it has been saved and loaded.
 fn norm_of(recordings: [Recording], options: Options = Options {}) -> Norm {
-  average(recordings, options).norm
+  norm = average(recordings, options).norm
+  if each(false, true) { Norm.load(norm.text()) } else { norm }
 }
 
 // Each excursion's channel, side, first and last samples, and excess.

@@ -328,6 +328,15 @@ test "judging a recording that was averaged gives just the report that it had" (
   expect recordings.map(recording => shape.norm.judge(recording)) == shape.reports
 }
 
+test "saving and loading changes no report" (seed: u32) {
+  var rng = random.new(seed)
+  var (recordings, options) = random_case(edit rng)
+  shape = average_and_judge(edit rng, edit recordings, options)
+  loaded = Norm.load(shape.norm.text())
+  expect loaded == shape.norm and loaded.text() == shape.norm.text()
+  expect recordings.map(recording => loaded.judge(recording)) == shape.reports
+}
+
 test "a judged recording's cost, duration and sizes go by those that were averaged" (seed: u32) {
   var rng = random.new(seed)
   (recordings, options) = random_case(edit rng)
@@ -422,6 +431,7 @@ test "any floats are either refused or judged with finite results" (
 ) {
   options = Options { channels: [ChannelOptions { even_out: each(false, true) }] }
   shape = average([single("a", first)], options) catch _ { return }
+  expect Norm.load(shape.norm.text()) == shape.norm
   is_usable = second.size >= 2 and second.all(x => -1e90 <= x <= 1e90)
   report = shape.norm.judge(single("b", second)) catch _ {
     expect not is_usable
