@@ -1,7 +1,8 @@
-// Averages large inputs in a built program, checks the results, and prints how long each took.
+// Averages and judges large inputs in a built program, checks the results, and prints how long each
+// took.
 
 import random
-import typicalshape { ChannelOptions, Landmark, Options, Recording, average }
+import typicalshape { ChannelOptions, Landmark, Norm, Options, Recording, average }
 
 data WrongResult { case: Text }
 
@@ -37,6 +38,36 @@ fn run(case: Str, recordings: [Recording], options: Options = Options {}) {
   if not top.is_near(1.0, 0.1) or shape.band.spread[0].any(spread => spread > 0.2) {
     fail WrongResult { case }
   }
+
+  // Once it's saved and loaded, the norm gives each recording the report that it had.
+  averaged = Clock.monotonic()
+  text = shape.norm.text()
+  norm = Norm.load(text)
+  loaded = Clock.monotonic()
+  if recordings.map(recording => norm.judge(recording)) != shape.reports {
+    fail WrongResult { case }
+  }
+
+  judging = (Clock.monotonic() - loaded) / recordings.size
+  Console.print(
+    "  {text.size} bytes saved and loaded in {loaded - averaged}, {judging} to judge one"
+  )
+}
+
+fn check_text_size(options: Options) {
+  sizes = [10, 1_000].map(count => {
+    average(List.filled_by(count, at => wave(at, 200, 1, 3, 0)), options).norm.text().size
+  })
+
+  if sizes[1] >= 2 * sizes[0] { fail WrongResult { case: "texts of {sizes} bytes" } }
+}
+
+fn judge_a_long_one() {
+  norm = average(List.filled_by(10, at => wave(at, 200, 1, 3, 0))).norm
+  (recording, start) = (wave(10, 1_000_000, 1, 3, 0), Clock.monotonic())
+  report = norm.judge(recording)
+  Console.print("1,000,000 samples against 200 steps: judged in {Clock.monotonic() - start}")
+  if report.score > 1.0 or not report.slips.is_empty() { fail WrongResult { case: "a long one" } }
 }
 
 fn main() {
@@ -68,4 +99,8 @@ fn main() {
     List.filled_by(4, at => Recording { ..original, name: "{at}" }),
     Options { steps: 30_000 },
   )
+
+  check_text_size(Options {})
+  check_text_size(evening)
+  judge_a_long_one()
 }

@@ -55,7 +55,7 @@ fn random_case(edit rng: random.Rng) -> (List<Recording>, Options) {
 fn stranger(edit rng: random.Rng, norm: Norm) -> Recording {
   scale = [1.0, 1.0, -1e-30, 1e89][rng.below(4)]
   recording = random_recording(edit rng, "0", norm.curve.size, scale)
-  names = norm.landmarks.keys()
+  names = norm.landmarks.keys().sorted_by(name => norm.landmarks[name])
   samples = names.map(_ => rng.below(recording.channels[0].size)).sorted()
   var landmarks =
     List.filled_by(names.size, at => Landmark { name: names[at], sample: samples[at] })
@@ -335,6 +335,55 @@ test "saving and loading changes no report" (seed: u32) {
   loaded = Norm.load(shape.norm.text())
   expect loaded == shape.norm and loaded.text() == shape.norm.text()
   expect recordings.map(recording => loaded.judge(recording)) == shape.reports
+}
+
+// Changes a number, or drops or repeats what's between two commas. Every part is as likely to be
+// hit.
+fn damaged(edit rng: random.Rng, text: Str) -> Text {
+  var parts = text.split(':').map(part => copy part)
+  edit part = parts[rng.below(parts.size)]
+  var items = part.split(',').map(item => copy item)
+  at = rng.below(items.size)
+  number = items[at].trim_chars(ascii_set("[]}"))
+  if number.to_float() is not none and rng.chance(0.8) {
+    others = [
+      "0",
+      "-0.0",
+      "1",
+      "-1",
+      "2",
+      "7",
+      "5e-324",
+      "2e90",
+      "-2e90",
+      "1.7e308",
+      "-1.7e308",
+      "{1 << 56}",
+    ]
+    items[at] = items[at].replace(number, others[rng.below(others.size)])
+  } else if rng.chance(0.5) {
+    _ = items.remove(at)
+  } else {
+    items.insert(at, items[at])
+  }
+
+  part = items.join(",")
+  parts.join(":")
+}
+
+test "a damaged norm is refused, or else judges with finite results" {
+  var rng = random.new(1), loaded = 0
+  for _ in 0..100 {
+    (recordings, options) = random_case(edit rng)
+    text = average(recordings, options).norm.text()
+    for _ in 0..40 {
+      norm = Norm.load(damaged(edit rng, text)) catch _ { continue }
+      loaded += 1
+      expect is_finite(norm.judge(stranger(edit rng, norm)))
+    }
+  }
+
+  expect loaded > 200
 }
 
 test "a judged recording's cost, duration and sizes go by those that were averaged" (seed: u32) {
