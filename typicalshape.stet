@@ -7,8 +7,8 @@ import ./src/alignment { weighted_squares }
 import ./src/band as bands
 import ./src/barycenter { Track, ended_rightly, joins_landmarks, never_rises }
 import ./src/conflict { all_follow, has_conflict, is_conflict, one_order_has_no_conflict }
-import ./src/evening { Evening, changes_only_evened, evened, evenings_for }
-import ./src/norm as norms
+import ./src/evening { Evening, are_on_as_asked, changes_only_evened, evened, evenings_for }
+import ./src/norm as norms { has_options }
 import ./src/options as choices
 import ./src/order { Order, agree_on_order }
 import ./src/path { is_path }
@@ -96,6 +96,8 @@ pub fn average(recordings: [Recording], options: Options = Options {}) -> Shape 
       and changes_only_evened(samples, recordings, options.channels)
   }
 
+  claim if succeeds { result.is_kept_in_norm(options) }
+
   prove every ranks: Map<Text, Int> {
     if all_follow(recordings, name => ranks.get(name) else 0) { not has_conflict(recordings) }
   } by {
@@ -152,6 +154,14 @@ spec fn Shape.tells_of_band(self, recordings: [Recording]) -> Bool {
     and every at, report in @reports { report.tells_of_band(@band, recordings[at].channels) }
 }
 
+spec fn Shape.is_kept_in_norm(self, options: Options) -> Bool {
+  identical(@norm.curve, @curve)
+    and identical(@norm.band, @band)
+    and identical(@norm.times, @times)
+    and identical(@norm.landmarks, @landmarks)
+    and has_options(@norm, options)
+}
+
 // Runs the rounds, and compares each recording with the curve that they end at. The band is about
 // the recordings as they were given, and all else is about the samples that are aligned.
 fn shape_from(
@@ -168,6 +178,9 @@ fn shape_from(
     and every recording in recordings { recording.channels.size == count }
   proved require changes_only_evened(aligned, recordings, options.channels)
   proved require identical(warping.weights, options.weights(count))
+  proved require warping.max_shift == options.max_shift
+  proved require evenings.size == count and are_on_as_asked(evenings, options.channels)
+  claim result.is_kept_in_norm(options)
   claim result.times.size == (old start).curve.length
   claim result.is_complete(recordings) and result.is_aligned(recordings)
   claim result.is_costed(aligned, options) and result.tells_of_band(recordings)

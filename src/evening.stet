@@ -23,14 +23,24 @@ pub type Evening =
 // Returns one for each channel. Where it's on, the target reaches from the mean of the recordings'
 // lowest samples to the mean of their highest, leaving out the flat ones.
 pub fn evenings_for(recordings: [Recording], channels: [ChannelOptions]) -> List<Evening> {
+  claim result.size == recordings[0].channels.size and are_on_as_asked(result, channels)
+
   List.filled_by(recordings[0].channels.size, channel => {
     if channel >= channels.size or not channels[channel].even_out { return Evening.off }
     if Target(recordings, channel) is some(target) { :toward(target) } else { :all_flat }
   })
 }
 
+pub spec fn are_on_as_asked(evenings: [Evening], channels: [ChannelOptions]) -> Bool {
+  every channel, evening in evenings {
+    (evening is not :off) == (channel < channels.size and channels[channel].even_out)
+  }
+}
+
 // Returns the recording to align.
 pub fn evened(recording: Recording, evenings: [Evening]) -> Recording {
+  claim keeps_unevened(result, recording, evenings)
+
   Recording {
     name: recording.name,
     channels: List.filled_by(recording.channels.size, channel => {
@@ -41,8 +51,20 @@ pub fn evened(recording: Recording, evenings: [Evening]) -> Recording {
   }
 }
 
-// Whether the landmarks and the lengths are as recorded, and so are the samples wherever they're
-// flat or the setting is off.
+// Whether the landmarks and the length are as recorded, and so are the samples wherever they're
+// flat or there's no target.
+pub spec fn keeps_unevened(aligned: Recording, recording: Recording, evenings: [Evening]) -> Bool {
+  aligned.landmarks == recording.landmarks
+    and aligned.channels.size == recording.channels.size <= evenings.size
+    and every channel, samples in recording.channels {
+      aligned.channels[channel].size == samples.size
+        and if is_constant(samples) or evenings[channel] is not :toward(_) {
+          identical(aligned.channels[channel], samples)
+        }
+    }
+}
+
+// The same for all that are averaged, in terms of the caller's setting.
 pub spec fn changes_only_evened(
   aligned: [Recording],
   recordings: [Recording],

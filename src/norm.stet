@@ -3,19 +3,19 @@
 part saving
 
 import json { Json }
-import ./alignment { align }
+import ./alignment { align, weighted_squares }
 import ./band as bands { Band, Excursion, are_all_outside, misses_none }
-import ./barycenter { Fit, Track }
-import ./evening { Evening, evened, is_alike, pattern_of }
+import ./barycenter { Fit, Track, joins_landmarks }
+import ./evening { Evening, are_on_as_asked, evened, is_alike, keeps_unevened, pattern_of }
 import ./extent { Ranges }
 import ./options { Amount, Options }
-import ./path { Pair, runs_forward }
+import ./path { Pair, is_path, runs_forward }
 import ./problem { Problem }
 import ./recording { Recording, max_mean }
 import ./routes { Warping }
 import ./score as scoring
-import ./series { Series }
-import ./suiting { check_against }
+import ./series { Series, is_grid }
+import ./suiting { check_against, is_true_of, suits }
 import ./timing as timings { Slip, Timing }
 
 // All that a report needs to know about the recordings that were averaged, and about the options.
@@ -35,6 +35,9 @@ pub type Norm {
   median_duration: F64,
   ranges: Ranges,
 }
+  claim @curve.size > 0
+    and is_grid(@curve, @curve.size, @times.size)
+    and @band.has_size(@curve.size, @times.size)
 
 pub Norm is Equal
 
@@ -66,6 +69,27 @@ pub data Report {
 
 // Compares a recording with the norm. It may have any length, and any of the norm's landmarks.
 pub fn Norm.judge(self, recording: Recording) -> Report fails Problem {
+  // A recording is refused just when it's flawed or doesn't suit the norm, and for a true reason.
+  claim succeeds == suits(recording, @curve.size, @landmarks)
+  claim if fails problem { is_true_of(problem, recording, @curve.size, @landmarks) }
+
+  claim if succeeds {
+    result.name == recording.name and result.has_size(@curve.size, @times.size)
+  }
+
+  claim if succeeds {
+    is_path(result.alignment, recording.channels[0].size, @times.size)
+      and joins_landmarks(result.alignment, recording, @landmarks)
+  }
+
+  // The band is about the samples as recorded, and the cost is about those that were aligned.
+  claim if succeeds { result.tells_of_band(@band, recording.channels) }
+  claim if succeeds {
+    aligned = evened(recording, @evenings)
+    squares = weighted_squares(result.alignment, aligned.channels, @curve, @warping.weights)
+    identical(result.cost, squares.sum()) and keeps_unevened(aligned, recording, @evenings)
+  }
+
   check_against(recording, @curve.size, @landmarks)
   track = Track(evened(recording, @evenings), @landmarks)
   path = align(track.series, Series(@curve), track.anchors, @warping)
@@ -84,6 +108,8 @@ pub fn from_average(
   warping: Warping,
   options: Options,
 ) -> Norm {
+  proved require band.has_size(fit.curve.channels.size, fit.curve.length)
+
   timing = Timing(tracks, fit, warping.weights)
   Norm {
     curve: fit.curve.channels,
@@ -136,6 +162,15 @@ pub fn report_on(
     slips: timings.slips(offsets, path, norm.timing_tolerance),
     offsets,
   }
+}
+
+// Whether the norm judges by these options.
+pub spec fn has_options(norm: Norm, options: Options) -> Bool {
+  identical(norm.warping.weights, options.weights(norm.curve.size))
+    and norm.warping.max_shift == options.max_shift
+    and identical(norm.timing_tolerance, options.timing_tolerance)
+    and norm.evenings.size == norm.curve.size
+    and are_on_as_asked(norm.evenings, options.channels)
 }
 
 pub spec fn Report.has_size(self, channels: Int, steps: Int) -> Bool {

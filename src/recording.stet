@@ -118,7 +118,7 @@ pub spec fn is_fault_of(problem: Problem, recordings: [Recording]) -> Bool {
   }
 }
 
-spec fn Recording.has_flaw(self, flaw: Flaw, channel_count: Int) -> Bool {
+internal spec fn Recording.has_flaw(self, flaw: Flaw, channel_count: Int) -> Bool {
   match flaw {
     // These depend on other recordings, or on a norm.
     :repeated_name | :channels_unlike_norm(_, _) => false
