@@ -17,6 +17,7 @@ import ./src/recording as input { are_usable, is_fault_of }
 import ./src/routes { Warping }
 import ./src/series { is_grid }
 import ./src/start { Start, has_right_length }
+import ./src/suiting { follow_steps, joined_ones_follow, suits }
 import ./src/timing as timings
 
 pub type Recording = input.Recording
@@ -96,7 +97,19 @@ pub fn average(recordings: [Recording], options: Options = Options {}) -> Shape 
       and changes_only_evened(samples, recordings, options.channels)
   }
 
+  // The norm accepts each of the recordings, and gives it just the report that it has here.
   claim if succeeds { result.is_kept_in_norm(options) }
+  claim if succeeds {
+    every recording in recordings {
+      suits(recording, result.norm.curve.size, result.norm.landmarks)
+    }
+  }
+
+  claim if succeeds {
+    every at, recording in recordings {
+      if result.norm.judge(recording) returns report { identical(report, result.reports[at]) }
+    }
+  }
 
   prove every ranks: Map<Text, Int> {
     if all_follow(recordings, name => ranks.get(name) else 0) { not has_conflict(recordings) }
@@ -180,7 +193,16 @@ fn shape_from(
   proved require identical(warping.weights, options.weights(count))
   proved require warping.max_shift == options.max_shift
   proved require evenings.size == count and are_on_as_asked(evenings, options.channels)
+  proved require every at, recording in recordings {
+    identical(aligned[at], evened(recording, evenings))
+  }
+
   claim result.is_kept_in_norm(options)
+  claim every recording in recordings { follow_steps(recording.landmarks, result.landmarks) }
+  claim every at, recording in recordings {
+    if result.norm.judge(recording) returns report { identical(report, result.reports[at]) }
+  }
+
   claim result.times.size == (old start).curve.length
   claim result.is_complete(recordings) and result.is_aligned(recordings)
   claim result.is_costed(aligned, options) and result.tells_of_band(recordings)
@@ -194,6 +216,10 @@ fn shape_from(
 
   barycenter.Refined { fit, costs, ending } =
     barycenter.refine(tracks, curve, peaks, warping, options)
+  prove every at, recording in recordings { follow_steps(recording.landmarks, landmarks) } by {
+    joined_ones_follow(fit.paths[at], recording, landmarks)
+  }
+
   recorded = recordings.map(recording => Track(recording, landmarks))
   band = bands.around(fit, recorded, channels, options)
   norm = norms.from_average(recordings, evenings, tracks, fit, landmarks, band, warping, options)

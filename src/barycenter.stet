@@ -51,6 +51,9 @@ pub spec fn joins_landmarks(pairs: [Pair], recording: Recording, steps: Map<Text
 pub fn Fit.new(tracks: [Track], take curve: Series, warping: Warping) -> Fit {
   claim identical(result.curve, old curve)
   claim result.aligns(tracks) and result.is_costed(tracks, warping.weights)
+  claim every at, track in tracks {
+    identical(result.paths[at], align(track.series, result.curve, track.anchors, warping))
+  }
 
   paths = parallel.map(tracks, track => align(track.series, curve, track.anchors, warping))
   costs = List.filled_by(tracks.size, at => {
@@ -118,6 +121,10 @@ pub fn refine(
 ) -> Refined {
   claim result.fit.curve.is_sized_like(old start)
   claim result.fit.aligns(tracks) and result.fit.is_costed(tracks, warping.weights)
+  claim every at, track in tracks {
+    identical(result.fit.paths[at], align(track.series, result.fit.curve, track.anchors, warping))
+  }
+
   claim never_rises(result.costs) and ended_rightly(result.costs, result.ending, options)
   claim identical(result.costs.last(), some(result.fit.costs.sum()))
 

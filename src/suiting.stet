@@ -1,5 +1,7 @@
 // Checks that a recording can be judged against a norm.
 
+import ./barycenter { joins_landmarks }
+import ./path { Pair, never_goes_back, runs_forward }
 import ./problem { Flaw, Problem }
 import ./recording { Landmark, Recording }
 
@@ -46,7 +48,7 @@ pub spec fn suits(recording: Recording, channel_count: Int, steps: Map<Text, Siz
 }
 
 // Whether each landmark has a step, and no two are in the opposite order to theirs.
-spec fn follow_steps(landmarks: [Landmark], steps: Map<Text, Size>) -> Bool {
+pub spec fn follow_steps(landmarks: [Landmark], steps: Map<Text, Size>) -> Bool {
   (every landmark in landmarks { steps.has(landmark.name) }) and every a in landmarks {
     every b in landmarks { not are_reversed(a, b, steps) }
   }
@@ -82,4 +84,12 @@ spec fn have_flaw(landmarks: [Landmark], flaw: Flaw, steps: Map<Text, Size>) -> 
     }
     else => false
   }
+}
+
+// Landmarks that an alignment has joined to their steps are in the order of those steps.
+pub proof fn joined_ones_follow(pairs: [Pair], recording: Recording, steps: Map<Text, Size>) {
+  require runs_forward(pairs), joins_landmarks(pairs, recording, steps)
+  claim follow_steps(recording.landmarks, steps)
+
+  never_goes_back(pairs)
 }
