@@ -3,7 +3,7 @@
 Averages recordings of different lengths and pacing into one typical curve, without smearing their
 peaks. It aligns each recording with a working curve by time warping, updates the curve from the
 aligned samples, and repeats. You get the curve, a tolerance band, and where each recording runs
-early, late or outside the band.
+early, late or outside the band. You can save that as a norm, and judge new recordings against it.
 
 Add it to your project with `stet add DIR shapes/typicalshape`, where DIR is this folder.
 
@@ -65,6 +65,7 @@ It fails with a `Problem` that names any recording at fault, as in:
 | `times[step]`, `landmarks[name]` | When a step is typically reached, from 0 to 1, and each landmark's step |
 | `costs`, `ending` | The total cost at the start and after each accepted round, and why the rounds ended |
 | `reports` | One for each recording, in order |
+| `norm` | What you need to judge other recordings. See below |
 
 | In a `Report` | |
 |-|-|
@@ -73,6 +74,64 @@ It fails with a `Problem` that names any recording at fault, as in:
 | `relative_duration` | Its duration over the median. Being slower throughout shows here, and isn't a slip |
 | `relative_sizes[channel]` | Its range as recorded, highest less lowest, over the mean of all the ranges. It's 1 if all are flat |
 | `excursions` | The runs of samples that are above or below the band, as recorded |
+| `scores[channel]`, `score` | How far it is from the curve, measured by the band, and the largest of those |
+
+A recorded sample's distance is its difference from the curve, over that of the band's edge on the same
+side. So it's 0 on the curve and 1 on the edge. It's at most 1e90, which any difference counts as where
+the edge is on the curve. A channel's score takes the mean squared distance at each step, and is the
+square root of the mean of those. Weights play no part in it.
+
+## Judging against a norm
+A recording that you add to the average widens the band that it's measured by. So average your good
+recordings once, keep the norm, and judge new ones against it. They count toward nothing in it.
+
+```stet
+import io
+import shapes/typicalshape { Norm, Recording, average }
+
+fn save_norm(healthy: [Recording]) {
+  norm = average(healthy).norm
+  io.save("strides.norm", norm.text())
+}
+
+// This can be in another run, months later.
+fn examine(stride: Recording) {
+  norm = Norm.load(io.read_text("strides.norm"))
+  report = norm.judge(stride)
+  Console.print("{report.name} scores {report.score.to_fixed(2)}")
+}
+```
+
+A `Norm` has its shape's `curve`, `band`, `times` and `landmarks`. It also keeps the options that judging
+uses: the weights, `even_out`, `max_shift` and `timing_tolerance`.
+
+`judge` takes one recording, of any length and name, and takes about as long as one alignment. A recording
+that the norm was made from gets just the report that it had in the average.
+- With `even_out` on, it's evened to the same lowest and highest as the norm's recordings were. It's left
+  as it is if it's flat there, or if they all were.
+- Its offsets are from the norm's times. They're read where the norm's recordings moved, and at the
+  landmarks that it marks.
+- Its relative duration and sizes are over the median duration and the mean ranges of the norm's
+  recordings. A size is at most 1e90. If they were all flat in a channel, it's 1 for a flat recording and
+  otherwise 1e90.
+- It may mark any of the norm's landmarks, or none. It's refused with a `Problem` if it marks another, or
+  has two in the opposite order to their steps. It's also refused if it has a flaw that `average` would
+  refuse, or another number of channels.
+
+`text` returns JSON with a version. It holds no recording's name, and doesn't grow with their number. With
+`even_out` on, it does hold one recording's evened shape, and if they differ only in the levels of flat
+channels, that recording's other channels too. `Norm.load` fails with a `BadNorm`, which says why, unless the
+text is a whole and consistent norm of a known version. It can't tell that a number was changed to another
+that fits.
+
+Judging has these limits:
+- **A score leaves out timing.** A stride that has the right shape at the wrong time can score 0. Look at
+  `slips` and `relative_duration` too.
+- **New recordings leave a band more often than those that made it,** since the curve and the band were
+  fitted to those. With a norm of ten drawn strides, it was about twice as often. So rank by `score`, and
+  set any cutoff from good recordings that aren't in the norm.
+- **What counts as noise is settled by the norm's recordings.** One that's much noisier can get false
+  slips, above all with `even_out` on.
 
 ## Evening out level and size
 Time warping can pass off a difference in level or size as one in timing. A stride that bends the knee
@@ -141,18 +200,19 @@ A wide one shares its top step with its flanks, so the spread there may not be 0
   only a rough sample there.
 - With few steps, the rounds take some from the rests and give them to the slopes. A peak that's 3 or 4
   steps wide at half its height can come out over half as wide again. At 15 steps it keeps its width.
-- There's one band for all, and each recording counts toward it. With five or fewer, even an odd one
-  seldom leaves a band of 2 spreads. Look at `relative_sizes`, or set `band_width: 0.0` and a
-  `min_tolerance` of your own.
+- There's one band for all, and each recording that's averaged counts toward it. With five or fewer, even
+  an odd one seldom leaves a band of 2 spreads. Judge it against a norm of the others, look at
+  `relative_sizes`, or set `band_width: 0.0` and a `min_tolerance` of your own.
 - An alignment takes time, and a byte of memory, for every pair of a sample and a step, and one runs
   on each core. For recordings of over 10,000 samples, mark landmarks or set `max_shift`.
 
 On four cores, each of these from test/large.stet takes under a second: 1,000 recordings of 200
 samples, 50 of 1,000 in three channels, 4 of 5,000, and 4 of 100,000 with 1,000 landmarks. Ten of
-10,000 with no landmarks take 10 seconds and 500 MB.
+10,000 with no landmarks take 10 seconds and 500 MB. Judging one more against any of the first four takes
+under 50 ms, and judging 1,000,000 samples against 200 steps takes under half a second.
 
 ## What's proved
-The proofs are about calls that return a shape or fail with a `Problem`. That a call never
+The proofs are about calls that return, or fail with a `Problem`. That a call never
 panics or runs forever is only tested.
 
 **What's accepted**
@@ -168,9 +228,10 @@ panics or runs forever is only tested.
   one would panic, and wouldn't be reported as a conflict.
 
 **Every shape**
-- There's a report for each recording, in order. It has a relative size for each channel, and the curve,
-  the spread and the band's edges have a row for each. Every row, `times` and each report's `offsets`
-  have the `steps` that you asked for, or else the median length, which is the greater of two middle ones.
+- There's a report for each recording, in order. It has a relative size and a score for each channel, and
+  the curve, the spread and the band's edges have a row for each. Every row, `times` and each report's
+  `offsets` have the `steps` that you asked for, or else the median length, which is the greater of two
+  middle ones.
 - Each alignment goes from the first sample and step to the last, never goes back, and skips none.
 - It matches each of the recording's landmarks with that landmark's step. That every landmark has a
   step, and that those steps are in each recording's order, is checked on every call. Which step it is
@@ -185,6 +246,19 @@ panics or runs forever is only tested.
 - Every sample that's above or below the returned band is in an excursion for that channel and side,
   and every sample of an excursion is outside the band on that side. Both are about the samples as you
   recorded them, with `even_out` on or off.
+
+**Every norm**
+- It has its shape's curve, band, times and landmarks, and keeps your weights, `even_out`, `max_shift` and
+  `timing_tolerance`.
+- It doesn't refuse a recording that it was made from, and gives it just the report that it had in the
+  average. That a saved and loaded norm does so too is only tested.
+- `judge` fails just when the recording isn't good input as above, has another number of channels, marks
+  a landmark that the norm doesn't have, or has two in the opposite order to their steps. The `Problem` names
+  the recording, and a flaw that it has.
+- A judged recording's alignment goes from the first sample and step to the last, never goes back, skips
+  none, and matches its landmarks with the norm's steps. Its cost and its excursions keep the rules above,
+  with the norm's curve, weights and band. These two points hold for a norm that was loaded, too.
+- A norm that loads has a curve and a band with a row for each channel, and a value for each of its times.
 
 **Peaks.** These three stages are proved one by one. That together they keep a shared peak's height is
 only tested, since it also depends on there being room, and on the alignment. They're about the aligned
@@ -209,7 +283,7 @@ samples.
 - The curve keeps the height of a shared peak or dip, and has the typical timing. The drawn recordings
   have up to five peaks and dips in two channels, and up to eleven landmarks. With several peaks in the
   fewest steps allowed, they're drawn only with every top marked, because of the limit given above.
-- The values of the evened samples and of `relative_sizes`, and that the numbers returned are finite.
+- The values of the evened samples, of the scores and of `relative_sizes`, and that the numbers returned are finite.
 - With `even_out` on, recordings that differ only in level and in a positive factor have no slips, and at
   the default length their curve is their point-by-point mean. Both are up to rounding, which can change
   the shape of a recording whose range is under about a billionth of its level.
@@ -218,3 +292,5 @@ samples.
 - All that's said about timing: that a landmark's step is at its typical time, the values in `times` and
   `offsets`, `slips` and `relative_duration`.
 - That a conflict leaves out the landmarks which only lie in between, and the wording of a `Problem`.
+- That a norm's text loads as the same norm, has no recording's name and doesn't grow with their number.
+  Also what else loading refuses, and that whatever loads judges with finite numbers and no panic.
