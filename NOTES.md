@@ -82,6 +82,7 @@ None.
   they differed only in flat levels, and it differs from them in no more, its offsets are 0.
 - It may have any name, and mark any of the norm's landmarks. It's refused if it marks another, or has
   two in the opposite order to their steps. Two on one sample, or at one step, conflict with neither
-  order. It's refused too for any flaw that averaging refuses, or if its number of channels isn't the norm's.
+  order. It's refused too for any flaw that averaging refuses, or if its number of channels isn't the
+  norm's.
 - A norm's text has a version, holds no recording's name, and doesn't grow with their number. Loading
   refuses text with a part that's missing, unknown, out of range or at odds with another, and says why.

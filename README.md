@@ -120,9 +120,9 @@ that the norm was made from gets just the report that it had in the average.
 
 `text` returns JSON with a version. It holds no recording's name, and doesn't grow with their number. With
 `even_out` on, it does hold one recording's evened shape, and if they differ only in the levels of flat
-channels, that recording's other channels too. `Norm.load` fails with a `BadNorm`, which says why, unless the
-text is a whole and consistent norm of a known version. It can't tell that a number was changed to another
-that fits.
+channels, that recording's other channels too. `Norm.load` fails with a `BadNorm`, which says why,
+unless the text is a whole and consistent norm of a known version. It can't tell that a number was
+changed to another that fits.
 
 Judging has these limits:
 - **A score leaves out timing.** A stride that has the right shape at the wrong time can score 0. Look at
@@ -253,8 +253,8 @@ panics or runs forever is only tested.
 - It doesn't refuse a recording that it was made from, and gives it just the report that it had in the
   average. That a saved and loaded norm does so too is only tested.
 - `judge` fails just when the recording isn't good input as above, has another number of channels, marks
-  a landmark that the norm doesn't have, or has two in the opposite order to their steps. The `Problem` names
-  the recording, and a flaw that it has.
+  a landmark that the norm doesn't have, or has two in the opposite order to their steps. The `Problem`
+  names the recording, and a flaw that it has.
 - A judged recording's alignment goes from the first sample and step to the last, never goes back, skips
   none, and matches its landmarks with the norm's steps. Its cost and its excursions keep the rules above,
   with the norm's curve, weights and band. These two points hold for a norm that was loaded, too.
@@ -283,7 +283,8 @@ samples.
 - The curve keeps the height of a shared peak or dip, and has the typical timing. The drawn recordings
   have up to five peaks and dips in two channels, and up to eleven landmarks. With several peaks in the
   fewest steps allowed, they're drawn only with every top marked, because of the limit given above.
-- The values of the evened samples, of the scores and of `relative_sizes`, and that the numbers returned are finite.
+- The values of the evened samples, of the scores and of `relative_sizes`, and that the numbers returned
+  are finite.
 - With `even_out` on, recordings that differ only in level and in a positive factor have no slips, and at
   the default length their curve is their point-by-point mean. Both are up to rounding, which can change
   the shape of a recording whose range is under about a billionth of its level.
