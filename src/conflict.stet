@@ -130,6 +130,7 @@ fn precedence(
 
   var names = List<Text>()
   for at, recording in recordings {
+    // Looking the two up by name finds just the recordings that have them this way round.
     invariant names == witnesses(earlier, later, recordings[..at])
 
     if samples[at].get(earlier) is some(first)

@@ -24,19 +24,3 @@ pub spec fn is_path(pairs: [Pair], samples: Int, steps: Int) -> Bool {
     and pairs[pairs.size - 1].step == steps - 1
     and runs_forward(pairs)
 }
-
-// A later sample is never matched with an earlier step.
-pub proof fn never_goes_back(pairs: [Pair]) {
-  require runs_forward(pairs)
-  claim every a in pairs {
-    every b in pairs {
-      if a.sample < b.sample { a.step <= b.step }
-    }
-  }
-
-  prove every later in 0..pairs.size {
-    every at in 0..later {
-      pairs[at].sample <= pairs[later].sample and pairs[at].step <= pairs[later].step
-    }
-  }
-}

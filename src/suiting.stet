@@ -1,7 +1,7 @@
 // Checks that a recording can be judged against a norm.
 
 import ./barycenter { joins_landmarks }
-import ./path { Pair, never_goes_back, runs_forward }
+import ./path { Pair, runs_forward }
 import ./problem { Flaw, Problem }
 import ./recording { Landmark, Recording }
 
@@ -90,6 +90,4 @@ spec fn have_flaw(landmarks: [Landmark], flaw: Flaw, steps: Map<Text, Size>) -> 
 pub proof fn joined_ones_follow(pairs: [Pair], recording: Recording, steps: Map<Text, Size>) {
   require runs_forward(pairs), joins_landmarks(pairs, recording, steps)
   claim follow_steps(recording.landmarks, steps)
-
-  never_goes_back(pairs)
 }
