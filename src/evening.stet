@@ -87,11 +87,13 @@ pub spec fn changes_only_evened(
 // With no such channel, tracks that are alike have the same alignment anyway.
 pub fn pattern_of(tracks: [Track], evenings: [Evening]) -> Track? {
   first = tracks[0]
-  if evenings.has(:all_flat) and tracks.all(track => is_alike(track, first, evenings)) {
-    first
-  } else {
-    none
+  for channel, evening in evenings {
+    if is_left_flat(first.series.channels[channel], evening) {
+      return if tracks.all(track => is_alike(track, first, evenings)) { first } else { none }
+    }
   }
+
+  none
 }
 
 // Whether two evened tracks differ in nothing but the levels of channels that were too flat to even
@@ -104,11 +106,15 @@ pub fn is_alike(track: Track, pattern: Track, evenings: [Evening]) -> Bool {
 
   for channel, evening in evenings {
     (own, other) = (track.series.channels[channel], pattern.series.channels[channel])
-    both_left_flat = evening is :all_flat and Extent(own).is_flat() and Extent(other).is_flat()
+    both_left_flat = is_left_flat(own, evening) and is_left_flat(other, evening)
     if not (both_left_flat or own == other) { return false }
   }
 
   true
+}
+
+fn is_left_flat(samples: [F64], evening: Evening) -> Bool {
+  evening is not :off and Extent(samples).is_flat()
 }
 
 // The extent that one channel's recordings are given, and the shape of the most precise of them.

@@ -119,6 +119,15 @@ test "flat recordings at different levels have no slips in any number of steps" 
   expect shape.reports.all(report => report.slips.is_empty())
 }
 
+test "nor have those that evening makes flat, when their mean lowest and highest round alike" {
+  (length, last_digit) = (each(7, 12, 20), F64.epsilon())
+  barely =
+    [1.0, 1.0 + 3.0 * last_digit].map(low => List.filled(length - 1, low) + [low + last_digit])
+  recordings = unnamed(barely + [List.filled(length, 17.3), List.filled(length, -22.9)])
+  shape = average(recordings, Options { ..evening(), steps: typicalshape.Steps(each(2..12)) })
+  expect shape.reports.all(report => report.offsets.all(offset => offset == 0.0))
+}
+
 test "beside a flat channel, a late movement or a late landmark still shows" {
   (on_time, late) = ([0.0, 4.0, 0.0, 0.0, 0.0, 0.0], [0.0, 0.0, 0.0, 0.0, 4.0, 0.0])
   is_marked = each(false, true)
