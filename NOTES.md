@@ -1,9 +1,13 @@
 # Notes
 
 ## Open questions
-None.
+- Should `skip_bad` leave out recordings whose landmarks conflict? SPEC.md calls them "rejected by name",
+  but nothing says which side is mistaken, and rule 4 forbids an average. So a conflict among the kept
+  recordings still refuses the call. One that's left out for a flaw takes no part in a conflict.
 
 ## Rules that must always hold
+With `skip_bad` on, "my recordings" in rules 1 to 13 are those that are kept.
+
 1. An alignment never goes back in time, and leaves out none of my samples and no step of the curve.
 2. Landmarks with the same name meet at the same step of the curve.
 3. No accepted round makes the total squared alignment cost worse, and the last cost that I'm given
@@ -23,8 +27,19 @@ None.
 12. A judged recording's report keeps rules 1, 2, 5, 7 and 10, and its cost is that of its alignment with
     the norm's curve. It counts toward nothing in the norm.
 13. Whatever loads as a norm can be judged against without a panic.
+14. Apart from the list of those left out, the shape is exactly the one that I'd get from the kept
+    recordings alone.
+15. In a shape, each recording that I gave either has a report or is listed as left out, never both.
+    Each reason is true of that recording.
 
 ## Other rules
+- `skip_bad` is off by default. It leaves out each recording that has a flaw of its own or the wrong
+  number of channels, or the name of an earlier one that's kept. They're listed in the order given,
+  each with its position from 0, its name and one of its flaws.
+- With `skip_bad` on, the right number of channels is the number that the options describe. If they
+  describe none, it's the commonest among the recordings with no flaw of their own, and on a tie that of
+  the earliest of those tied. A repeated name isn't a flaw for this count.
+- If `skip_bad` would leave no recording, the call is refused just as it is with the option off.
 - `even_out` is set for each channel, and is off by default. It shifts and stretches each recording so
   that its lowest and highest samples are at the means of the recordings' lowest and highest. A flat
   recording is left as it is there, and counts toward neither mean.
@@ -47,7 +62,8 @@ None.
   and several may share a step.
 - A landmark's step is at its typical time, even if some recordings have it at an end or on another's
   sample. A recording that doesn't mark it counts with the time that its alignment gives.
-- A conflict among landmarks rejects the whole call, since nothing says which side is mistaken.
+- A conflict among landmarks rejects the whole call, since nothing says which side is mistaken. With
+  `skip_bad` on, that failure names only kept recordings, and doesn't list those left out.
 - A failure describes one problem. If there are several conflicts, the next shows once it's mended.
 - There's one band for all, and each recording that's averaged counts toward it.
 - A value on the band's edge is inside it, and an offset of exactly the tolerance is on time.
