@@ -16,6 +16,7 @@ import ./src/problem
 import ./src/recording as input { are_usable, is_fault_of }
 import ./src/routes { Warping }
 import ./src/series { is_grid }
+import ./src/sifting { Sifted, sift }
 import ./src/start { Start, has_right_length }
 import ./src/suiting { follow_steps, joined_ones_follow, suits }
 import ./src/timing as timings
@@ -29,6 +30,7 @@ pub type Steps = choices.Steps
 pub type Amount = choices.Amount
 pub type Norm = norms.Norm
 pub type Report = norms.Report
+pub type LeftOut = sifting.LeftOut
 pub type Pair = path.Pair
 pub type Band = bands.Band
 pub type Excursion = bands.Excursion
@@ -50,8 +52,10 @@ pub data Shape {
   times: List<F64>,
   // The step of each landmark, from first to last.
   landmarks: Map<Text, Size>,
-  // One for each recording, in the order that they were given.
+  // One for each recording that was averaged, in the order that they were given.
   reports: List<Report>,
+  // The others, in that order too. It's empty unless `skip_bad` is on.
+  left_out: List<LeftOut> = [],
   // The total squared alignment cost at the start, and after each accepted round.
   costs: List<F64>,
   ending: Ending,
@@ -117,6 +121,18 @@ pub fn average(recordings: [Recording], options: Options = Options {}) -> Shape 
     one_order_has_no_conflict(recordings, name => ranks.get(name) else 0)
   }
 
+  if options.skip_bad {
+    Sifted { kept, left_out } = sift(recordings, options)
+
+    // If none is left, the call goes on to be refused as it is with the option off.
+    if not kept.is_empty() { return Shape { ..average_all(kept, options), left_out } }
+  }
+
+  average_all(recordings, options)
+}
+
+// Averages every one of the recordings, or fails.
+fn average_all(recordings: [Recording], options: Options) -> Shape fails Problem {
   input.check_all(recordings)
   order = Order(recordings)
   channels = choices.for_channels(options, recordings[0].channels.size)

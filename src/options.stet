@@ -41,6 +41,8 @@ pub data Options {
   band_width: Amount = 2.0,
   // How far a recording may be off time without a slip, as a share of its own duration.
   timing_tolerance: Amount = 0.05,
+  // Whether to leave out the recordings that have a flaw, and average the rest.
+  skip_bad: Bool = false,
 }
 
 pub fn for_channels(options: Options, count: Size) -> List<ChannelOptions> fails Problem {

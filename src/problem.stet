@@ -1,5 +1,8 @@
 // Why recordings can't be averaged or judged.
 
+import bytes { Bytes }
+import json { Json }
+
 pub type Problem =
   | no_recordings
   | bad_recording(name: Text, flaw: Flaw)
@@ -19,11 +22,16 @@ pub type Flaw =
   | bad_value(channel: Size, sample: Size)
   | landmark_outside(landmark: Text)
   | repeated_landmark(landmark: Text)
+  // This comes only from `skip_bad`, where the first recording may be the one that's wrong.
+  | channels_unlike_kept(found: Size, expected: Size)
   // The rest come only from judging.
   | channels_unlike_norm(found: Size, expected: Size)
   | unknown_landmark(landmark: Text)
   // The recording has them in this order, and the norm has them the other way round.
   | reversed_landmarks(earlier: Text, later: Text)
+
+// A shape holds flaws, and a caller's own JSON or bytes can hold a shape.
+Flaw is Json, Bytes
 
 Problem is Shown {
   fn text(self) -> Text {
@@ -62,6 +70,9 @@ Flaw is Shown {
       }
       :landmark_outside(landmark) => "has the landmark \"{landmark}\" outside its samples"
       :repeated_landmark(landmark) => "marks \"{landmark}\" more than once"
+      :channels_unlike_kept(found, expected) => {
+        "has {found.with_noun("channel", "channels")}, but the kept recordings have {expected}"
+      }
       :channels_unlike_norm(found, expected) => {
         "has {found.with_noun("channel", "channels")}, but the norm has {expected}"
       }

@@ -121,7 +121,7 @@ pub spec fn is_fault_of(problem: Problem, recordings: [Recording]) -> Bool {
 internal spec fn Recording.has_flaw(self, flaw: Flaw, channel_count: Int) -> Bool {
   match flaw {
     // These depend on other recordings, or on a norm.
-    :repeated_name | :channels_unlike_norm(_, _) => false
+    :repeated_name | :channels_unlike_kept(_, _) | :channels_unlike_norm(_, _) => false
     :unknown_landmark(_) | :reversed_landmarks(_, _) => false
     :no_channels => @channels.size == 0
     :channel_count(found, expected) => {

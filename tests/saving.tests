@@ -1,6 +1,7 @@
+import bytes { Bytes }
 import json { Json }
 import typicalshape { ChannelOptions, Landmark, Norm, Options, Recording, Shape, average }
-import ./helpers { evening, marked, twice }
+import ./helpers { evening, marked, single, twice }
 
 // Has every kind of part, with channels that are evened, flat and as recorded.
 fn shape_with_every_part() -> Shape {
@@ -58,11 +59,24 @@ test "a norm of the largest values and options loads" {
   expect Norm.load(norm.text()) == norm
 }
 
-data Visit is Json { shape: Shape }
+data Visit is Json, Bytes { shape: Shape }
 
 test "a shape can be part of a caller's own JSON" {
   visit = Visit { shape: shape_with_every_part() }
   expect json.decode<Visit>(json.encode(visit)) == visit
+}
+
+test "so can the list of those left out, and in bytes too" {
+  recordings = [single("a", [0.0, 1.0]), single("stub", [7.0]), single("gap", [0.0, F64.nan()])]
+  visit = Visit { shape: average(recordings, Options { skip_bad: true }) }
+  expect json.decode<Visit>(json.encode(visit)) == visit
+  expect bytes.try_decode<Visit>(bytes.encode(visit)) == visit
+}
+
+test "a shape's JSON from before there was such a list still reads" {
+  visit = Visit { shape: shape_with_every_part() }
+  older = json.encode(visit).replace(`,"left_out":[]`, "")
+  expect not older.contains("left_out") and json.decode<Visit>(older) == visit
 }
 
 test "text that's cut short, or goes on too long, is refused" {
