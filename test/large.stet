@@ -2,7 +2,7 @@
 // took.
 
 import random
-import typicalshape { ChannelOptions, Landmark, Norm, Options, Recording, average }
+import typicalshape { ChannelOptions, Landmark, Norm, Options, Recording, Shape, average }
 
 data WrongResult { case: Text }
 
@@ -70,6 +70,28 @@ fn judge_a_long_one() {
   if report.score > 1.0 or not report.slips.is_empty() { fail WrongResult { case: "a long one" } }
 }
 
+// One in five is broken, and there are too many to compare each with all the others.
+fn skip_among_many() {
+  var recordings = List.filled_by(100_000, at => wave(at, 20, 1, 1, 0)), good = List<Recording>()
+  for at, edit recording in recordings {
+    match at % 20 {
+      0 => recording.channels.push(List.filled(recording.channels[0].size, 0.0))
+      5 => recording.channels[0][at % 17] = F64.nan()
+      10 => recording.channels[0].truncate(1)
+      15 => recording.name = "1"
+      else => good.push(recording)
+    }
+  }
+
+  (options, start) = (Options { max_rounds: 2 }, Clock.monotonic())
+  shape = average(recordings, Options { ..options, skip_bad: true })
+  Console.print("100,000 of 20 samples, a fifth left out: {Clock.monotonic() - start}")
+  if shape.left_out.map(it => Int(it.position)) != List.filled_by(20_000, at => 5 * at)
+      or shape != Shape { ..average(good, options), left_out: shape.left_out } {
+    fail WrongResult { case: "a fifth left out" }
+  }
+}
+
 fn main() {
   run("1,000 of 200 samples", List.filled_by(1_000, at => wave(at, 200, 1, 3, 0)))
   run("50 of 1,000 samples, 3 channels", List.filled_by(50, at => wave(at, 1_000, 3, 3, 0)))
@@ -103,4 +125,5 @@ fn main() {
   check_text_size(Options {})
   check_text_size(evening)
   judge_a_long_one()
+  skip_among_many()
 }
