@@ -16,7 +16,7 @@ import ./src/problem
 import ./src/recording as input { are_usable, is_fault_of }
 import ./src/routes { Warping }
 import ./src/series { is_grid }
-import ./src/sifting { Sifted, sift }
+import ./src/sifting { Sifted, has_good_one, lists_the_rest, right_channel_count, sift }
 import ./src/start { Start, has_right_length }
 import ./src/suiting { follow_steps, joined_ones_follow, suits }
 import ./src/timing as timings
@@ -65,60 +65,76 @@ pub data Shape {
 
 // Finds the recordings' typical shape.
 pub fn average(recordings: [Recording], options: Options = Options {}) -> Shape fails Problem {
+  // With `skip_bad` on, the rules below are about the kept recordings, unless none is left.
+  spec is_sifted = options.skip_bad and sift(recordings, options).kept.size > 0
+  spec averaged = if is_sifted { sift(recordings, options).kept[..] } else { recordings }
+
   // Good input is accepted, bad input is refused, and what the failure says of it is true.
-  spec is_well_formed = are_usable(recordings) and options.suit(recordings[0].channels.size)
-  claim succeeds == (is_well_formed and not has_conflict(recordings))
+  spec is_well_formed = are_usable(averaged) and options.suit(averaged[0].channels.size)
+  claim succeeds == (is_well_formed and not has_conflict(averaged))
   claim if fails problem {
     match problem {
-      :no_recordings | :bad_recording(_, _) => is_fault_of(problem, recordings)
+      :no_recordings | :bad_recording(_, _) => is_fault_of(problem, averaged)
       :channel_options(given, channels) => {
-        recordings.size > 0
+        averaged.size > 0
           and given == options.channels.size
-          and channels == recordings[0].channels.size
+          and channels == averaged[0].channels.size
           and not options.suit(channels)
       }
-      :conflicting_landmarks(circle) => is_conflict(circle, recordings)
+      :conflicting_landmarks(circle) => is_conflict(circle, averaged)
     }
   }
 
   // Recordings whose landmarks come in conflicting orders are rejected, but never if one order of
   // the landmarks suits them all.
-  claim if succeeds { agree_on_order(recordings) }
+  claim if succeeds { agree_on_order(averaged) }
   claim every ranks: Map<Text, Int> {
-    if is_well_formed and all_follow(recordings, name => ranks.get(name) else 0) { succeeds }
+    if is_well_formed and all_follow(averaged, name => ranks.get(name) else 0) { succeeds }
   }
 
-  claim if succeeds { has_right_length(result.times.size, recordings, options) }
-  claim if succeeds {
-    result.is_complete(recordings) and result.is_aligned(recordings)
-  }
+  claim if succeeds { has_right_length(result.times.size, averaged, options) }
+  claim if succeeds { result.is_complete(averaged) and result.is_aligned(averaged) }
 
   // The band is about the samples as recorded, and the cost is about those that were aligned.
-  claim if succeeds { result.tells_of_band(recordings) }
+  claim if succeeds { result.tells_of_band(averaged) }
   claim if succeeds {
-    samples = recordings.map(it => evened(it, evenings_for(recordings, options.channels)))
-    result.is_costed(samples, options)
-      and changes_only_evened(samples, recordings, options.channels)
+    samples = averaged.map(it => evened(it, evenings_for(averaged, options.channels)))
+    result.is_costed(samples, options) and changes_only_evened(samples, averaged, options.channels)
   }
 
   // The norm accepts each of the recordings, and gives it just the report that it has here.
   claim if succeeds { result.is_kept_in_norm(options) }
   claim if succeeds {
-    every recording in recordings {
+    every recording in averaged {
       suits(recording, result.norm.curve.size, result.norm.landmarks)
     }
   }
 
   claim if succeeds {
-    every at, recording in recordings {
+    every at, recording in averaged {
       if result.norm.judge(recording) returns report { identical(report, result.reports[at]) }
     }
   }
 
+  // Each recording has a report or is listed for a true reason, and none is listed unless asked.
+  claim if succeeds {
+    result.reports.size + result.left_out.size == recordings.size
+  }
+
+  claim if succeeds and options.skip_bad {
+    count = right_channel_count(recordings, options)
+    is_sifted and lists_the_rest(result.left_out, recordings, count, recordings.size)
+  }
+
+  // One good recording is enough, however bad the others are.
+  claim if options.skip_bad and has_good_one(recordings, options) and fails problem {
+    problem is :conflicting_landmarks(_)
+  }
+
   prove every ranks: Map<Text, Int> {
-    if all_follow(recordings, name => ranks.get(name) else 0) { not has_conflict(recordings) }
+    if all_follow(averaged, name => ranks.get(name) else 0) { not has_conflict(averaged) }
   } by {
-    one_order_has_no_conflict(recordings, name => ranks.get(name) else 0)
+    one_order_has_no_conflict(averaged, name => ranks.get(name) else 0)
   }
 
   if options.skip_bad {
@@ -129,6 +145,15 @@ pub fn average(recordings: [Recording], options: Options = Options {}) -> Shape 
   }
 
   average_all(recordings, options)
+}
+
+// Apart from its list of those left out, a shape is the one that the kept recordings give alone.
+pub proof fn those_left_out_change_nothing(recordings: [Recording], options: Options) {
+  require options.skip_bad
+  claim if average(recordings, options) returns shape {
+    average(sift(recordings, options).kept, Options { ..options, skip_bad: false }) returns alone
+      and identical(shape, Shape { ..alone, left_out: shape.left_out })
+  }
 }
 
 // Averages every one of the recordings, or fails.
