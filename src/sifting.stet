@@ -30,6 +30,7 @@ pub fn sift(recordings: [Recording], options: Options) -> Sifted {
   channel_count = right_channel_count(recordings, options)
   var kept = List<Recording>(), left_out = List<LeftOut>(), kept_names = Set<Text>()
   for position, recording in recordings {
+    // Both lists are right for the recordings so far.
     invariant identical(kept, kept_among(recordings, count, position))
     invariant lists_the_rest(left_out, recordings, count, position)
     invariant every name: Text {
@@ -99,8 +100,8 @@ fn commonest(numbers: [Size]) -> Size? {
 
 fn own_flaw(recording: Recording) -> Flaw? { recording.flaw(recording.channels.size) }
 
-// The rest is what the claims mean by the kept recordings, and by a true list of the others. Each
-// takes the right number of channels, and `end` says how many of the recordings it's about.
+// The rest is what the claims mean by the kept recordings, and by a true list of the others.
+// `count` is the right number of channels, and only the recordings before `end` are looked at.
 
 pub spec fn has_good_one(recordings: [Recording], options: Options) -> Bool {
   any it in recordings {
@@ -129,7 +130,7 @@ spec fn is_kept(at: Int, recordings: [Recording], count: Int) -> Bool {
     and not is_taken(recordings[at].name, recordings, count, at)
 }
 
-pub spec fn kept_among(recordings: [Recording], count: Int, end: Int) -> [Recording] {
+spec fn kept_among(recordings: [Recording], count: Int, end: Int) -> [Recording] {
   if not 0 < end <= recordings.size { return [] }
   earlier = kept_among(recordings, count, end - 1)
   if is_kept(end - 1, recordings, count) { earlier + [recordings[end - 1]] } else { earlier }
