@@ -52,6 +52,7 @@ landmarks. Landmarks with the same name correspond, and a recording needn't mark
 | `max_shift` | no limit | How many steps a sample may move from even pacing between landmarks |
 | `votes` | `:per_recording` | `:per_sample` gives the classic update, in which one tall recording can raise a spike |
 | `max_rounds`, `min_gain` | 30, 0.0001 | The rounds end after this many, or when one saves no more than this share of the cost |
+| `skip_bad` | `false` | Whether to leave out the recordings that have a flaw, and average the rest. See below |
 
 It fails with a `Problem` that names any recording at fault, as in:
 
@@ -64,7 +65,8 @@ It fails with a `Problem` that names any recording at fault, as in:
 | `band.spread`, `band.low`, `band.high` | The recorded samples' root mean square difference from the curve, and the band's edges, indexed likewise |
 | `times[step]`, `landmarks[name]` | When a step is typically reached, from 0 to 1, and each landmark's step |
 | `costs`, `ending` | The total cost at the start and after each accepted round, and why the rounds ended |
-| `reports` | One for each recording, in order |
+| `reports` | One for each recording that was averaged, in order |
+| `left_out` | The `position`, `name` and `reason` of each that `skip_bad` left out, in order |
 | `norm` | What you need to judge other recordings. See below |
 
 | In a `Report` | |
@@ -80,6 +82,41 @@ A recorded sample's distance is its difference from the curve, over that of the 
 side. So it's 0 on the curve and 1 on the edge. It's at most 1e90, which any difference counts as where
 the edge is on the curve. A channel's score takes the mean squared distance at each step, and is the
 square root of the mean of those. Weights play no part in it.
+
+## Leaving out bad recordings
+One broken recording gets the whole call refused. With `skip_bad` on, it's left out and listed, and you
+get just the shape that the kept recordings would give alone.
+
+```stet
+shape = average(strides, Options { skip_bad: true })
+for bad in shape.left_out {
+  // 17: "stride 18" has fewer than 2 samples
+  Console.print("{bad.position}: \"{bad.name}\" {bad.reason}")
+}
+
+gaps = shape.left_out.count(bad => bad.reason is :bad_value(_, _))
+```
+
+A `position` counts from 0 among those that you gave, and a `reason` is a `Flaw`. One that has several
+flaws is listed for one of them. It has no report, so `reports[at]` may not be about `strides[at]`: go by
+the report's `name`.
+
+| `reason` | The recording |
+|-|-|
+| `:no_channels`, `:uneven_channels`, `:too_short` | has no channels, channels of different lengths, or fewer than 2 samples |
+| `:bad_value(channel, sample)` | has a value that isn't a number from -1e90 to 1e90 |
+| `:landmark_outside(name)`, `:repeated_landmark(name)` | marks a landmark outside its samples, or more than once |
+| `:channels_unlike_kept(found, expected)` | has the wrong number of channels |
+| `:repeated_name` | has the name of an earlier one that's kept |
+
+The right number of channels is the number that the options describe. If they describe none, it's the
+commonest among the recordings that have no flaw from the first three rows. On a tie, it's that of the
+earliest of those tied.
+
+The call still fails in two cases:
+- **None is left.** You get the same `Problem` as with the option off.
+- **The kept recordings' landmarks conflict,** since nothing says which side is mistaken. The `Problem`
+  names only kept recordings.
 
 ## Judging against a norm
 A recording that you add to the average widens the band that it's measured by. So average your good
@@ -213,7 +250,18 @@ under 50 ms, and judging 1,000,000 samples against 200 steps takes under half a 
 
 ## What's proved
 The proofs are about calls that return, or fail with a `Problem`. That a call never
-panics or runs forever is only tested.
+panics or runs forever is only tested. With `skip_bad` on, the points after the first group are about the
+kept recordings, unless none is left.
+
+**With `skip_bad`**
+- A recording is kept just when it has no flaw of its own, has the right number of channels as given above,
+  and is the first such with its name. If any recording could be averaged alone with your options, only a
+  conflict among landmarks gets the call refused.
+- In a shape, each recording has a report or is listed, and never both. The list is in order, and each
+  position, name and reason is true. With the option off, it's empty.
+- Apart from the list, the shape is exactly the one that the kept recordings give with the option off.
+- If none is left, the call is refused for a true reason. That it's the same reason as with the option off
+  is only tested.
 
 **What's accepted**
 - `average` fails just when the input is bad or its landmarks conflict. Good input is one or more
@@ -292,6 +340,7 @@ samples.
   list, and that it's the whole run.
 - All that's said about timing: that a landmark's step is at its typical time, the values in `times` and
   `offsets`, `slips` and `relative_duration`.
-- That a conflict leaves out the landmarks which only lie in between, and the wording of a `Problem`.
+- That a conflict leaves out the landmarks which only lie in between, and the wording of a `Problem`
+  or a `Flaw`.
 - That a norm's text loads as the same norm, has no recording's name and doesn't grow with their number.
   Also what else loading refuses, and that whatever loads judges with finite numbers and no panic.
