@@ -250,16 +250,17 @@ under 50 ms, and judging 1,000,000 samples against 200 steps takes under half a 
 
 ## What's proved
 The proofs are about calls that return, or fail with a `Problem`. That a call never
-panics or runs forever is only tested. With `skip_bad` on, the points after the first group are about the
-kept recordings, unless none is left.
+panics or runs forever is only tested.
 
 **With `skip_bad`**
-- A recording is kept just when it has no flaw of its own, has the right number of channels as given above,
-  and is the first such with its name. If any recording could be averaged alone with your options, only a
-  conflict among landmarks gets the call refused.
+- A recording is kept just when it has no flaw of its own, it has the right number of channels as given
+  above, and no earlier one with its name is kept.
+- If any recording could be averaged alone with your options, only a conflict among landmarks gets the
+  call refused.
 - In a shape, each recording has a report or is listed, and never both. The list is in order, and each
   position, name and reason is true. With the option off, it's empty.
 - Apart from the list, the shape is exactly the one that the kept recordings give with the option off.
+  The other groups below are then about the kept recordings.
 - If none is left, the call is refused for a true reason. That it's the same reason as with the option off
   is only tested.
 
@@ -288,12 +289,13 @@ kept recordings, unless none is left.
   weights, added up over its alignment in each channel. The last of `costs` is the sum of the reports'
   costs.
 - The aligned samples are just those that you recorded, wherever `even_out` is off or a recording is flat.
-  Elsewhere they're the evened ones, and that those have the right values is only tested.
+  Elsewhere they're the evened ones, whose values are only tested.
 - No cost in `costs` is higher than the one before. The rounds stop at the first that saves no more than
   `min_gain`, or after `max_rounds`, or at a rejected one, and `ending` says which.
 - Every sample that's above or below the returned band is in an excursion for that channel and side,
   and every sample of an excursion is outside the band on that side. Both are about the samples as you
-  recorded them, with `even_out` on or off.
+  recorded them, with `even_out` on or off. A sample that's matched with several steps is outside the
+  band if it's outside at any of them.
 
 **Every norm**
 - It has its shape's curve, band, times and landmarks, and keeps your weights, `even_out`, `max_shift` and
@@ -308,18 +310,19 @@ kept recordings, unless none is left.
   with the norm's curve, weights and band. These two points hold for a norm that was loaded, too.
 - A norm that loads has a curve and a band with a row for each channel, and a value for each of its times.
 
-**Peaks.** These three stages are proved one by one. That together they keep a shared peak's height is
-only tested, since it also depends on there being room, and on the alignment. They're about the aligned
-samples.
-- The curve starts from one of the recordings. A sample of it that's higher than both of its neighbors,
-  or lower, is found as a shared peak if that recording marks it, and every recording has such a top of
+**Peaks.** That a shared peak keeps its height in the returned curve is only tested. Three stages on the
+way are proved, each by itself. It isn't proved that a peak gets from one stage to the next, that there's
+room for it, or that the alignment matches it rightly. The stages are about the aligned samples, and hold
+for dips too.
+- **Finding it.** The curve starts from one of the recordings. A sample of that one which is higher than
+  both of its neighbors is found as a shared peak, if it's marked and every recording has such a top of
   just that height.
-- Each top and flank that's pinned gets a step of its own, in order. When a recording is resampled to
-  start the curve, they keep their exact values.
-- Take a peak that the start has kept. A round never takes it below a height that the curve has there,
-  and that every recording reaches among the samples matched with its step. If it's shared, and every
-  recording has a sample of just the curve's height there, it doesn't move at all. Both hold through all
-  the rounds if those samples are landmarks at that step.
+- **Resampling.** The samples of a peak that are chosen to be kept each get a step of their own, in order,
+  and keep their exact values. Which ones are chosen isn't proved.
+- **The rounds.** Take a peak that the rounds are told to keep. If the curve reaches some height at its
+  step, and every recording has a sample matched with that step which does too, a round doesn't take the
+  peak below that height. If it's shared, and those samples all have just the curve's height, it doesn't
+  move at all. Both hold through all the rounds if those samples are landmarks at that step.
 
 **Only tested**
 - An alignment is the cheapest one allowed, compared with the textbook algorithm, and keeps within
@@ -339,7 +342,7 @@ samples.
 - The spread and where the band's edges are. For an excursion, its `excess`, its steps, its place in the
   list, and that it's the whole run.
 - All that's said about timing: that a landmark's step is at its typical time, the values in `times` and
-  `offsets`, `slips` and `relative_duration`.
+  `offsets`, `slips` and `relative_duration`. REVIEWS.md lists inputs that are known to get false slips.
 - That a conflict leaves out the landmarks which only lie in between, and the wording of a `Problem`
   or a `Flaw`.
 - That a norm's text loads as the same norm, has no recording's name and doesn't grow with their number.
