@@ -1,9 +1,7 @@
 # Notes
 
 ## Open questions
-- Should `skip_bad` leave out recordings whose landmarks conflict? SPEC.md calls them "rejected by name",
-  but nothing says which side is mistaken, and rule 4 forbids an average. So a conflict among the kept
-  recordings still refuses the call. One that's left out for a flaw takes no part in a conflict.
+None.
 
 ## Rules that must always hold
 With `skip_bad` on, "my recordings" in rules 1 to 13 are those that are kept.
@@ -63,7 +61,8 @@ With `skip_bad` on, "my recordings" in rules 1 to 13 are those that are kept.
 - A landmark's step is at its typical time, even if some recordings have it at an end or on another's
   sample. A recording that doesn't mark it counts with the time that its alignment gives.
 - A conflict among landmarks rejects the whole call, since nothing says which side is mistaken. With
-  `skip_bad` on, that failure names only kept recordings, and doesn't list those left out.
+  `skip_bad` on, that failure names only kept recordings, and doesn't list those left out. One that's
+  left out takes no part in a conflict.
 - A failure describes one problem. If there are several conflicts, the next shows once it's mended.
 - There's one band for all, and each recording that's averaged counts toward it.
 - A value on the band's edge is inside it, and an offset of exactly the tolerance is on time.
