@@ -16,6 +16,11 @@ pub fn bump(length: Size, center: F64, height: F64 = 1.0) -> List<F64> {
   })
 }
 
+// A smooth peak of height 1, at one sample. Its center and its width are in samples.
+pub fn bell(at: Int, center: F64, width: F64) -> F64 {
+  (-((F64(at) - center) / width).powi(2)).exp()
+}
+
 pub fn highest(values: [F64]) -> F64 { values.max() else panic("there are no values") }
 
 pub fn lowest(values: [F64]) -> F64 { values.min() else panic("there are no values") }

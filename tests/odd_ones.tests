@@ -2,7 +2,7 @@
 
 import random
 import typicalshape { Landmark, Options, average }
-import ./helpers { highest, single }
+import ./helpers { bell, highest, single }
 
 fn wave(time: F64, center: F64, width: F64) -> F64 { (-((time - center) / width).powi(2)).exp() }
 
@@ -56,4 +56,32 @@ test "the curve has the features that nearly all have, whatever sets the others 
 
   options = Options { steps: if sign == :nearest_length { 70 } else { 80 } }
   expect is_heartbeat(average(recordings, options).curve[0])
+}
+
+test "a recording of middling height doesn't erase a small peak that it lacks, under any name" {
+  odd_name = each("a", "z")
+  var rng = random.new(1)
+  for _ in 0..100 {
+    names = [odd_name, "b", "c", "d", "e", "f", "g", "h", "i", "j"]
+    shape = average(List.filled_by(10, number => {
+      (small, large) = if number == 0 {
+        (0.0, 60.0)
+      } else {
+        (5.0, if number < 5 { 50.0 } else { 70.0 })
+      }
+
+      samples = List.filled_by(101, at => {
+        small * bell(at, 30.0, 3.0) + large * bell(at, 75.0, 10.0) + 0.1 * rng.normal()
+      })
+
+      single(names[number], samples)
+    }))
+
+    top = shape.curve[0][..50].find_max_by(value => value) else panic("a curve has steps")
+    expect 4.2 <= shape.curve[0][top] <= 5.0 and 28 <= top <= 32
+    for number, report in shape.reports {
+      there = report.excursions.filter(it => it.from.step <= top <= it.to.step)
+      expect there.map(it => it.side) == if number == 0 { [:below] } else { [] }
+    }
+  }
 }
