@@ -85,3 +85,54 @@ test "a recording of middling height doesn't erase a small peak that it lacks, u
     }
   }
 }
+
+// What the odd recording has in place of the others' small peak.
+type Oddity = nothing | a_trace | a_dip | a_peak_elsewhere
+
+// Ten recordings have a large peak. The odd one's is of middling height, so that by the squared
+// differences it's the most like the others.
+fn nine_and_an_odd_one(edit rng: random.Rng, height: F64, noise: F64) -> List<List<F64>> {
+  (center, width) = (0.15 + 0.2 * rng.float(), 0.02 + 0.025 * rng.float())
+  (oddity, gap) = (Oddity.all[rng.below(4)], 5.0 + 15.0 * rng.float())
+  pace_varies = rng.chance(0.5)
+  List.filled_by(10, number => {
+    (length, delay) = if pace_varies {
+      (90 + rng.below(23), 0.1 * (rng.float() - 0.5))
+    } else {
+      (101, 0.0)
+    }
+
+    large = if number == 0 { 60.0 } else if number < 5 { 60.0 - gap } else { 60.0 + gap }
+    (share, place) = if number > 0 {
+      (1.0, center + delay)
+    } else {
+      match oddity {
+        :nothing => (0.0, center)
+        :a_trace => (0.2, center)
+        :a_dip => (-1.0, center)
+        :a_peak_elsewhere => (1.0, 0.95)
+      }
+    }
+
+    List.filled_by(length, at => {
+      time = F64(at) / F64(length - 1)
+      share * height * wave(time, place, width)
+        + large * wave(time, 0.7, 0.1)
+        + noise * rng.normal()
+    })
+  })
+}
+
+test "a clear peak or dip that nine in ten have is in the curve, however small it is" (seed: u32) {
+  var rng = random.new(seed)
+  height = [1.0, 5.0, -5.0][rng.below(3)]
+  rows =
+    nine_and_an_odd_one(edit rng, height, noise: height.abs() * [0.0, 0.02, 0.04][rng.below(3)])
+  scale = [1.0, -0.003][rng.below(2)]
+  recordings = List.filled_by(rows.size, number => {
+    single("{rng.below(10)} {number}", rows[number].map(value => scale * value))
+  })
+
+  curve = average(recordings).curve[0]
+  expect 0.7 < highest(curve[..curve.size * 45 / 100].map(value => value / (scale * height))) < 1.1
+}
