@@ -1,10 +1,12 @@
 # Notes
 
 ## Open questions
-None.
+- Should rule 16 hold for an odd recording that rests above the top of the others' small peak? Its rest is
+  then matched with that peak, and the rounds lower the cost by spreading the peak over the rest. That's
+  the reviews' known gap of different resting levels, so it stands, and `even_out` mends it.
 
 ## Rules that must always hold
-With `skip_bad` on, "my recordings" in rules 1 to 13 are those that are kept.
+With `skip_bad` on, "my recordings" in every rule but 14 and 15 are those that are kept.
 
 1. An alignment never goes back in time, and leaves out none of my samples and no step of the curve.
 2. Landmarks with the same name meet at the same step of the curve.
@@ -29,6 +31,8 @@ With `skip_bad` on, "my recordings" in rules 1 to 13 are those that are kept.
     recordings alone.
 15. In a shape, each recording that I gave either has a report or is listed as left out, never both.
     Each reason is true of that recording.
+16. Under any names, one odd recording doesn't cost the curve a clear peak that the other nine have.
+    README.md gives the limit.
 
 ## Other rules
 - `skip_bad` is off by default. It leaves out each recording that has a flaw of its own or the wrong

@@ -235,6 +235,9 @@ A wide one shares its top step with its flanks, so the spread there may not be 0
 - A feature of under about 8 times the noise isn't timed unless you mark it. A slow drift in a rest can
   now and then be taken for a feature, and give a false slip. A slip that starts or ends in a rest has
   only a rough sample there.
+- One odd recording doesn't cost the curve a clear peak or dip that the other nine have, whatever it's
+  called. The exception is one that rests above that peak's top, or below that dip. It can spread the
+  peak over the whole rest, unless `even_out` is on.
 - With few steps, the rounds take some from the rests and give them to the slopes. A peak that's 3 or 4
   steps wide at half its height can come out over half as wide again. At 15 steps it keeps its width.
 - There's one band for all, and each recording that's averaged counts toward it. With five or fewer, even
@@ -330,7 +333,8 @@ for dips too.
 - A round moves the curve to the mean of what's matched with each step, and is rejected only if it would
   raise the cost. The recordings are then aligned again, so the returned curve is only near the mean of
   the returned alignments.
-- A few odd recordings don't cost the curve a feature that nine in ten have.
+- A few odd recordings don't cost the curve a feature that nine in ten have, with the exception given
+  above. The drawn features are as small as 1/60 of the range, and 25 times the noise.
 - The curve keeps the height of a shared peak or dip, and has the typical timing. The drawn recordings
   have up to five peaks and dips in two channels, and up to eleven landmarks. With several peaks in the
   fewest steps allowed, they're drawn only with every top marked, because of the limit given above.

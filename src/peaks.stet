@@ -51,7 +51,7 @@ data Height { turn: Turn, bits: u64 }
 
 // What the recordings say about one channel: the heights of top that they all have, those that they
 // all have equally often, and how far a turn may stand out and still be noise.
-pub type Evidence { in_all: Set<Height>, equally_often: Set<Height>, noise: F64 }
+pub type Evidence { in_all: Set<Height>, equally_often: Set<Height>, pub readonly noise: F64 }
 
 pub fn Evidence.new(recordings: [Recording], channel: Size) -> Evidence {
   claim every height: Height {

@@ -49,3 +49,6 @@ pub fn Series.at_time(self, channel: Size, time: F64) -> F64 {
 pub fn median(values: [F64]) -> F64 {
   (sorted.quantiles(values, [0.5]) else panic("a median is of at least one number"))[0]
 }
+
+// Of two middle values, this takes the lesser. So over half of the values are at least as large.
+pub fn lower_median(values: [F64]) -> F64 { values.sorted()[(values.size - 1) / 2] }

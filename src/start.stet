@@ -7,13 +7,17 @@ import ./pacing { Pacing }
 import ./peaks { Evidence, Peak }
 import ./recording { Recording }
 import ./routes { Warping }
-import ./series { Series }
+import ./series { Series, lower_median }
+import ./swings { lost_swing }
 import ./ties { Untied, untie }
 import ./timing { Timing }
 import ./update { updated }
 
 // Trying a recording as the start costs as much as a round, so only this many are tried.
 const candidate_count = 8
+
+// A trial is passed over if it loses a swing of over this many times the size that's usual.
+const odd_loss_factor = 2.0
 
 // A ramp that's no longer than this does a peak no harm.
 const max_ramp_steps = 2.0
@@ -42,7 +46,7 @@ pub fn Start.new(
   loose = between_recordings(warping, steps)
   trials = candidates(recordings, steps)
     .map(at => Trial(recordings[at], recordings, order, evidence, steps, loose))
-  best = trials.min_by(trial => trial.fit.total_cost()) else panic("there's a recording")
+  best = trials[find_best(trials, recordings, evidence, warping.weights)]
   tracks = recordings.map(recording => Track(recording, best.landmarks))
   mean = Start {
     curve: updated(tracks, best.fit, best.pacing.peaks, options),
@@ -205,6 +209,23 @@ fn Trial.new(
   }
 
   Trial { fit, landmarks, pacing }
+}
+
+// Finds the cheapest trial, leaving out any that lacks a feature which the other trials have.
+fn find_best(
+  trials: [Trial],
+  recordings: [Recording],
+  evidence: [Evidence],
+  weights: [F64],
+) -> Size {
+  // Most often the cheapest lacks nothing, and the others needn't be looked at.
+  cheapest = trials.find_min_by(trial => trial.fit.total_cost()) else panic("there's a recording")
+  if lost_swing(recordings, trials[cheapest].fit, evidence, weights) == 0.0 { return cheapest }
+
+  losses = trials.map(trial => lost_swing(recordings, trial.fit, evidence, weights))
+  allowed = odd_loss_factor * lower_median(losses)
+  ranks = List.filled_by(trials.size, at => (losses[at] > allowed, trials[at].fit.total_cost()))
+  ranks.find_min_by(rank => rank) else panic("there's a recording")
 }
 
 // Leaves out the landmarks that have no step yet.
