@@ -193,3 +193,15 @@ test "crowded peaks give way, and aren't moved over 5 steps from their time" {
   expect highest(curve) == 29.0
   expect curve[..43].all(value => value == 0.0) and curve[58..].all(value => value == 0.0)
 }
+
+test "two nearby peaks whose heights are swapped are averaged" {
+  (a_count, b_count, first, second, cost) =
+    each((1, 1, 15.0, 15.0, 100.0), (6, 4, 14.0, 16.0, 480.0))
+  marks: List<(Str, Int)> = if each(false, true) { [("p", 1), ("q", 4)] } else { [] }
+  shape = average(
+    List.filled_by(a_count, at => marked("a{at}", [0.0, 10.0, 0.0, 0.0, 20.0, 0.0], marks))
+      + List.filled_by(b_count, at => marked("b{at}", [0.0, 20.0, 0.0, 0.0, 10.0, 0.0], marks))
+  )
+
+  expect shape.curve == [[0.0, first, 0.0, 0.0, second, 0.0]] and shape.costs.last() == cost
+}
