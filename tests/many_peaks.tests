@@ -108,3 +108,42 @@ test "peaks and dips that every recording marks keep their heights in the fewest
   shape = average(case.recordings, Options { steps, votes: Votes.all[rng.below(2)] })
   expect case.is_kept_by(shape)
 }
+
+// Whole-number readings often give one peak the height that another has in the next recording, or
+// that a flank has. Neither makes it a shared peak.
+test "each of several nearby peaks has the mean of its own heights" (seed: u32) {
+  var rng = random.new(seed)
+  (peak_count, rest, sign) = (2 + rng.below(2), 1 + rng.below(4), [1.0, -1.0][rng.below(2)])
+  (has_flanks, is_marked) = (rng.chance(0.5), rng.chance(0.5))
+
+  // Only a mark can say where a peak is that's missing.
+  choices: List<F64> = if is_marked and not has_flanks {
+    [0.0, 10.0, 11.0, 20.0]
+  } else {
+    [9.0, 10.0, 11.0]
+  }
+
+  drawn = List.filled_by(2 + rng.below(3), _ => {
+    List.filled_by(peak_count, _ => choices[rng.below(choices.size)])
+  })
+
+  recordings = List.filled_by(drawn.size, number => {
+    var samples: List<F64> = [0.0], landmarks = List<Landmark>()
+    for at, height in drawn[number] {
+      flank: List<F64> = if has_flanks { [height - 2.0] } else { [] }
+      if is_marked {
+        landmarks.push(Landmark { name: "{at}", sample: samples.size + flank.size })
+      }
+
+      samples += flank + [height] + flank + List.filled(rest, 0.0)
+    }
+
+    Recording { name: "{number}", channels: [samples.map(value => sign * value)], landmarks }
+  })
+
+  curve = average(recordings).curve[0]
+  for at in 0..peak_count {
+    top = if has_flanks { 2 + at * (3 + rest) } else { 1 + at * (1 + rest) }
+    expect curve[top].is_near(sign * drawn.sum(row => row[at]) / F64(drawn.size), 1e-9)
+  }
+}
