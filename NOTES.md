@@ -82,7 +82,8 @@ With `skip_bad` on, "my recordings" in every rule but 14 and 15 are those that a
   widens the peak.
 - A round never takes a peak below a height that the curve and every recording reach there, even if
   the mean is lower and would cost less. That goes for either kind of vote. Nor does it raise a shared
-  peak, while every recording has a sample of just that height there.
+  peak, while every recording's own top there has just that height. That height on a flank, or at
+  another peak nearby, doesn't count.
 - Every turn of a lone recording, or of copies, is a shared peak. So with few steps its noise is kept
   and not averaged away.
 - For peaks, noise is judged by the median bend from one sample to the next. A recording of under 20

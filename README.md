@@ -324,8 +324,8 @@ for dips too.
   and keep their exact values. Which ones are chosen isn't proved.
 - **The rounds.** Take a peak that the rounds are told to keep. If the curve reaches some height at its
   step, and every recording has a sample matched with that step which does too, a round doesn't take the
-  peak below that height. If it's shared, and those samples all have just the curve's height, it doesn't
-  move at all. Both hold through all the rounds if those samples are landmarks at that step.
+  peak below that height. If it's shared, and those samples are all tops of just the curve's height, it
+  doesn't move at all. Both hold through all the rounds if those samples are landmarks at that step.
 
 **Only tested**
 - An alignment is the cheapest one allowed, compared with the textbook algorithm, and keeps within
@@ -338,6 +338,7 @@ for dips too.
 - The curve keeps the height of a shared peak or dip, and has the typical timing. The drawn recordings
   have up to five peaks and dips in two channels, and up to eleven landmarks. With several peaks in the
   fewest steps allowed, they're drawn only with every top marked, because of the limit given above.
+- Each of several nearby peaks is averaged by itself, even if one has another's height in some recording.
 - The values of the evened samples, of the scores and of `relative_sizes`, and that the numbers returned
   are finite.
 - With `even_out` on, recordings that differ only in level and in a positive factor have no slips, and at

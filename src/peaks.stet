@@ -40,7 +40,7 @@ pub data Peak {
   at: Size,
   channel: Size,
   turn: Turn,
-  // Whether every recording has one of exactly this height.
+  // Whether every recording has one of exactly this height, though it may not be the same one.
   is_shared: Bool,
 }
 
@@ -170,6 +170,34 @@ pub fn Peak.narrow_flank(self, series: Series, evidence: [Evidence], direction: 
   if foot <= narrow_samples and depth > evidence[@channel].noise { foot } else { 0 }
 }
 
+// For each value, whether it's at the top of a peak or the bottom of a dip.
+pub fn turns_of(values: [F64]) -> List<Turn?> {
+  claim result.size == values.size and every at in 0..values.size {
+    every turn: Turn {
+      if is_top(values, at, turn) { result[at] == turn }
+    }
+  }
+
+  var turns = List<Turn?>.filled(values.size, none)
+  all_tops = tops(values)
+  for done, top in all_tops {
+    invariant every earlier in all_tops[..done] {
+      every at in earlier.first..=earlier.last { turns[at] == earlier.turn }
+    }
+
+    spec before = turns
+    for at in top.first..top.last + 1 {
+      invariant every other in 0..turns.size {
+        turns[other] == if top.first <= other < at { some(top.turn) } else { before[other] }
+      }
+
+      turns[at] = top.turn
+    }
+  }
+
+  turns
+}
+
 fn tops(values: [F64]) -> List<Top> {
   claim every at in 0..values.size {
     every turn: Turn {
@@ -177,10 +205,15 @@ fn tops(values: [F64]) -> List<Top> {
     }
   }
 
+  claim has_flat_tops(result, values, values.size) and are_apart(result, values.size)
+
   var found = List<Top>(), first = 0
   for last, value in values {
     invariant 0 <= first <= last
       and (first == last or last == values.size or values[last - 1] == values[last])
+    invariant every at in first..last { last < values.size and values[at] == values[last] }
+    invariant first == 0 or first == values.size or values[first - 1] != values[first]
+    invariant has_flat_tops(found, values, last) and are_apart(found, first)
 
     if values.get(last + 1) == value { continue }
 
@@ -242,6 +275,40 @@ spec fn is_lone_top(values: [F64], at: Int, turn: Turn) -> Bool {
     :peak => values[at - 1] < values[at] and values[at] > values[at + 1]
     :dip => values[at - 1] > values[at] and values[at] < values[at + 1]
   }
+}
+
+// Whether a sample is at a top, which may be flat or at an end. What's next to it or its repeats is
+// lower, or for a dip higher.
+pub spec fn is_top(values: [F64], at: Int, turn: Turn) -> Bool {
+  any first in 0..=at {
+    any last in at..values.size { is_flat_top(values, first, last, turn) }
+  }
+}
+
+spec fn is_flat_top(values: [F64], first: Int, last: Int, turn: Turn) -> Bool {
+  0 <= first <= last < values.size
+    and last - first < values.size - 1
+    and (every at in first..=last { values[at] == values[first] })
+    and (first == 0 or is_beyond(values[first], values[first - 1], turn))
+    and (last == values.size - 1 or is_beyond(values[first], values[last + 1], turn))
+}
+
+// Whether the list has each top that ends before a sample.
+spec fn has_flat_tops(found: [Top], values: [F64], end: Int) -> Bool {
+  every top: Top {
+    if top.last < end and is_flat_top(values, top.first, top.last, top.turn) { found.has(top) }
+  }
+}
+
+// Whether the tops are in order, don't overlap, and end before a sample.
+spec fn are_apart(found: [Top], end: Int) -> Bool {
+  every later, top in found {
+    top.first <= top.last < end and every at in 0..later { found[at].last < top.first }
+  }
+}
+
+spec fn is_beyond(value: F64, other: F64, turn: Turn) -> Bool {
+  if turn == :peak { value > other } else { value < other }
 }
 
 spec fn height_at(values: [F64], at: Int, turn: Turn) -> Height {

@@ -3,8 +3,11 @@
 import ./barycenter { Fit, Track, averaged }
 import ./options { Options }
 import ./path { Pair, runs_forward }
-import ./peaks { Peak, Turn }
+import ./peaks { Peak, Turn, is_top, turns_of }
 import ./series { Series, is_grid, value_at }
+
+// For each channel and sample of a track, whether it's at a top.
+type Turns = List<List<Turn?>>
 
 // Where a peak has fewer steps than samples, the cheapest alignment may put a recording's top this
 // many steps from the curve's.
@@ -22,7 +25,8 @@ pub fn updated(tracks: [Track], fit: Fit, peaks: [Peak], options: Options) -> Se
   }
 
   var channels = averaged(tracks, fit, options.votes).channels
-  shared_drift = min(options.max_shift else max_top_drift, max_top_drift)
+  drift = min(options.max_shift else max_top_drift, max_top_drift)
+  turns = if peaks.any(peak => peak.is_shared) { tracks.map(track => turns_in(track)) } else { [] }
   for at, peak in peaks {
     invariant if fit.aligns(tracks) {
       every done in peaks[..at] {
@@ -30,13 +34,11 @@ pub fn updated(tracks: [Track], fit: Fit, peaks: [Peak], options: Options) -> Se
       }
     }
 
-    // If the height isn't known to be shared, one at a nearby step may belong to another peak.
-    drift = if peak.is_shared { shared_drift } else { 0 }
     edit value = channels[peak.channel][peak.at]
-    if peak.is_shared and is_in_all(tracks, fit, peak, drift) {
+    if peak.is_shared and is_in_all(tracks, turns, fit, peak, drift) {
       value = fit.curve.channels[peak.channel][peak.at]
     } else {
-      reached = reached_by_all(tracks, fit, peak, drift)
+      reached = reached_by_all(tracks, fit, peak)
       if not peak.turn.reaches(value, reached) { value = reached }
     }
   }
@@ -73,7 +75,9 @@ spec fn all_reach(height: F64, peak: Peak, tracks: [Track], pairs: [List<Pair>])
 spec fn all_have(height: F64, peak: Peak, tracks: [Track], pairs: [List<Pair>]) -> Bool {
   pairs.size == tracks.size > 0 and every at, track in tracks {
     any pair in pairs[at] {
-      pair.step == peak.at and value_at(track.series.channels, peak.channel, pair.sample) == height
+      pair.step == peak.at
+        and value_at(track.series.channels, peak.channel, pair.sample) == height
+        and is_top(track.series.channels[peak.channel], pair.sample, peak.turn)
     }
   }
 }
@@ -98,8 +102,8 @@ pub proof fn stays_kept(
   }
 }
 
-// The height that the curve and every track reach at a peak, the tracks within some steps of it.
-fn reached_by_all(tracks: [Track], fit: Fit, peak: Peak, drift: Size) -> F64 {
+// The height that the curve and every track reach at a peak's step.
+fn reached_by_all(tracks: [Track], fit: Fit, peak: Peak) -> F64 {
   spec was = value_at(fit.curve.channels, peak.channel, peak.at)
   claim if was == was { peak.turn.reaches(was, result) }
   claim every height: F64 {
@@ -113,7 +117,7 @@ fn reached_by_all(tracks: [Track], fit: Fit, peak: Peak, drift: Size) -> F64 {
   var reached = fit.curve.channels[peak.channel][peak.at]
   for at, track in tracks {
     samples = track.series.channels[peak.channel]
-    top = top_of(samples, pairs_near(fit.paths[at], peak.at, drift), peak.turn)
+    top = top_of(samples, pairs_near(fit.paths[at], peak.at, 0), peak.turn)
     if peak.turn.reaches(reached, top) { reached = top }
   }
 
@@ -138,19 +142,37 @@ fn top_of(samples: [F64], pairs: [Pair], turn: Turn) -> F64 {
   top
 }
 
-// Whether every track has a sample of just the curve's height at a peak, within some steps of it.
-fn is_in_all(tracks: [Track], fit: Fit, peak: Peak, drift: Size) -> Bool {
+fn turns_in(track: Track) -> Turns { track.series.channels.map(samples => turns_of(samples)) }
+
+// Whether every track's own top at a peak has just the curve's height. That's a top which is
+// matched with the peak's step, or failing that, one that has drifted from it.
+fn is_in_all(tracks: [Track], turns: [Turns], fit: Fit, peak: Peak, drift: Size) -> Bool {
+  proved require turns.size == tracks.size
+    and every at, track in tracks { identical(turns[at], turns_in(track)) }
   claim if fit.aligns(tracks)
       and all_have(value_at(fit.curve.channels, peak.channel, peak.at), peak, tracks, fit.paths) {
     result
   }
 
-  height = fit.curve.channels[peak.channel][peak.at]
+  curve = fit.curve.channels[peak.channel]
   for at, track in tracks {
-    samples = track.series.channels[peak.channel]
-    if not pairs_near(fit.paths[at], peak.at, drift).any(pair => samples[pair.sample] == height) {
-      return false
-    }
+    (samples, turn_at) = (track.series.channels[peak.channel], turns[at][peak.channel])
+    tops = pairs_near(fit.paths[at], peak.at, 0).filter(pair => turn_at[pair.sample] == peak.turn)
+    if tops.any(pair => samples[pair.sample] == curve[peak.at]) { continue }
+
+    // A top of another height, or a marked turn of the other kind, is what the track has instead.
+    marks = pairs_near(track.anchors, peak.at, 0)
+    if not tops.is_empty() or marks.any(mark => turn_at[mark.sample] is not none) { return false }
+
+    // A top that's matched with a higher step belongs to another peak.
+    runs = pairs_near(fit.paths[at], peak.at, drift).chunks_by(pair => samples[pair.sample])
+    has_drifted = runs.any(run => {
+      turn_at[run[0].sample] == peak.turn
+        and samples[run[0].sample] == curve[peak.at]
+        and run.all(pair => peak.turn.reaches(curve[peak.at], curve[pair.step]))
+    })
+
+    if not has_drifted { return false }
   }
 
   true
