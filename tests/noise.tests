@@ -1,14 +1,28 @@
 // Noise and rounding don't make a recording early or late, and don't hide one that is.
 
 import random
-import typicalshape { Landmark, Options, Recording, Report, average }
+import typicalshape { Landmark, Options, Recording, Report, Steps, average }
 import ./helpers { bell, single }
 
-// 100 samples with one peak, as one sensor reads them.
-data Sensor { height: F64 = 50.0, noise: F64 }
+// How a sensor reads a movement with one peak.
+data Sensor {
+  height: F64 = 50.0,
+  noise: F64,
+  // The share of its noise that each sample keeps from the one before, as after a filter.
+  kept: F64 = 0.0,
+  length: Size = 100,
+  level: F64 = 0.0,
+  unit: F64 = 1.0,
+}
 
+// The top is in hundredths of the length.
 fn Sensor.read(self, edit rng: random.Rng, name: Str, top: F64 = 25.0) -> Recording {
-  single(name, List.filled_by(100, at => @height * bell(at, top, 6.0) + @noise * rng.normal()))
+  stretch = F64(@length) / 100.0
+  var drift = rng.normal()
+  single(name, List.filled_by(@length, at => {
+    drift = @kept * drift + (1.0 - @kept * @kept).sqrt() * rng.normal()
+    @unit * (@level + @height * bell(at, top * stretch, 6.0 * stretch) + @noise * drift)
+  }))
 }
 
 fn Sensor.read_ten(self, edit rng: random.Rng) -> List<Recording> {
@@ -50,4 +64,43 @@ test "a late peak shows with no landmark, if it's well above the noise" {
 test "flat recordings are on time in fewer steps than they have samples" {
   recordings = [single("a", List.filled(15, 1.6)), single("b", List.filled(15, 5.9))]
   expect count_slipping(average(recordings, Options { steps: 7 }).reports) == 0
+}
+
+// Has any length, level and units.
+fn Sensor.varied(self, edit rng: random.Rng) -> Sensor {
+  Sensor {
+    ..self,
+    length: 60 + rng.below(100),
+    level: 100.0 * rng.normal(),
+    unit: [1.0, 0.1, -1.8, 1e-20][rng.below(4)],
+  }
+}
+
+// Averages some recordings that are on time, judges five more, and returns all of their reports.
+fn Sensor.reports(self, edit rng: random.Rng, count: Size) -> List<Report> {
+  steps = if rng.chance(0.5) { Steps(40 + rng.below(150)) } else { none }
+  shape = average(List.filled_by(count, at => @read(edit rng, "{at}")), Options { steps })
+  shape.reports + List.filled_by(5, _ => shape.norm.judge(@read(edit rng, "new")))
+}
+
+fn are_seldom_slipping(reports: [Report]) -> Bool { 50 * count_slipping(reports) <= reports.size }
+
+test "however weak the movement is, recordings that are on time seldom slip" {
+  var rng = random.new(1), reports = List<Report>()
+  for _ in 0..100 {
+    sensor = Sensor { height: F64(rng.below(12)), noise: 1.0, kept: [0.0, 0.6][rng.below(2)] }
+    reports += sensor.varied(edit rng).reports(edit rng, 2 + rng.below(9))
+  }
+
+  expect are_seldom_slipping(reports)
+}
+
+test "flat recordings are on time, whatever their levels, lengths and steps" (seed: u32) {
+  var rng = random.new(seed)
+  recordings = List.filled_by(1 + rng.below(5), at => {
+    single("{at}", List.filled(2 + rng.below(40), 10.0 * rng.normal()))
+  })
+
+  expect count_slipping(average(recordings, Options { steps: Steps(2 + rng.below(30)) }).reports)
+    == 0
 }
