@@ -33,6 +33,8 @@ With `skip_bad` on, "my recordings" in every rule but 14 and 15 are those that a
     Each reason is true of that recording.
 16. Under any names, one odd recording doesn't cost the curve a clear peak that the other nine have.
     README.md gives the limit.
+17. Noise or rounding alone seldom gets a recording called early or late. A clear feature or a landmark
+    that's really late is reported. README.md gives the limits.
 
 ## Other rules
 - `skip_bad` is off by default. It leaves out each recording that has a flaw of its own or the wrong
@@ -73,6 +75,9 @@ With `skip_bad` on, "my recordings" in every rule but 14 and 15 are those that a
 - A sample that's matched with several steps is outside the band if it's outside at any of them.
 - Early and late are shares of a recording's own duration, so one that's slower throughout isn't late.
 - A false slip is worse than a missed one, so a feature of under about 8 times the noise isn't timed.
+- For timing, noise is how far the recordings differ at a step. That counts in full while it's under
+  about 4% of the range, or under twice what their bends from one sample to the next suggest. Any more is
+  taken for a difference in level or height.
 - Typical timing is the median over the recordings. Every recording is on time at both ends.
 - Timing is read at landmarks, and where most recordings move by clearly more than their noise. Across
   a rest, or a feature that's lost in the noise, offsets change evenly from one reading to the next.

@@ -233,8 +233,9 @@ A wide one shares its top step with its flanks, so the spread there may not be 0
   curve may rest near the highest or the lowest, with too thin a band. Turn on `even_out` for that.
   Landmarks, `max_shift`, or giving the weight to a steadier channel all limit it too.
 - A feature of under about 8 times the noise isn't timed unless you mark it. A slow drift in a rest can
-  now and then be taken for a feature, and give a false slip. A slip that starts or ends in a rest has
-  only a rough sample there.
+  now and then be taken for a feature, and give a false slip. Where nothing else stands out, so can any
+  noise that's been smoothed a lot, or that's in recordings of under 20 samples. A slip that starts or
+  ends in a rest has only a rough sample there.
 - One odd recording doesn't cost the curve a clear peak or dip that the other nine have, whatever it's
   called. The exception is one that rests above that peak's top, or below that dip. It can spread the
   peak over the whole rest, unless `even_out` is on.

@@ -2,8 +2,9 @@
 //
 // Most turns in a noisy recording are neither, and keeping those would fill the curve with noise.
 
+import ./noise { usual_bend }
 import ./recording { Recording }
-import ./series { Series, median }
+import ./series { Series }
 
 // A turn is put down to noise unless it stands out by this many times the usual bend from one
 // sample to the next.
@@ -11,9 +12,6 @@ const noise_in_bends = 4.0
 
 // It also has to stand out by this share of the range, for where the bend is 0 or unknown.
 const min_noise_share = 0.02
-
-// With fewer samples than this, the peaks themselves would set the usual bend.
-const min_samples_for_noise = 20
 
 // A flank is narrow if it makes this share of its fall within this many samples.
 const foot_share = 0.95
@@ -71,7 +69,7 @@ pub fn Evidence.new(recordings: [Recording], channel: Size) -> Evidence {
     equally_often.retain(height => counts.get(height) == expected[height])
   }
 
-  bend = median(recordings.map(recording => usual_bend(recording.channels[channel])))
+  bend = usual_bend(recordings.map(recording => recording.channels[channel][..]))
   Evidence { in_all, equally_often, noise: noise_in_bends * bend }
 }
 
@@ -261,12 +259,6 @@ fn Top.rise(self, values: [F64], distance: Size) -> F64 {
   before = values[max(@first - distance, 0)]
   after = values[min(@last + distance, values.size - 1)]
   min(@turn.sign * (values[@first] - before), @turn.sign * (values[@first] - after))
-}
-
-fn usual_bend(values: [F64]) -> F64 {
-  if values.size < min_samples_for_noise { return 0.0 }
-  bends = List.filled_by(values.size - 2, at => values[at] - 2.0 * values[at + 1] + values[at + 2])
-  median(bends.map(bend => bend.abs()))
 }
 
 // Whether a sample is higher than those on both sides of it, or for a dip lower.

@@ -3,6 +3,7 @@
 // Where the curve is at rest, an alignment follows nothing but noise. It wanders, and reading the
 // time there would make most recordings look early or late.
 
+import ./noise { Noise }
 import ./series { Series }
 
 // A move of the curve is put down to noise if it's within this many of its standard deviations.
@@ -13,18 +14,15 @@ const noise_in_deviations = 2.75
 const min_noise_share = 0.005
 const max_noise_share = 0.1
 
-// Returns the steps that the curve clearly moves to from the one before, in order. Each channel has
-// a noise level.
-pub fn moving_steps(curve: Series, noise_levels: [F64], weights: [F64]) -> List<Size> {
+// But if nothing stands out, the range is itself noise. So a spread is always noise up to this many
+// times the roughness, which understates a noise that's been filtered.
+const max_spread_in_roughness = 2.0
+
+// Returns the steps that the curve clearly moves to from the one before, in order.
+pub fn moving_steps(curve: Series, noises: [Noise], weights: [F64]) -> List<Size> {
   // Each channel counts for as much as it does in the alignment.
   scales = weights.map(weight => weight.sqrt())
-  var noise = 0.0, range = 0.0
-  for channel, scale in scales {
-    noise = max(noise, scale * noise_levels[channel])
-    range = max(range, scale * curve.range(channel))
-  }
-
-  slack = (noise_in_deviations * noise).clamp(min_noise_share * range, max_noise_share * range)
+  slack = slack_for(curve, noises, scales)
   pulls = pulls_on_leash(curve, scales, slack)
 
   // Noise still gives a small tug now and then. So the pulls are gathered until they add up to a
@@ -40,6 +38,21 @@ pub fn moving_steps(curve: Series, noise_levels: [F64], weights: [F64]) -> List<
   }
 
   steps
+}
+
+// How far noise may move the curve, in the channel where that's most.
+fn slack_for(curve: Series, noises: [Noise], scales: [F64]) -> F64 {
+  var range = 0.0
+  for channel, scale in scales { range = max(range, scale * curve.range(channel)) }
+
+  var slack = min_noise_share * range
+  for channel, Noise { spread, roughness } in noises {
+    reach = noise_in_deviations * scales[channel]
+    most = max(max_noise_share * range, reach * max_spread_in_roughness * roughness)
+    slack = max(slack, min(reach * spread, most))
+  }
+
+  slack
 }
 
 // How far the curve drags a follower at each step, on a leash that's slack enough to absorb noise.

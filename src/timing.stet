@@ -3,6 +3,7 @@
 // A time here is a share of a recording's own duration: 0 at its first sample, and 1 at its last.
 
 import ./barycenter { Fit, Track }
+import ./noise { Noise }
 import ./path { Pair }
 import ./rests { moving_steps }
 import ./series { Series, median }
@@ -63,13 +64,20 @@ fn direction_of(offset: F64, tolerance: F64) -> Direction? {
 // moves, and the next is then truer.
 fn steps_above_noise(tracks: [Track], fit: Fit, weights: [F64]) -> List<Size> {
   common = median_curve(tracks, fit)
-  var moving = moving_steps(common, List.filled(weights.size, 0.0), weights)
+  var noises = List.filled_by(weights.size, channel => {
+    Noise(tracks.map(track => track.series.channels[channel][..]))
+  })
+
+  var moving = moving_steps(common, noises, weights)
   loop {
     decreases moving.size
 
     times = List.filled_by(tracks.size, at => times_of_steps(tracks[at], fit.paths[at], moving))
-    noise = List.filled_by(weights.size, channel => noise_level(tracks, times, common, channel))
-    fewer = moving_steps(common, noise, weights)
+    for channel in 0..noises.size {
+      noises[channel].spread = noise_level(tracks, times, common, channel)
+    }
+
+    fewer = moving_steps(common, noises, weights)
     if fewer.size >= moving.size { return fewer }
     moving = fewer
   }
@@ -82,11 +90,18 @@ fn median_curve(tracks: [Track], fit: Fit) -> Series {
     rows = List.filled_by(tracks.size, at => {
       samples = tracks[at].series.channels[channel]
       runs = fit.paths[at].chunks_by(pair => pair.step)
-      runs.map(run => run.sum(pair => samples[pair.sample]) / F64(run.size))
+      runs.map(run => mean_of(run, samples))
     })
 
     median_by_step(rows, fit.curve.length)
   }))
+}
+
+// It's exact if the samples are equal. Otherwise rounding would be all the movement in a flat
+// curve.
+fn mean_of(run: [Pair], samples: [F64]) -> F64 {
+  first = samples[run[0].sample]
+  first + run.sum(pair => samples[pair.sample] - first) / F64(run.size)
 }
 
 fn median_by_step(rows: [List<F64>], steps: Size) -> List<F64> {
