@@ -1,7 +1,7 @@
 // Noise and rounding don't make a recording early or late, and don't hide one that is.
 
 import random
-import typicalshape { Landmark, Options, Recording, Report, Steps, average }
+import typicalshape { Landmark, Norm, Options, Recording, Report, Steps, average }
 import ./helpers { bell, single }
 
 // How a sensor reads a movement with one peak.
@@ -64,6 +64,24 @@ test "a late peak shows with no landmark, if it's well above the noise" {
 test "flat recordings are on time in fewer steps than they have samples" {
   recordings = [single("a", List.filled(15, 1.6)), single("b", List.filled(15, 5.9))]
   expect count_slipping(average(recordings, Options { steps: 7 }).reports) == 0
+}
+
+test "against a norm of one recording, those on time seldom slip, and a late one shows" {
+  sensor = Sensor { noise: 0.5 }
+  var rng = random.new(1), slipping = 0
+  for _ in 0..20 {
+    norm = average([sensor.read(edit rng, "reference")]).norm
+    judged = sensor.read_ten(edit rng) + [sensor.read(edit rng, "late", 40.0)]
+    reports = judged.map(recording => norm.judge(recording))
+    slipping += count_slipping(reports[..10])
+    expect reports[10].offsets[25].is_near(0.15, 0.02)
+    expect reports[10].slips.any(slip => slip.direction == :late)
+
+    loaded = Norm.load(norm.text())
+    expect judged.map(recording => loaded.judge(recording)) == reports
+  }
+
+  expect slipping <= 10
 }
 
 // Has any length, level and units.
