@@ -1,7 +1,7 @@
 // Noise and rounding don't make a recording early or late, and don't hide one that is.
 
 import random
-import typicalshape { Landmark, Norm, Options, Recording, Report, Steps, average }
+import typicalshape { ChannelOptions, Landmark, Norm, Options, Recording, Report, Steps, average }
 import ./helpers { bell, single }
 
 // How a sensor reads a movement with one peak.
@@ -94,10 +94,14 @@ fn Sensor.varied(self, edit rng: random.Rng) -> Sensor {
   }
 }
 
+fn any_steps(edit rng: random.Rng) -> Options {
+  Options { steps: if rng.chance(0.5) { Steps(40 + rng.below(150)) } else { none } }
+}
+
 // Averages some recordings that are on time, judges five more, and returns all of their reports.
 fn Sensor.reports(self, edit rng: random.Rng, count: Size) -> List<Report> {
-  steps = if rng.chance(0.5) { Steps(40 + rng.below(150)) } else { none }
-  shape = average(List.filled_by(count, at => @read(edit rng, "{at}")), Options { steps })
+  options = any_steps(edit rng)
+  shape = average(List.filled_by(count, at => @read(edit rng, "{at}")), options)
   shape.reports + List.filled_by(5, _ => shape.norm.judge(@read(edit rng, "new")))
 }
 
@@ -121,4 +125,19 @@ test "flat recordings are on time, whatever their levels, lengths and steps" (se
 
   expect count_slipping(average(recordings, Options { steps: Steps(2 + rng.below(30)) }).reports)
     == 0
+}
+
+test "a norm of one recording or of its copies tells those on time from late ones, at any noise" {
+  var rng = random.new(1), reports = List<Report>()
+  for _ in 0..100 {
+    sensor = Sensor { noise: 0.05 + 3.0 * rng.float() }.varied(edit rng)
+    reference = sensor.read(edit rng, "")
+    copies = List.filled_by(1 + rng.below(3), at => Recording { ..reference, name: "{at}" })
+    channels: List<ChannelOptions> = [ChannelOptions { even_out: rng.chance(0.3) }]
+    norm = average(copies, Options { ..any_steps(edit rng), channels }).norm
+    reports += List.filled_by(5, _ => norm.judge(sensor.read(edit rng, "new")))
+    expect norm.judge(sensor.read(edit rng, "late", 40.0)).slips.any(it => it.direction == :late)
+  }
+
+  expect are_seldom_slipping(reports)
 }
