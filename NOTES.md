@@ -77,7 +77,7 @@ With `skip_bad` on, "my recordings" in every rule but 14 and 15 are those that a
 - A false slip is worse than a missed one, so a feature of under about 8 times the noise isn't timed.
 - For timing, noise is how far the recordings differ at a step. That counts in full while it's under
   about 4% of the range, or under twice what their bends from one sample to the next suggest. Any more is
-  taken for a difference in level or height.
+  taken for a difference in level or height. A lone recording, or copies, have only their bends to go by.
 - Typical timing is the median over the recordings. Every recording is on time at both ends.
 - Timing is read at landmarks, and where most recordings move by clearly more than their noise. Across
   a rest, or a feature that's lost in the noise, offsets change evenly from one reading to the next.

@@ -169,6 +169,9 @@ Judging has these limits:
   set any cutoff from good recordings that aren't in the norm.
 - **What counts as noise is settled by the norm's recordings.** One that's much noisier can get false
   slips, above all with `even_out` on.
+- **A norm of one recording, or of copies, tells noise only by how jagged it is.** A feature then has to
+  be about 10 times the noise, and a movement that turns round every few samples throughout isn't timed.
+  Noise that's been smoothed is timed, and so is any in under 20 samples. Use two or more recordings then.
 
 ## Evening out level and size
 Time warping can pass off a difference in level or size as one in timing. A stride that bends the knee

@@ -8,6 +8,10 @@ const min_samples_for_noise = 20
 // The usual bend of normal noise, in its standard deviations.
 const bend_in_deviations = 1.652
 
+// One recording may be smoother than its noise by chance, and a false slip is worse than a missed
+// one.
+const guess_margin = 1.25
+
 pub data Noise {
   // The standard deviation of the recordings around the curve. It's 0 until that's measured.
   spread: F64,
@@ -19,6 +23,11 @@ pub data Noise {
 // Takes what shows in each recording by itself.
 pub fn Noise.new(rows: [[F64]]) -> Noise {
   Noise { spread: 0.0, roughness: usual_bend(rows) / bend_in_deviations }
+}
+
+// For when there's no second recording to measure the spread by.
+pub fn Noise.with_guessed_spread(self) -> Noise {
+  Noise { ..self, spread: guess_margin * @roughness }
 }
 
 // The median bend from one sample to the next.

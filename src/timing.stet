@@ -68,6 +68,11 @@ fn steps_above_noise(tracks: [Track], fit: Fit, weights: [F64]) -> List<Size> {
     Noise(tracks.map(track => track.series.channels[channel][..]))
   })
 
+  // One recording has no spread, however noisy it is, and nor have its copies.
+  if tracks.all(track => track.series == tracks[0].series) {
+    return moving_steps(common, noises.map(it => it.with_guessed_spread()), weights)
+  }
+
   var moving = moving_steps(common, noises, weights)
   loop {
     decreases moving.size
