@@ -2,7 +2,7 @@
 
 import random
 import typicalshape { ChannelOptions, Landmark, Norm, Options, Recording, Report, Steps, average }
-import ./helpers { bell, single }
+import ./helpers { are_near, bell, marked, single }
 
 // How a sensor reads a movement with one peak.
 data Sensor {
@@ -12,6 +12,8 @@ data Sensor {
   kept: F64 = 0.0,
   length: Size = 100,
   level: F64 = 0.0,
+  // Whether it reads whole numbers of its unit.
+  is_rounded: Bool = false,
   unit: F64 = 1.0,
 }
 
@@ -21,7 +23,8 @@ fn Sensor.read(self, edit rng: random.Rng, name: Str, top: F64 = 25.0) -> Record
   var drift = rng.normal()
   single(name, List.filled_by(@length, at => {
     drift = @kept * drift + (1.0 - @kept * @kept).sqrt() * rng.normal()
-    @unit * (@level + @height * bell(at, top * stretch, 6.0 * stretch) + @noise * drift)
+    value = @level + @height * bell(at, top * stretch, 6.0 * stretch) + @noise * drift
+    @unit * if @is_rounded { value.round() } else { value }
   }))
 }
 
@@ -82,6 +85,63 @@ test "against a norm of one recording, those on time seldom slip, and a late one
   }
 
   expect slipping <= 10
+}
+
+test "whole-number readings seldom slip, whether they're averaged or judged" {
+  sensor = Sensor { noise: each(0.3, 0.2), is_rounded: true }
+  var rng = random.new(1), averaged = 0, judged = 0
+  for _ in 0..20 {
+    shape = average(sensor.read_ten(edit rng))
+    averaged += count_slipping(shape.reports)
+    judged += count_slipping(sensor.read_ten(edit rng).map(it => shape.norm.judge(it)))
+  }
+
+  expect averaged <= 4 and judged <= 4
+}
+
+// 30 samples, which are 0 after the start but for a feature that's centered on one of them.
+fn with_feature(start: [F64], feature: [F64], center: Int) -> List<F64> {
+  var samples = copy start
+  samples.grow_to(center - feature.size / 2, 0.0)
+  samples.extend(feature)
+  samples.grow_to(30, 0.0)
+  samples
+}
+
+// For each recording, the amounts of its slips added up, with early ones negative.
+fn lateness(recordings: [Recording]) -> List<F64> {
+  average(recordings).reports.map(report => {
+    report.slips.sum(slip => if slip.direction == :late { slip.amount } else { -slip.amount })
+  })
+}
+
+const peak: List<F64> = [0.0, 0.0, 10.0, 30.0, 50.0, 30.0, 10.0]
+
+test "a flicker of the last digit isn't timed, in any units" {
+  divisor = each(1.0, 10.0)
+  recordings = [("a", 10), ("b", 18), ("c", 27)].map(((name, at)) => {
+    single(name, with_feature(peak, [1.0], at).map(value => value / divisor))
+  })
+
+  expect count_slipping(average(recordings).reports) == 0
+}
+
+test "it's timed if it's marked, and so is a larger feature in its place" {
+  is_marked = each(true, false)
+  recordings = [("a", 10), ("b", 18), ("c", 27)].map(((name, at)) => {
+    if is_marked {
+      return marked(name, with_feature(peak, [1.0], at), [("tick", at)])
+    }
+
+    single(name, with_feature(peak, [10.0, 20.0, 10.0], at))
+  })
+
+  expect are_near(lateness(recordings), [-0.276, 0.0, 0.310], 0.001)
+}
+
+test "a lone sample that's all the movement there is isn't a flicker" {
+  recordings = [5, 15, 25].map(at => single("{at}", with_feature([], [10.0], at)))
+  expect are_near(lateness(recordings), [-0.345, 0.0, 0.345], 0.001)
 }
 
 // Has any length, level and units.
