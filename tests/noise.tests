@@ -201,3 +201,50 @@ test "a norm of one recording or of its copies tells those on time from late one
 
   expect are_seldom_slipping(reports)
 }
+
+test "rounded readings of any size tell those on time from late ones, in one channel or several" {
+  var rng = random.new(1), reports = List<Report>()
+  for _ in 0..100 {
+    height = 12.0 + 100.0 * rng.float()
+    sensor = Sensor { height, noise: 0.1 + 0.4 * rng.float(), is_rounded: true }.varied(edit rng)
+    channels = List.filled([1, 1, 4][rng.below(3)], ChannelOptions { even_out: rng.chance(0.3) })
+    recordings = List.filled_by(6 + rng.below(10), at => Recording {
+      name: "{at}",
+      channels: channels.map(
+        _ => sensor.read(edit rng, "", if at == 0 { 40.0 } else { 25.0 }).channels[0]
+      ),
+    })
+
+    shape = average(recordings[5..], Options { ..any_steps(edit rng), channels })
+    reports += shape.reports + recordings[1..5].map(recording => shape.norm.judge(recording))
+    expect shape.norm.judge(recordings[0]).slips.any(slip => slip.direction == :late)
+  }
+
+  expect are_seldom_slipping(reports)
+}
+
+test "rounded readings seldom slip where the movement is only a few digits, or there's none" {
+  var rng = random.new(1), reports = List<Report>()
+  for _ in 0..50 {
+    sensor = Sensor { height: F64(rng.below(10)), noise: 0.3, is_rounded: true }
+    reports += sensor.varied(edit rng).reports(edit rng, 10)
+  }
+
+  expect are_seldom_slipping(reports)
+}
+
+test "spikes that every recording has aren't taken for flicker, if none is tiny" (seed: u32) {
+  var rng = random.new(seed)
+  heights = List.filled_by(1 + rng.below(6), _ => [10.0, -10.0, 20.0, 50.0][rng.below(4)])
+  (late, unit) = (rng.below(heights.size), [1.0, 0.1, -1.8][rng.below(3)])
+  recordings = List.filled_by(3, number => {
+    var samples = List.filled(101, 0.0)
+    for at, height in heights {
+      samples[3 + 16 * at + if number == 0 and at == late { 10 } else { 0 }] = unit * height
+    }
+
+    single("{number}", samples)
+  })
+
+  expect are_near(lateness(recordings), [0.1, 0.0, 0.0])
+}
