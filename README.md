@@ -159,7 +159,8 @@ that the norm was made from gets just the report that it had in the average.
 `even_out` on, it does hold one recording's evened shape, and if they differ only in the levels of flat
 channels, that recording's other channels too. `Norm.load` fails with a `BadNorm`, which says why,
 unless the text is a whole and consistent norm of a known version. It can't tell that a number was
-changed to another that fits.
+changed to another that fits. A saved norm keeps the steps at which it reads time, so average its recordings
+again if it's from a release that timed their noise.
 
 Judging has these limits:
 - **A score leaves out timing.** A stride that has the right shape at the wrong time can score 0. Look at
@@ -239,6 +240,12 @@ A wide one shares its top step with its flanks, so the spread there may not be 0
   now and then be taken for a feature, and give a false slip. Where nothing else stands out, so can any
   noise that's been smoothed a lot, or that's in recordings of under 20 samples. A slip that starts or
   ends in a rest has only a rough sample there.
+- A flickering last digit counts as noise, in any units. The digit is the smallest change from one
+  sample to the next. It flickers if, in at least half of the recordings, a steady reading goes up or down
+  by one digit for up to 3 samples and comes straight back. A feature of under about 4 digits then isn't
+  timed unless you mark it, even if it's real. The exception is where the whole range is under 10 digits
+  and most of the recordings turn round equally often, as a lone one always does. Their blips are taken
+  for the movement, so a flicker can give false slips there.
 - One odd recording doesn't cost the curve a clear peak or dip that the other nine have, whatever it's
   called. The exception is one that rests above that peak's top, or below that dip. It can spread the
   peak over the whole rest, unless `even_out` is on.
@@ -351,7 +358,10 @@ for dips too.
 - The spread and where the band's edges are. For an excursion, its `excess`, its steps, its place in the
   list, and that it's the whole run.
 - All that's said about timing: that a landmark's step is at its typical time, the values in `times` and
-  `offsets`, `slips` and `relative_duration`. REVIEWS.md lists inputs that are known to get false slips.
+  `offsets`, `slips` and `relative_duration`. Of drawn recordings that are on time, with weak movements,
+  rounded readings or a norm of one, at most 1 in 50 may slip. False slips are still known for recordings of
+  about 12 samples, for many noisy channels, and for a landmark in a rest that few recordings mark.
+  REVIEWS.md has those inputs.
 - That a conflict leaves out the landmarks which only lie in between, and the wording of a `Problem`
   or a `Flaw`.
 - That a norm's text loads as the same norm, has no recording's name and doesn't grow with their number.

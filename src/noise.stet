@@ -1,5 +1,6 @@
 // How noisy one channel is. Each row here is one recording's samples in it.
 
+import ./flicker { Flicker }
 import ./series { median }
 
 // With fewer samples than this, the peaks themselves would set the usual bend.
@@ -18,11 +19,12 @@ pub data Noise {
   // That of a noise which would bend the recordings as much as they do. Unlike the spread, it's
   // blind to differences in level and height.
   roughness: F64,
+  flicker: Flicker?,
 }
 
 // Takes what shows in each recording by itself.
 pub fn Noise.new(rows: [[F64]]) -> Noise {
-  Noise { spread: 0.0, roughness: usual_bend(rows) / bend_in_deviations }
+  Noise { spread: 0.0, roughness: usual_bend(rows) / bend_in_deviations, flicker: Flicker(rows) }
 }
 
 // For when there's no second recording to measure the spread by.

@@ -18,12 +18,28 @@ const max_noise_share = 0.1
 // times the roughness, which understates a noise that's been filtered.
 const max_spread_in_roughness = 2.0
 
+// A flicker is put down to noise within this many digits. Exactly one would leave no room for
+// rounding, or for the digits that evening has stretched.
+const noise_in_digits = 1.15
+
 // Returns the steps that the curve clearly moves to from the one before, in order.
 pub fn moving_steps(curve: Series, noises: [Noise], weights: [F64]) -> List<Size> {
   // Each channel counts for as much as it does in the alignment.
   scales = weights.map(weight => weight.sqrt())
-  slack = slack_for(curve, noises, scales)
+  var range = 0.0
+  for channel, scale in scales { range = max(range, scale * curve.range(channel)) }
+
+  var slack = min_noise_share * range, all_digits = 0.0
+  for channel, scale in scales {
+    digit = noises[channel].flicker?.size(scale, range) else 0.0
+    slack = max(slack, max(spread_slack(noises[channel], scale, range), noise_in_digits * digit))
+    all_digits += digit
+  }
+
   pulls = pulls_on_leash(curve, scales, slack)
+
+  // A move leaves the leash taut, so each channel's next flicker may still tug by a whole digit.
+  real_move = slack + max(slack, all_digits)
 
   // Noise still gives a small tug now and then. So the pulls are gathered until they add up to a
   // real move, from one end of the slack to the other, and only the strongest of them is kept.
@@ -31,7 +47,7 @@ pub fn moving_steps(curve: Series, noises: [Noise], weights: [F64]) -> List<Size
   for step, pull in pulls {
     if gathered == 0.0 or pull > pulls[strongest] { strongest = step }
     gathered += pull
-    if gathered > 2.0 * slack {
+    if gathered > real_move {
       steps.push(strongest)
       gathered = 0.0
     }
@@ -40,19 +56,11 @@ pub fn moving_steps(curve: Series, noises: [Noise], weights: [F64]) -> List<Size
   steps
 }
 
-// How far noise may move the curve, in the channel where that's most.
-fn slack_for(curve: Series, noises: [Noise], scales: [F64]) -> F64 {
-  var range = 0.0
-  for channel, scale in scales { range = max(range, scale * curve.range(channel)) }
-
-  var slack = min_noise_share * range
-  for channel, Noise { spread, roughness } in noises {
-    reach = noise_in_deviations * scales[channel]
-    most = max(max_noise_share * range, reach * max_spread_in_roughness * roughness)
-    slack = max(slack, min(reach * spread, most))
-  }
-
-  slack
+// How far the noise that shows in a channel's spread may move a curve that has this range.
+fn spread_slack(channel: Noise, scale: F64, range: F64) -> F64 {
+  reach = noise_in_deviations * scale
+  most = max(max_noise_share * range, reach * max_spread_in_roughness * channel.roughness)
+  min(reach * channel.spread, most)
 }
 
 // How far the curve drags a follower at each step, on a leash that's slack enough to absorb noise.

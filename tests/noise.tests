@@ -183,8 +183,8 @@ test "flat recordings are on time, whatever their levels, lengths and steps" (se
     single("{at}", List.filled(2 + rng.below(40), 10.0 * rng.normal()))
   })
 
-  expect count_slipping(average(recordings, Options { steps: Steps(2 + rng.below(30)) }).reports)
-    == 0
+  options = Options { steps: Steps(2 + rng.below(30)) }
+  expect count_slipping(average(recordings, options).reports) == 0
 }
 
 test "a norm of one recording or of its copies tells those on time from late ones, at any noise" {
