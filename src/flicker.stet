@@ -4,6 +4,7 @@
 // The ratios here are odd ones. If whole numbers could land on one, rounding in the caller's units
 // would settle which side they're on.
 
+import parallel
 import ./series { lower_median }
 
 // A flicker lasts for no more samples than this.
@@ -23,7 +24,7 @@ pub type Flicker {
 
 // Each row is one recording's samples. Returns none unless at least half of them flicker.
 pub fn Flicker.new(rows: [[F64]]) -> Flicker? {
-  changes = rows.map(samples => Changes(samples))
+  changes = parallel.map(rows, samples => Changes(samples))
   if 2 * changes.count(it => it.has_flicker()) < rows.size { return none }
 
   usual_turns = lower_median(changes.map(it => F64(it.turns)))

@@ -1,5 +1,6 @@
 // How noisy one channel is. Each row here is one recording's samples in it.
 
+import parallel
 import ./flicker { Flicker }
 import ./series { median }
 
@@ -34,7 +35,7 @@ pub fn Noise.with_guessed_spread(self) -> Noise {
 
 // The median bend from one sample to the next.
 pub fn usual_bend(rows: [[F64]]) -> F64 {
-  median(rows.map(values => {
+  median(parallel.map(rows, values => {
     if values.size < min_samples_for_noise { return 0.0 }
     median(
       List.filled_by(

@@ -3,6 +3,7 @@
 // The rounds seldom bring back a peak that the start lacks. The cost can't tell that one is
 // missing, since a small peak adds less to it than a large one whose height is a little off.
 
+import parallel
 import ./barycenter { Fit }
 import ./path { Pair }
 import ./peaks { Evidence }
@@ -14,7 +15,7 @@ const min_kept_share = 0.5
 
 // The size of swing that the curve loses in most of the recordings. It's 0 if most lose none.
 pub fn lost_swing(recordings: [Recording], fit: Fit, evidence: [Evidence], weights: [F64]) -> F64 {
-  lower_median(List.filled_by(recordings.size, at => {
+  lower_median(parallel.filled_by(recordings.size, at => {
     var largest = 0.0
     for channel, samples in recordings[at].channels {
       turns = clear_turns(samples, fit.paths[at], evidence[channel].noise)

@@ -1,5 +1,6 @@
 // How a round changes the curve, and how it looks after the peaks.
 
+import parallel
 import ./barycenter { Fit, Track, averaged }
 import ./options { Options }
 import ./path { Pair, runs_forward }
@@ -26,7 +27,12 @@ pub fn updated(tracks: [Track], fit: Fit, peaks: [Peak], options: Options) -> Se
 
   var channels = averaged(tracks, fit, options.votes).channels
   drift = min(options.max_shift else max_top_drift, max_top_drift)
-  turns = if peaks.any(peak => peak.is_shared) { tracks.map(track => turns_in(track)) } else { [] }
+  turns = if peaks.any(peak => peak.is_shared) {
+    parallel.map(tracks, track => turns_in(track))
+  } else {
+    []
+  }
+
   for at, peak in peaks {
     invariant if fit.aligns(tracks) {
       every done in peaks[..at] {
