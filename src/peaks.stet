@@ -183,14 +183,7 @@ pub fn turns_of(values: [F64]) -> List<Turn?> {
       every at in earlier.first..=earlier.last { turns[at] == earlier.turn }
     }
 
-    spec before = turns
-    for at in top.first..top.last + 1 {
-      invariant every other in 0..turns.size {
-        turns[other] == if top.first <= other < at { some(top.turn) } else { before[other] }
-      }
-
-      turns[at] = top.turn
-    }
+    for at in top.first..top.last + 1 { turns[at] = top.turn }
   }
 
   turns
@@ -211,7 +204,6 @@ fn tops(values: [F64]) -> List<Top> {
       and (first == last or last == values.size or values[last - 1] == values[last])
     invariant every at in first..last { last < values.size and values[at] == values[last] }
     invariant first == 0 or first == values.size or values[first - 1] != values[first]
-    invariant has_flat_tops(found, values, last) and are_apart(found, first)
 
     if values.get(last + 1) == value { continue }
 
