@@ -26,7 +26,8 @@ With `skip_bad` on, "my recordings" in every rule but 14 and 15 are those that a
     Saving and loading changes no report.
 12. A judged recording's report keeps rules 1, 2, 5, 7 and 10, and its cost is that of its alignment with
     the norm's curve. It counts toward nothing in the norm.
-13. Whatever loads as a norm can be judged against without a panic.
+13. Whatever loads as a norm can be judged against without a panic. One that an earlier release saved
+    still loads.
 14. Apart from the list of those left out, the shape is exactly the one that I'd get from the kept
     recordings alone.
 15. In a shape, each recording that I gave either has a report or is listed as left out, never both.
@@ -78,8 +79,7 @@ With `skip_bad` on, "my recordings" in every rule but 14 and 15 are those that a
 - For timing, noise is how far the recordings differ at a step. That counts in full while it's under
   about 4% of the range, or under twice what their bends from one sample to the next suggest. Any more is
   taken for a difference in level or height. A lone recording, or copies, have only their bends to go by.
-- A channel flickers if at least half of the recordings leave a steady reading by one digit, for up to 3
-  samples, and come straight back. A recording's digit is its smallest change from one sample to the next.
+- For timing, the channel with the most noise or flicker, as weighted, sets the least move for all.
 - Typical timing is the median over the recordings. Every recording is on time at both ends.
 - Timing is read at landmarks, and where most recordings move by clearly more than their noise. Across
   a rest, or a feature that's lost in the noise, offsets change evenly from one reading to the next.
@@ -111,6 +111,5 @@ With `skip_bad` on, "my recordings" in every rule but 14 and 15 are those that a
   two in the opposite order to their steps. Two on one sample, or at one step, conflict with neither
   order. It's refused too for any flaw that averaging refuses, or if its number of channels isn't the
   norm's.
-- A saved norm keeps the steps at which it reads time, even if averaging would now choose others.
 - A norm's text has a version, holds no recording's name, and doesn't grow with their number. Loading
   refuses text with a part that's missing, unknown, out of range or at odds with another, and says why.

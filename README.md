@@ -159,8 +159,8 @@ that the norm was made from gets just the report that it had in the average.
 `even_out` on, it does hold one recording's evened shape, and if they differ only in the levels of flat
 channels, that recording's other channels too. `Norm.load` fails with a `BadNorm`, which says why,
 unless the text is a whole and consistent norm of a known version. It can't tell that a number was
-changed to another that fits. A saved norm keeps the steps at which it reads time, so average its recordings
-again if it's from a release that timed their noise.
+changed to another that fits. A saved norm keeps the steps at which it reads time. If an old one gives
+false slips, average its recordings again.
 
 Judging has these limits:
 - **A score leaves out timing.** A stride that has the right shape at the wrong time can score 0. Look at
@@ -245,7 +245,8 @@ A wide one shares its top step with its flanks, so the spread there may not be 0
   by one digit for up to 3 samples and comes straight back. A feature of under about 4 digits then isn't
   timed unless you mark it, even if it's real. The exception is where the whole range is under 10 digits
   and most of the recordings turn round equally often, as a lone one always does. Their blips are taken
-  for the movement, so a flicker can give false slips there.
+  for the movement, so a flicker can give false slips there. With `even_out` on, a flicker also moves a
+  recording's lowest sample, and a few in 100 may slip.
 - One odd recording doesn't cost the curve a clear peak or dip that the other nine have, whatever it's
   called. The exception is one that rests above that peak's top, or below that dip. It can spread the
   peak over the whole rest, unless `even_out` is on.
@@ -359,7 +360,7 @@ for dips too.
   list, and that it's the whole run.
 - All that's said about timing: that a landmark's step is at its typical time, the values in `times` and
   `offsets`, `slips` and `relative_duration`. Of drawn recordings that are on time, with weak movements,
-  rounded readings or a norm of one, at most 1 in 50 may slip. False slips are still known for recordings of
+  rounded readings or a norm of one, at most 1 in 50 may slip. False slips are known for recordings of
   about 12 samples, for many noisy channels, and for a landmark in a rest that few recordings mark.
   REVIEWS.md has those inputs.
 - That a conflict leaves out the landmarks which only lie in between, and the wording of a `Problem`

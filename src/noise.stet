@@ -33,15 +33,13 @@ pub fn Noise.with_guessed_spread(self) -> Noise {
   Noise { ..self, spread: guess_margin * @roughness }
 }
 
-// The median bend from one sample to the next.
+// The median bend from one sample to the next, in the median recording.
 pub fn usual_bend(rows: [[F64]]) -> F64 {
-  median(parallel.map(rows, values => {
-    if values.size < min_samples_for_noise { return 0.0 }
-    median(
-      List.filled_by(
-        values.size - 2,
-        at => (values[at] - 2.0 * values[at + 1] + values[at + 2]).abs(),
-      )
-    )
-  }))
+  median(parallel.map(rows, values => median_bend(values)))
+}
+
+fn median_bend(values: [F64]) -> F64 {
+  if values.size < min_samples_for_noise { return 0.0 }
+  bends = List.filled_by(values.size - 2, at => values[at] - 2.0 * values[at + 1] + values[at + 2])
+  median(bends.map(bend => bend.abs()))
 }
