@@ -73,6 +73,30 @@ test "the samples that share a step share its part in the score" {
   expect outside(report) == [(0, :below, 1, 1, 0.5), (0, :above, 2, 2, 1.5)]
 }
 
+test "a recording with fewer samples than there are steps leaves the band" {
+  norm = norm_of(twice(single("", [0.0, 5.0, 10.0, 5.0, 0.0])))
+  report = norm.judge(single("new", [0.0, 10.0, 0.0]))
+  expect report.cost == 50.0 and report.score.is_near(6.3246, 1e-4)
+  expect report.relative_duration == 0.5 and report.excursions.map(it => it.excess).max() == 4.5
+}
+
+test "a recording that scores under 1 can have an excursion" {
+  norm = norm_of(twice(single("", [0.0, 10.0, 0.0, 0.0, 0.0])))
+  report = norm.judge(single("new", [0.0, 11.0, 0.0, 0.0, 0.0]))
+  expect report.score.is_near(0.8944, 1e-4) and outside(report) == [(0, :above, 1, 1, 0.5)]
+}
+
+test "a channel that's constant in the norm swamps the score, unless it has a min_tolerance" {
+  recordings = twice(Recording { name: "", channels: [[0.0, 10.0, 0.0], [0.0, 0.0, 0.0]] })
+  nudged = Recording { name: "new", channels: [[0.0, 10.0, 0.0], [0.0, 0.001, 0.0]] }
+  swamped = norm_of(recordings).judge(nudged)
+  expect swamped.scores[0] == 0.0 and swamped.scores[1].is_near(5.7735e89, 1e85)
+
+  channels: List<ChannelOptions> = [ChannelOptions {}, ChannelOptions { min_tolerance: 0.01 }]
+  report = norm_of(recordings, Options { channels }).judge(nudged)
+  expect are_near(report.scores, [0.0, 0.0577], 1e-4) and report.excursions.is_empty()
+}
+
 test "a channel with no weight has a score and excursions, but no cost" {
   recordings = [
     Recording { name: "a", channels: [[0.0, 4.0, 8.0, 4.0, 0.0], List.filled(5, 1.0)] },

@@ -21,6 +21,17 @@ test "landmarks meet even where the values say otherwise" {
   expect shape.reports.sum(report => report.cost) > 0.0
 }
 
+test "one misplaced mark lowers a peak, and only its own recording slips" {
+  samples: List<F64> = [0.0, 9.0, 0.0, 0.0, 0.0, 0.0, 0.0]
+  shape = average([("a", 1), ("b", 1), ("c", 5)].map(((name, at)) => marked(name, samples, [
+    ("top", at),
+  ])))
+  expect shape.curve == [[0.0, 6.0, 0.0, 0.0, 0.0, 0.0, 0.0]] and shape.landmarks["top"] == 1
+  expect shape.reports.map(report => report.cost) == [9.0, 9.0, 117.0]
+  expect shape.reports.map(report => report.slips.map(it => (it.direction, it.amount.to_fixed(3))))
+    == [[], [], [(:late, "0.667")]]
+}
+
 test "landmarks may be listed in any order, and come back in order of time" {
   shape = average([marked("a", bump(11, 0.5), [("end", 10), ("start", 0), ("top", 5)])])
   expect shape.landmarks.map((name, step) => "{name} {step}") == ["start 0", "top 5", "end 10"]

@@ -2,7 +2,7 @@
 
 import random
 import typicalshape { ChannelOptions, Landmark, Norm, Options, Recording, Report, Steps, average }
-import ./helpers { are_near, bell, marked, single }
+import ./helpers { are_near, bell, marked, single, twice }
 
 // How a sensor reads a movement with one peak.
 data Sensor {
@@ -142,6 +142,38 @@ test "it's timed if it's marked, and so is a larger feature in its place" {
 test "a lone sample that's all the movement there is isn't a flicker" {
   recordings = [5, 15, 25].map(at => single("{at}", with_feature([], [10.0], at)))
   expect are_near(lateness(recordings), [-0.345, 0.0, 0.345], 0.001)
+}
+
+// Three recordings that start alike, and have a feature from sample 10, 17 and 24 in turn.
+fn spaced_out(start: [F64], feature: [F64]) -> List<Recording> {
+  [("a", 10), ("b", 17), ("c", 24)].map(((name, first)) => {
+    single(name, with_feature(start, feature, first + feature.size / 2))
+  })
+}
+
+test "a blip of one digit is a flicker for up to 3 samples, and is timed if it lasts longer" {
+  expect count_slipping(average(spaced_out(peak, [1.0, 1.0, 1.0])).reports) == 0
+  expect are_near(lateness(spaced_out(peak, [1.0, 1.0, 1.0, 1.0])), [-0.241, 0.0, 0.241], 0.001)
+}
+
+test "a blip that all have is a flicker in a range of 10 digits, and is timed in a smaller one" {
+  expect count_slipping(average(spaced_out([0.0, 0.0, 0.0, 10.0], [1.0])).reports) == 0
+  expect are_near(lateness(spaced_out([0.0, 0.0, 0.0, 9.0], [1.0])), [-0.241, 0.0, 0.241], 0.001)
+}
+
+// All 0, but for a 10 at every other sample, seven times.
+fn zigzag(length: Size, first: Int) -> Recording {
+  single("zigzag", List.filled_by(length, at => {
+    if first <= at <= first + 12 and (at - first) % 2 == 0 { 10.0 } else { 0.0 }
+  }))
+}
+
+test "against a norm of copies, a zigzag is timed in 19 samples, and counts as noise in 20" {
+  short = average(twice(zigzag(19, 1))).norm.judge(zigzag(19, 5))
+  expect short.slips.map(slip => (slip.direction, slip.amount.to_fixed(3))) == [(:late, "0.222")]
+
+  long = average(twice(zigzag(20, 1))).norm.judge(zigzag(20, 5))
+  expect long.slips.is_empty() and short.cost == 0.0 and long.cost == 0.0
 }
 
 // Has any length, level and units.

@@ -2,7 +2,7 @@
 
 import random
 import typicalshape { Landmark, Options, average }
-import ./helpers { bell, highest, single }
+import ./helpers { are_near, bell, evening, highest, single }
 
 fn wave(time: F64, center: F64, width: F64) -> F64 { (-((time - center) / width).powi(2)).exp() }
 
@@ -58,11 +58,12 @@ test "the curve has the features that nearly all have, whatever sets the others 
   expect is_heartbeat(average(recordings, options).curve[0])
 }
 
+const ten_names: List<Text> = ["a", "b", "c", "d", "e", "f", "g", "h", "i", "j"]
+
 test "a recording of middling height doesn't erase a small peak that it lacks, under any name" {
   odd_name = each("a", "z")
   var rng = random.new(1)
   for _ in 0..100 {
-    names = [odd_name, "b", "c", "d", "e", "f", "g", "h", "i", "j"]
     shape = average(List.filled_by(10, number => {
       (small, large) = if number == 0 {
         (0.0, 60.0)
@@ -74,7 +75,7 @@ test "a recording of middling height doesn't erase a small peak that it lacks, u
         small * bell(at, 30.0, 3.0) + large * bell(at, 75.0, 10.0) + 0.1 * rng.normal()
       })
 
-      single(names[number], samples)
+      single(if number == 0 { odd_name } else { ten_names[number] }, samples)
     }))
 
     top = shape.curve[0][..50].find_max_by(value => value) else panic("a curve has steps")
@@ -84,6 +85,19 @@ test "a recording of middling height doesn't erase a small peak that it lacks, u
       expect there.map(it => it.side) == if number == 0 { [:below] } else { [] }
     }
   }
+}
+
+// As recorded, it would spread the peak over the rest. README.md gives this limit.
+test "evened out, a recording that rests above the others' small peak doesn't erase it" {
+  recordings = List.filled_by(10, number => {
+    single(ten_names[number], List.filled_by(101, at => {
+      if number == 0 { return 20.0 + 60.0 * bell(at, 75.0, 10.0) }
+      5.0 * bell(at, 30.0, 3.0) + (if number < 5 { 50.0 } else { 70.0 }) * bell(at, 75.0, 10.0)
+    }))
+  })
+
+  curve = average(recordings, evening()).curve[0]
+  expect are_near([curve[0], curve[30], curve[75]], [2.0, 6.5, 63.0], 0.1)
 }
 
 // What the odd recording has in place of the others' small peak.
