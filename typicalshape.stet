@@ -8,6 +8,7 @@ import ./src/band as bands
 import ./src/barycenter { Track, ended_rightly, joins_landmarks, never_rises }
 import ./src/conflict { all_follow, has_conflict, is_conflict, one_order_has_no_conflict }
 import ./src/evening { Evening, are_on_as_asked, changes_only_evened, evened, evenings_for }
+import ./src/noise { Noise }
 import ./src/norm as norms { has_options }
 import ./src/options as choices
 import ./src/order { Order, agree_on_order }
@@ -164,8 +165,9 @@ fn average_all(recordings: [Recording], options: Options) -> Shape fails Problem
   warping = Warping { weights: weights_of(channels), max_shift: options.max_shift }
   evenings = evenings_for(recordings, options.channels)
   aligned = recordings.map(recording => evened(recording, evenings))
-  start = Start(aligned, order, warping, options)
-  shape_from(start, recordings, evenings, aligned, channels, warping, options)
+  noises = noise.measure(aligned)
+  start = Start(aligned, order, noises, warping, options)
+  shape_from(start, recordings, evenings, aligned, noises, channels, warping, options)
 }
 
 // There's a report for each recording, a row for each channel, and a value for each step.
@@ -223,6 +225,7 @@ fn shape_from(
   recordings: [Recording],
   evenings: [Evening],
   aligned: [Recording],
+  noises: [Noise],
   channels: [ChannelOptions],
   warping: Warping,
   options: Options,
@@ -263,7 +266,8 @@ fn shape_from(
 
   recorded = recordings.map(recording => Track(recording, landmarks))
   band = bands.around(fit, recorded, channels, options)
-  norm = norms.from_average(recordings, evenings, tracks, fit, landmarks, band, warping, options)
+  norm =
+    norms.from_average(recordings, evenings, tracks, noises, fit, landmarks, band, warping, options)
   reports = List.filled_by(recordings.size, at => {
     norms.report_on(norm, recordings[at], tracks[at], fit.paths[at], fit.costs[at])
   })

@@ -1,6 +1,6 @@
 // Finds the last digit of rounded readings, where it flickers at rest.
 //
-// Such readings are mostly equal, so neither their spread nor their roughness shows any noise.
+// Such readings are mostly equal, so neither their spread nor their bend shows any noise.
 // The ratios here are odd ones. If whole numbers could land on one, rounding in the caller's units
 // would settle which side they're on.
 

@@ -8,6 +8,7 @@ import ./band as bands { Band, Excursion, are_all_outside, misses_none }
 import ./barycenter { Fit, Track, joins_landmarks }
 import ./evening { Evening, are_on_as_asked, evened, is_alike, keeps_unevened, pattern_of }
 import ./extent { Ranges }
+import ./noise { Noise }
 import ./options { Amount, Options }
 import ./path { Pair, is_path, runs_forward }
 import ./problem { Problem }
@@ -102,6 +103,7 @@ pub fn from_average(
   recordings: [Recording],
   evenings: [Evening],
   tracks: [Track],
+  noises: [Noise],
   fit: Fit,
   landmarks: Map<Text, Size>,
   band: Band,
@@ -110,7 +112,7 @@ pub fn from_average(
 ) -> Norm {
   proved require band.has_size(fit.curve.channels.size, fit.curve.length)
 
-  timing = Timing(tracks, fit, warping.weights)
+  timing = Timing(tracks, fit, noises, warping.weights)
   Norm {
     curve: fit.curve.channels,
     band,

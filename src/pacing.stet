@@ -3,8 +3,9 @@
 // The rounds can't restore a peak that resampling has flattened. They match its flanks with its
 // top, and settle there.
 
+import ./noise { Noise }
 import ./path { Pair }
-import ./peaks { Evidence, Peak }
+import ./peaks { CommonHeights, Peak }
 import ./series { Series, value_at }
 
 // Resampling blends what's within this many steps.
@@ -32,14 +33,15 @@ pub fn Pacing.new(
   times: [F64],
   steps: Size,
   marks: Set<Int>,
-  evidence: [Evidence],
+  common: [CommonHeights],
+  noises: [Noise],
   known: [Peak] = [],
 ) -> Pacing {
   claim result.times.size == times.size and result.pins_peaks(steps)
 
   places = times.map(time => time * F64(steps - 1))
   var reach = (blended_steps * series.length).ceil_div(steps)
-  var kept = peaks.find(series, marks, evidence, reach) + known
+  var kept = peaks.find(series, marks, common, noises, reach) + known
   while reach <= 4 * series.length {
     decreases 8 * series.length - reach
 
@@ -47,7 +49,7 @@ pub fn Pacing.new(
       wanted = if hold == :tops {
         Map<Int, F64>()
       } else {
-        flanks(kept, series, places, marks, evidence, hold)
+        flanks(kept, series, places, marks, noises, hold)
       }
 
       if pinned(kept, wanted, times, steps) is some(pacing) { return pacing }
@@ -102,7 +104,7 @@ fn flanks(
   series: Series,
   places: [F64],
   marks: Set<Int>,
-  evidence: [Evidence],
+  noises: [Noise],
   hold: Hold,
 ) -> Map<Int, F64> {
   var found = Map<Int, F64>()
@@ -111,7 +113,7 @@ fn flanks(
     if peak.at == 0 or peak.at == series.length - 1 { continue }
 
     for direction in [-1, 1] {
-      width = peak.narrow_flank(series, evidence, direction)
+      width = peak.narrow_flank(series, noises, direction)
       for distance in 1..=width {
         sample = peak.at + direction * distance
         apart = max((places[sample] - places[peak.at]).abs(), F64(distance))

@@ -2,16 +2,9 @@
 //
 // Most turns in a noisy recording are neither, and keeping those would fill the curve with noise.
 
-import ./noise { usual_bend }
+import ./noise { Noise }
 import ./recording { Recording }
 import ./series { Series }
-
-// A turn is put down to noise unless it stands out by this many times the usual bend from one
-// sample to the next.
-const noise_in_bends = 4.0
-
-// It also has to stand out by this share of the range, for where the bend is 0 or unknown.
-const min_noise_share = 0.02
 
 // A flank is narrow if it makes this share of its fall within this many samples.
 const foot_share = 0.95
@@ -47,11 +40,11 @@ data Top { first: Size, last: Size, turn: Turn }
 
 data Height { turn: Turn, bits: u64 }
 
-// What the recordings say about one channel: the heights of top that they all have, those that they
-// all have equally often, and how far a turn may stand out and still be noise.
-pub type Evidence { in_all: Set<Height>, equally_often: Set<Height>, pub readonly noise: F64 }
+// The heights of top that every recording has in one channel, and those that they all have equally
+// often.
+pub type CommonHeights { in_all: Set<Height>, equally_often: Set<Height> }
 
-pub fn Evidence.new(recordings: [Recording], channel: Size) -> Evidence {
+pub fn CommonHeights.new(recordings: [Recording], channel: Size) -> CommonHeights {
   claim every height: Height {
     if every recording in recordings {
       channel < recording.channels.size and has_lone_top(recording.channels[channel], height)
@@ -69,20 +62,25 @@ pub fn Evidence.new(recordings: [Recording], channel: Size) -> Evidence {
     equally_often.retain(height => counts.get(height) == expected[height])
   }
 
-  bend = usual_bend(recordings.map(recording => recording.channels[channel][..]))
-  Evidence { in_all, equally_often, noise: noise_in_bends * bend }
+  CommonHeights { in_all, equally_often }
 }
 
 // Returns the tops that are shared, and those that are sharp: they're the highest within reach, and
 // stand out from the noise at that distance. The marks are where the series has its landmarks.
-pub fn find(series: Series, marks: Set<Int>, evidence: [Evidence], reach: Size) -> List<Peak> {
+pub fn find(
+  series: Series,
+  marks: Set<Int>,
+  common: [CommonHeights],
+  noises: [Noise],
+  reach: Size,
+) -> List<Peak> {
   claim every channel, values in series.channels {
-    channel < evidence.size and finds_shared(result, values, channel, marks, evidence[channel])
+    channel < common.size and finds_shared(result, values, channel, marks, common[channel])
   }
 
   var found = List<Peak>()
   for channel, values in series.channels {
-    found += find_in_channel(series, channel, marks, evidence[channel], reach)
+    found += find_in_channel(series, channel, marks, common[channel], noises[channel], reach)
   }
 
   found
@@ -92,34 +90,35 @@ fn find_in_channel(
   series: Series,
   channel: Size,
   marks: Set<Int>,
-  known: Evidence,
+  common: CommonHeights,
+  noise: Noise,
   reach: Size,
 ) -> List<Peak> {
   require channel < series.channels.size
-  claim finds_shared(result, series.channels[channel], channel, marks, known)
+  claim finds_shared(result, series.channels[channel], channel, marks, common)
 
   values = series.channels[channel]
-  noise = max(known.noise, min_noise_share * series.range(channel))
+  max_top = noise.max_top(series.range(channel))
   var found = List<Peak>()
   all_tops = tops(values)
   for done, top in all_tops {
     invariant every earlier in all_tops[..done] {
       if earlier.first == earlier.last
-          and is_shared_top(values, earlier.first, earlier.turn, marks, known) {
+          and is_shared_top(values, earlier.first, earlier.turn, marks, common) {
         found.has(Peak { at: earlier.first, channel, turn: earlier.turn, is_shared: true })
       }
     }
 
     height = top.height(values)
-    stands_out = top.rise(values, reach) > noise
-    if not (stands_out or known.in_all.has(height)) { continue }
+    stands_out = top.rise(values, reach) > max_top
+    if not (stands_out or common.in_all.has(height)) { continue }
 
     spec before = found
     places = top.places(marks, values.size)
     for count, at in places {
       invariant before.is_prefix_of(found)
       invariant every earlier in places[..count] {
-        if top.first == top.last and is_shared_top(values, earlier, top.turn, marks, known) {
+        if top.first == top.last and is_shared_top(values, earlier, top.turn, marks, common) {
           any peak in found {
             peak == Peak { at: top.first, channel, turn: top.turn, is_shared: true }
           }
@@ -127,7 +126,7 @@ fn find_in_channel(
       }
 
       // Noise that's rounded repeats its heights too, but seldom equally often everywhere.
-      is_shared = known.equally_often.has(height) or (marks.has(at) and known.in_all.has(height))
+      is_shared = common.equally_often.has(height) or (marks.has(at) and common.in_all.has(height))
       peak = Peak { at, channel, turn: top.turn, is_shared }
       if is_shared or (stands_out and peak.is_highest(series, reach)) { found.push(peak) }
     }
@@ -153,7 +152,7 @@ pub fn Peak.is_highest(self, series: Series, reach: Size) -> Bool {
 
 // How many samples lead from the top to its foot, going back (-1) or on (1). It's 0 if the flank
 // isn't narrow, or is lost in the noise.
-pub fn Peak.narrow_flank(self, series: Series, evidence: [Evidence], direction: Int) -> Size {
+pub fn Peak.narrow_flank(self, series: Series, noises: [Noise], direction: Int) -> Size {
   values = series.channels[@channel]
   var falls: List<F64> = [0.0]
   for distance in 1..=2 * narrow_samples {
@@ -165,7 +164,7 @@ pub fn Peak.narrow_flank(self, series: Series, evidence: [Evidence], direction: 
 
   depth = falls[falls.size - 1]
   foot = falls.partition_point(fall => fall < foot_share * depth)
-  if foot <= narrow_samples and depth > evidence[@channel].noise { foot } else { 0 }
+  if foot <= narrow_samples and depth > noises[@channel].max_swing() { foot } else { 0 }
 }
 
 // For each value, whether it's at the top of a peak or the bottom of a dip.
@@ -311,10 +310,10 @@ spec fn is_shared_top(
   at: Int,
   turn: Turn,
   marks: Set<Int>,
-  known: Evidence,
+  common: CommonHeights,
 ) -> Bool {
   height = height_at(values, at, turn)
-  known.in_all.has(height) and (marks.has(at) or known.equally_often.has(height))
+  common.in_all.has(height) and (marks.has(at) or common.equally_often.has(height))
 }
 
 spec fn finds_shared(
@@ -322,11 +321,11 @@ spec fn finds_shared(
   values: [F64],
   channel: Size,
   marks: Set<Int>,
-  known: Evidence,
+  common: CommonHeights,
 ) -> Bool {
   every at in 0..values.size {
     every turn: Turn {
-      if is_lone_top(values, at, turn) and is_shared_top(values, at, turn, marks, known) {
+      if is_lone_top(values, at, turn) and is_shared_top(values, at, turn, marks, common) {
         any peak in found {
           peak.at == at and peak.channel == channel and peak.turn == turn and peak.is_shared
         }

@@ -2,8 +2,9 @@ import random
 
 // Where the first of the recordings has peaks to keep.
 fn kept(recordings: [List<F64>], marks: Set<Int> = Set()) -> List<Size> {
-  evidence = Evidence(recordings.map(samples => Recording { name: "", channels: [samples] }), 0)
-  find(Series([recordings[0]]), marks, [evidence], 2).map(peak => peak.at)
+  unnamed = recordings.map(samples => Recording { name: "", channels: [samples] })
+  find(Series([recordings[0]]), marks, [CommonHeights(unnamed, 0)], noise.measure(unnamed), 2)
+    .map(peak => peak.at)
 }
 
 test "noise has no peaks, but a spike that stands out from it is one" {

@@ -1,10 +1,11 @@
 // Finds the curve that the rounds start from, and the step of each landmark.
 
 import ./barycenter { Fit, Track, averaged }
+import ./noise { Noise }
 import ./options { Options }
 import ./order { Order }
 import ./pacing { Pacing }
-import ./peaks { Evidence, Peak }
+import ./peaks { CommonHeights, Peak }
 import ./recording { Recording }
 import ./routes { Warping }
 import ./series { Series, lower_median }
@@ -31,6 +32,7 @@ pub data Start { curve: Series, landmarks: Map<Text, Size>, peaks: List<Peak> }
 pub fn Start.new(
   recordings: [Recording],
   order: Order,
+  noises: [Noise],
   warping: Warping,
   options: Options,
 ) -> Start {
@@ -42,11 +44,12 @@ pub fn Start.new(
   claim has_right_length(result.curve.length, recordings, options)
 
   steps = options.steps else median(recordings.map(recording => recording.length()))
-  evidence = List.filled_by(recordings[0].channels.size, channel => Evidence(recordings, channel))
+  common =
+    List.filled_by(recordings[0].channels.size, channel => CommonHeights(recordings, channel))
   loose = between_recordings(warping, steps)
   trials = candidates(recordings, steps)
-    .map(at => Trial(recordings[at], recordings, order, evidence, steps, loose))
-  best = trials[find_best(trials, recordings, evidence, warping.weights)]
+    .map(at => Trial(recordings[at], recordings, order, common, noises, steps, loose))
+  best = trials[find_best(trials, recordings, noises, warping.weights)]
   tracks = recordings.map(recording => Track(recording, best.landmarks))
   mean = Start {
     curve: updated(tracks, best.fit, best.pacing.peaks, options),
@@ -56,7 +59,7 @@ pub fn Start.new(
 
   untied = untie(mean.landmarks, steps, recordings)
   pinned = best.pacing.pins.flat_map(pin => untied.repeats_of(pin.step))
-  mean.lengthened(untied).retimed(steps, pinned, recordings, evidence, loose, options)
+  mean.lengthened(untied).retimed(steps, pinned, recordings, common, noises, loose, options)
 }
 
 // The length is the one that was asked for, or else the median. Of two middle lengths, that's the
@@ -100,7 +103,8 @@ fn Start.retimed(
   steps: Size,
   pinned: [Size],
   recordings: [Recording],
-  evidence: [Evidence],
+  common: [CommonHeights],
+  noises: [Noise],
   warping: Warping,
   options: Options,
 ) -> Start {
@@ -109,13 +113,13 @@ fn Start.retimed(
 
   tracks = recordings.map(recording => Track(recording, @landmarks))
   fit = Fit(tracks, @curve, warping)
-  times = Timing(tracks, fit, warping.weights, pinned).typical
+  times = Timing(tracks, fit, noises, warping.weights, pinned).typical
   mean = updated(tracks, fit, @peaks, options)
   marks = Set.of(@landmarks.map((_, step) => Int(step)))
 
   // If the rest beside a marked top got no step, the top may not look like one any more.
   marked_tops = @peaks.filter(peak => peak.is_shared and marks.has(peak.at))
-  pacing = Pacing(mean, times, steps, marks, evidence, marked_tops)
+  pacing = Pacing(mean, times, steps, marks, common, noises, marked_tops)
   sample_counts = if pacing.peaks.is_empty() { none } else { some(samples_by_step(fit)) }
   Start {
     curve: pacing.restore(
@@ -180,7 +184,8 @@ fn Trial.new(
   candidate: Recording,
   recordings: [Recording],
   order: Order,
-  evidence: [Evidence],
+  common: [CommonHeights],
+  noises: [Noise],
   steps: Size,
   warping: Warping,
 ) -> Trial {
@@ -192,7 +197,7 @@ fn Trial.new(
   series = Series(candidate.channels)
   times = List.filled_by(series.length, sample => F64(sample) / F64(series.length - 1))
   marks = Set.of(candidate.landmarks.map(landmark => landmark.sample))
-  pacing = Pacing(series, times, steps, marks, evidence)
+  pacing = Pacing(series, times, steps, marks, common, noises)
   own = Map.of(candidate.landmarks, landmark => {
     (landmark.name, step_at(pacing.times[landmark.sample], steps))
   })
@@ -212,17 +217,12 @@ fn Trial.new(
 }
 
 // Finds the cheapest trial, leaving out any that lacks a feature which the other trials have.
-fn find_best(
-  trials: [Trial],
-  recordings: [Recording],
-  evidence: [Evidence],
-  weights: [F64],
-) -> Size {
+fn find_best(trials: [Trial], recordings: [Recording], noises: [Noise], weights: [F64]) -> Size {
   // Most often the cheapest lacks nothing, and the others needn't be looked at.
   cheapest = trials.find_min_by(trial => trial.fit.total_cost()) else panic("there's a recording")
-  if lost_swing(recordings, trials[cheapest].fit, evidence, weights) == 0.0 { return cheapest }
+  if lost_swing(recordings, trials[cheapest].fit, noises, weights) == 0.0 { return cheapest }
 
-  losses = trials.map(trial => lost_swing(recordings, trial.fit, evidence, weights))
+  losses = trials.map(trial => lost_swing(recordings, trial.fit, noises, weights))
   allowed = odd_loss_factor * lower_median(losses)
   ranks = List.filled_by(trials.size, at => (losses[at] > allowed, trials[at].fit.total_cost()))
   ranks.find_min_by(rank => rank) else panic("there's a recording")

@@ -5,8 +5,8 @@
 
 import parallel
 import ./barycenter { Fit }
+import ./noise { Noise }
 import ./path { Pair }
-import ./peaks { Evidence }
 import ./recording { Recording }
 import ./series { lower_median }
 
@@ -14,11 +14,11 @@ import ./series { lower_median }
 const min_kept_share = 0.5
 
 // The size of swing that the curve loses in most of the recordings. It's 0 if most lose none.
-pub fn lost_swing(recordings: [Recording], fit: Fit, evidence: [Evidence], weights: [F64]) -> F64 {
+pub fn lost_swing(recordings: [Recording], fit: Fit, noises: [Noise], weights: [F64]) -> F64 {
   lower_median(parallel.filled_by(recordings.size, at => {
     var largest = 0.0
     for channel, samples in recordings[at].channels {
-      turns = clear_turns(samples, fit.paths[at], evidence[channel].noise)
+      turns = clear_turns(samples, fit.paths[at], noises[channel])
       lost = largest_lost(turns, samples, fit.curve.channels[channel])
       largest = max(largest, weights[channel].sqrt() * lost)
     }
@@ -41,16 +41,16 @@ fn largest_lost(turns: [Pair], samples: [F64], curve: [F64]) -> F64 {
 }
 
 // The pairs of a path at which the samples start or end a rise or fall of more than the noise.
-fn clear_turns(samples: [F64], path: [Pair], noise: F64) -> List<Pair> {
+fn clear_turns(samples: [F64], path: [Pair], noise: Noise) -> List<Pair> {
   var turns = List<Pair>(), low = path[0], high = path[0], is_rising = false, is_falling = false
   for pair in path {
     value = samples[pair.sample]
     if value < samples[low.sample] { low = pair }
     if value > samples[high.sample] { high = pair }
-    if not is_rising and value - samples[low.sample] > noise {
+    if not is_rising and value - samples[low.sample] > noise.max_swing() {
       turns.push(low)
       (high, is_rising, is_falling) = (pair, true, false)
-    } else if not is_falling and samples[high.sample] - value > noise {
+    } else if not is_falling and samples[high.sample] - value > noise.max_swing() {
       turns.push(high)
       (low, is_rising, is_falling) = (pair, false, true)
     }

@@ -3,7 +3,7 @@
 // A time here is a share of a recording's own duration: 0 at its first sample, and 1 at its last.
 
 import ./barycenter { Fit, Track }
-import ./noise { Noise }
+import ./noise { Noise, Slack, spreads_around }
 import ./path { Pair }
 import ./rests { moving_steps }
 import ./series { Series, median }
@@ -27,10 +27,16 @@ pub data Timing {
 }
 
 // Time is also read at any steps that are named, however little the curve moves there.
-pub fn Timing.new(tracks: [Track], fit: Fit, weights: [F64], named: [Size] = []) -> Timing {
+pub fn Timing.new(
+  tracks: [Track],
+  fit: Fit,
+  noises: [Noise],
+  weights: [F64],
+  named: [Size] = [],
+) -> Timing {
   claim result.typical.size == fit.curve.length
 
-  moving = steps_above_noise(tracks, fit, weights)
+  moving = steps_above_noise(tracks, fit, noises, weights)
   times =
     List.filled_by(tracks.size, at => times_of_steps(tracks[at], fit.paths[at], moving, named))
   Timing { typical: median_by_step(times, fit.curve.length), moving }
@@ -59,30 +65,23 @@ fn direction_of(offset: F64, tolerance: F64) -> Direction? {
 
 // Returns the steps where most of the tracks move by more than their noise.
 //
-// An alignment matches noise with noise, so the spread says too little of how much there is. It
-// shows when the tracks are paced evenly between the moves. Each measure of it rules out some
-// moves, and the next is then truer.
-fn steps_above_noise(tracks: [Track], fit: Fit, weights: [F64]) -> List<Size> {
+// An alignment matches noise with noise, so the spread along it says too little of how much there
+// is. It shows when the tracks are paced evenly between the moves. Each measure of it rules out
+// some moves, and the next is then truer.
+fn steps_above_noise(tracks: [Track], fit: Fit, noises: [Noise], weights: [F64]) -> List<Size> {
   common = median_curve(tracks, fit)
-  var noises = List.filled_by(weights.size, channel => {
-    Noise(tracks.map(track => track.series.channels[channel][..]))
-  })
-
-  // One recording has no spread, however noisy it is, and nor have its copies.
-  if tracks.all(track => track.series == tracks[0].series) {
-    return moving_steps(common, noises.map(it => it.with_guessed_spread()), weights)
-  }
-
-  var moving = moving_steps(common, noises, weights)
+  least = Slack.least(common, noises, weights)
+  var moving = moving_steps(common, least)
   loop {
     decreases moving.size
 
-    times = List.filled_by(tracks.size, at => times_of_steps(tracks[at], fit.paths[at], moving))
-    for channel in 0..noises.size {
-      noises[channel].spread = noise_level(tracks, times, common, channel)
-    }
-
-    fewer = moving_steps(common, noises, weights)
+    spreads = spreads_around(
+      common,
+      tracks,
+      noises,
+      at => times_of_steps(tracks[at], fit.paths[at], moving),
+    )
+    fewer = moving_steps(common, least.widened(noises, spreads))
     if fewer.size >= moving.size { return fewer }
     moving = fewer
   }
@@ -113,18 +112,6 @@ fn median_by_step(rows: [List<F64>], steps: Size) -> List<F64> {
   claim result.size == steps
 
   List.filled_by(steps, step => median(rows.map(row => row[step])))
-}
-
-// The usual standard deviation of the tracks around a curve, taking each at its time for the step.
-fn noise_level(tracks: [Track], times: [List<F64>], curve: Series, channel: Size) -> F64 {
-  var squares = List.filled(curve.length, 0.0)
-  for at, track in tracks {
-    for step, value in curve.channels[channel] {
-      squares[step] += (track.series.at_time(channel, times[at][step]) - value).powi(2)
-    }
-  }
-
-  (median(squares) / F64(max(tracks.size - 1, 1))).sqrt()
 }
 
 // The time is read on both sides of each move of the curve, and at the named steps, the landmarks
