@@ -14,6 +14,11 @@ const blended_steps = 2
 // The most steps that a sample is moved from its time, to make room for others.
 const max_push = 5.0
 
+// The reach within which peaks give way is doubled up to this many times the series' length. Marked
+// peaks give way once it's past the length, which is at twice that at most. It's then doubled once
+// more, for the last try.
+const max_reach_in_lengths = 4
+
 // How far down from their tops the peaks are pinned. The first that has room is used.
 type Hold = feet | flanks | tops
 
@@ -42,8 +47,9 @@ pub fn Pacing.new(
   places = times.map(time => time * F64(steps - 1))
   var reach = (blended_steps * series.length).ceil_div(steps)
   var kept = peaks.find(series, marks, common, noises, reach) + known
-  while reach <= 4 * series.length {
-    decreases 8 * series.length - reach
+  max_reach = max_reach_in_lengths * series.length
+  while reach <= max_reach {
+    decreases 2 * max_reach - reach  // The last doubling takes it past the limit.
 
     for hold in Hold.all {
       wanted = if hold == :tops {

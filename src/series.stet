@@ -52,3 +52,14 @@ pub fn median(values: [F64]) -> F64 {
 
 // Of two middle values, this takes the lesser. So over half of the values are at least as large.
 pub fn lower_median(values: [F64]) -> F64 { values.sorted()[(values.size - 1) / 2] }
+
+// Of two middle values, this takes the greater. So the median of whole numbers is one of them.
+pub fn upper_median(values: [Size]) -> Size {
+  claim is_upper_median(result, values) and values.has(result)
+
+  values.sorted()[values.size / 2]
+}
+
+pub spec fn is_upper_median(middle: Int, values: [Size]) -> Bool {
+  values.count(value => value < middle) <= values.size / 2 < values.count(value => value <= middle)
+}

@@ -7,8 +7,9 @@ import ./order { Order }
 import ./pacing { Pacing }
 import ./peaks { CommonHeights, Peak }
 import ./recording { Recording }
+import ./resampling { at_even_times, samples_by_step, step_at, stretched }
 import ./routes { Warping }
-import ./series { Series, lower_median }
+import ./series { Series, is_upper_median, lower_median, upper_median }
 import ./swings { lost_swing }
 import ./ties { Untied, untie }
 import ./timing { Timing }
@@ -19,9 +20,6 @@ const candidate_count = 8
 
 // A trial is passed over if it loses a swing of over this many times the size that's usual.
 const odd_loss_factor = 2.0
-
-// A ramp that's no longer than this does a peak no harm.
-const max_ramp_steps = 2.0
 
 // The landmarks stay at these steps in every round, so that the rounds' costs can be compared. So
 // do the peaks.
@@ -43,7 +41,7 @@ pub fn Start.new(
   claim result.curve.channels.size == recordings[0].channels.size
   claim has_right_length(result.curve.length, recordings, options)
 
-  steps = options.steps else median(recordings.map(recording => recording.length()))
+  steps = options.steps else upper_median(recordings.map(recording => recording.length()))
   common =
     List.filled_by(recordings[0].channels.size, channel => CommonHeights(recordings, channel))
   loose = between_recordings(warping, steps)
@@ -66,11 +64,7 @@ pub fn Start.new(
 // greater.
 pub spec fn has_right_length(length: Int, recordings: [Recording], options: Options) -> Bool {
   if options.steps is some(steps) { return length == steps }
-  is_median(length, recordings.map(recording => recording.channels[0].size))
-}
-
-spec fn is_median(middle: Int, values: [Size]) -> Bool {
-  values.count(value => value < middle) <= values.size / 2 < values.count(value => value <= middle)
+  is_upper_median(length, recordings.map(recording => recording.channels[0].size))
 }
 
 // Until it's retimed, the curve has one recording's timing. Two peaks that can each be shifted to
@@ -131,50 +125,6 @@ fn Start.retimed(
     ),
     peaks: pacing.peaks,
   }
-}
-
-// Interpolates between values whose times rise from 0 to 1. Repeating the nearest value instead
-// would leave kinks, which the rounds don't smooth out. But a long ramp beside a peak draws its
-// samples away from its top. So a curve with peaks also gives how many samples each step has, and a
-// long gap is then filled with the rest that's next to it, or else with the nearest value.
-fn at_even_times(values: [F64], times: [F64], steps: Size, sample_counts: List<Int>?) -> List<F64> {
-  claim result.size == max(steps, 2)
-
-  var even: List<F64> = [values[0]], next = 1
-  for step in 1..steps - 1 {
-    time = F64(step) / F64(steps - 1)
-    while times[next] < time { next += 1 }
-    gap = times[next] - times[next - 1]
-    share = (times[next] - time) / gap
-    if gap * F64(steps - 1) > max_ramp_steps and sample_counts is some(counts) {
-      nearest = if share > 0.5 { next - 1 } else { next }
-      even.push(values[resting_step(counts, next) else nearest])
-    } else {
-      even.push(values[next] + share * (values[next - 1] - values[next]))
-    }
-  }
-
-  even.push(values[values.size - 1])
-  even
-}
-
-fn samples_by_step(fit: Fit) -> List<Int> {
-  var counts = List.filled(fit.curve.length, 0)
-  for path in fit.paths {
-    for pair in path { counts[pair.step] += 1 }
-  }
-
-  counts
-}
-
-// Of a step and the one before, returns the one where the recordings spend far longer.
-fn resting_step(counts: [Int], step: Size) -> Int? {
-  if counts[step] > 2 * counts[step - 1] { return step }
-  if counts[step - 1] > 2 * counts[step] { step - 1 } else { none }
-}
-
-fn step_at(time: F64, steps: Size) -> Size {
-  (time * F64(steps - 1)).round().to_int(0, steps - 1) else panic("a time is from 0 to 1")
 }
 
 // How all the recordings fit one of them, and where that puts the landmarks and the peaks.
@@ -255,24 +205,10 @@ fn landmark_steps(recordings: [Recording], fit: Fit, own: Map<Text, Size>) -> Ma
   for at, recording in recordings {
     runs = fit.paths[at].chunks_by(pair => pair.sample)
     for landmark in recording.landmarks {
-      aligned = median(runs[landmark.sample].map(pair => pair.step))
+      aligned = upper_median(runs[landmark.sample].map(pair => pair.step))
       found.get_or_insert(landmark.name, []).push(own.get(landmark.name) else aligned)
     }
   }
 
-  Map.of_pairs(found.map((name, steps) => (name, median(steps))))
-}
-
-// Changes a series' length, at an even pace between one anchor and the next.
-fn stretched(track: Track, steps: Size) -> Series {
-  blank = Series(List.filled(track.series.channels.size, List.filled(steps, 0.0)))
-  even = Warping { weights: [], max_shift: 0 }
-  averaged([track], Fit([track], blank, even), :per_sample)
-}
-
-// Of two middle values, this takes the greater.
-fn median(values: [Size]) -> Size {
-  claim is_median(result, values) and values.has(result)
-
-  values.sorted()[values.size / 2]
+  Map.of_pairs(found.map((name, steps) => (name, upper_median(steps))))
 }
