@@ -1,25 +1,19 @@
 // Finds the curve that the rounds start from, and the step of each landmark.
 
-import ./barycenter { Fit, Track, averaged }
+import ./barycenter { Fit, Track }
 import ./noise { Noise }
 import ./options { Options }
 import ./order { Order }
 import ./pacing { Pacing }
 import ./peaks { CommonHeights, Peak }
 import ./recording { Recording }
-import ./resampling { at_even_times, samples_by_step, step_at, stretched }
+import ./resampling { at_even_times, samples_by_step, step_at }
 import ./routes { Warping }
-import ./series { Series, is_upper_median, lower_median, upper_median }
-import ./swings { lost_swing }
+import ./series { Series, is_upper_median, upper_median }
 import ./ties { Untied, untie }
 import ./timing { Timing }
+import ./trials { best_trial }
 import ./update { updated }
-
-// Trying a recording as the start costs as much as a round, so only this many are tried.
-const candidate_count = 8
-
-// A trial is passed over if it loses a swing of over this many times the size that's usual.
-const odd_loss_factor = 2.0
 
 // The landmarks stay at these steps in every round, so that the rounds' costs can be compared. So
 // do the peaks.
@@ -45,9 +39,7 @@ pub fn Start.new(
   common =
     List.filled_by(recordings[0].channels.size, channel => CommonHeights(recordings, channel))
   loose = between_recordings(warping, steps)
-  trials = candidates(recordings, steps)
-    .map(at => Trial(recordings[at], recordings, order, common, noises, steps, loose))
-  best = trials[find_best(trials, recordings, noises, warping.weights)]
+  best = best_trial(recordings, order, common, noises, steps, loose)
   tracks = recordings.map(recording => Track(recording, best.landmarks))
   mean = Start {
     curve: updated(tracks, best.fit, best.pacing.peaks, options),
@@ -125,90 +117,4 @@ fn Start.retimed(
     ),
     peaks: pacing.peaks,
   }
-}
-
-// How all the recordings fit one of them, and where that puts the landmarks and the peaks.
-data Trial { fit: Fit, landmarks: Map<Text, Size>, pacing: Pacing }
-
-fn Trial.new(
-  candidate: Recording,
-  recordings: [Recording],
-  order: Order,
-  common: [CommonHeights],
-  noises: [Noise],
-  steps: Size,
-  warping: Warping,
-) -> Trial {
-  claim result.fit.curve.channels.size == candidate.channels.size
-    and result.fit.curve.length == steps
-  claim result.pacing.pins_peaks(steps)
-    and result.pacing.is_restored(candidate.channels, result.fit.curve.channels)
-
-  series = Series(candidate.channels)
-  times = List.filled_by(series.length, sample => F64(sample) / F64(series.length - 1))
-  marks = Set.of(candidate.landmarks.map(landmark => landmark.sample))
-  pacing = Pacing(series, times, steps, marks, common, noises)
-  own = Map.of(candidate.landmarks, landmark => {
-    (landmark.name, step_at(pacing.times[landmark.sample], steps))
-  })
-
-  var track = Track(candidate, own)
-  track.anchors = (track.anchors + pacing.pins).sorted_by(anchor => (anchor.sample, anchor.step))
-  curve = pacing.restore(series, stretched(track, steps).channels)
-  var fit = Fit(recordings.map(recording => partly_anchored(recording, own)), curve, warping)
-  landmarks = order.arrange(landmark_steps(recordings, fit, own))
-
-  // Otherwise a candidate with fewer landmarks would win just by holding the others to less.
-  if landmarks.size > own.size {
-    fit = Fit(recordings.map(recording => Track(recording, landmarks)), curve, warping)
-  }
-
-  Trial { fit, landmarks, pacing }
-}
-
-// Finds the cheapest trial, leaving out any that lacks a feature which the other trials have.
-fn find_best(trials: [Trial], recordings: [Recording], noises: [Noise], weights: [F64]) -> Size {
-  // Most often the cheapest lacks nothing, and the others needn't be looked at.
-  cheapest = trials.find_min_by(trial => trial.fit.total_cost()) else panic("there's a recording")
-  if lost_swing(recordings, trials[cheapest].fit, noises, weights) == 0.0 { return cheapest }
-
-  losses = trials.map(trial => lost_swing(recordings, trial.fit, noises, weights))
-  allowed = odd_loss_factor * lower_median(losses)
-  ranks = List.filled_by(trials.size, at => (losses[at] > allowed, trials[at].fit.total_cost()))
-  ranks.find_min_by(rank => rank) else panic("there's a recording")
-}
-
-// Leaves out the landmarks that have no step yet.
-fn partly_anchored(recording: Recording, steps: Map<Text, Size>) -> Track {
-  landmarks = recording.landmarks.filter(landmark => steps.has(landmark.name))
-  Track(Recording { ..recording, landmarks }, steps)
-}
-
-// Returns the positions of the recordings to try. Those with many landmarks and about the right
-// length make the best starts, but the very first few may be just the odd ones. So they're taken
-// evenly from the better half. Names settle ties, so the list's order doesn't.
-fn candidates(recordings: [Recording], steps: Size) -> List<Int> {
-  var ranked = List.filled_by(recordings.size, at => at)
-  ranked.sort_by(at => {
-    recording = recordings[at]
-    (-recording.landmarks.size, (recording.length() - steps).abs(), recordings[at].name[..])
-  })
-
-  count = min(candidate_count, ranked.size)
-  pool = max(count, ranked.size / 2)
-  List.filled_by(count, at => ranked[at * pool / count])
-}
-
-// A landmark that the trial's own recording doesn't mark goes where the others' marks were aligned.
-fn landmark_steps(recordings: [Recording], fit: Fit, own: Map<Text, Size>) -> Map<Text, Size> {
-  var found = Map<Text, List<Size>>()
-  for at, recording in recordings {
-    runs = fit.paths[at].chunks_by(pair => pair.sample)
-    for landmark in recording.landmarks {
-      aligned = upper_median(runs[landmark.sample].map(pair => pair.step))
-      found.get_or_insert(landmark.name, []).push(own.get(landmark.name) else aligned)
-    }
-  }
-
-  Map.of_pairs(found.map((name, steps) => (name, upper_median(steps))))
 }
