@@ -18,8 +18,9 @@ import ./src/recording as input { are_usable, is_fault_of }
 import ./src/routes { Warping }
 import ./src/series { is_grid }
 import ./src/sifting { Sifted, has_good_one, lists_the_rest, right_channel_count, sift }
-import ./src/start { Start, has_right_length }
+import ./src/start { first_template, has_right_length }
 import ./src/suiting { follow_steps, joined_ones_follow, suits }
+import ./src/template { Template }
 import ./src/timing as timings
 
 pub type Recording = input.Recording
@@ -166,7 +167,7 @@ fn average_all(recordings: [Recording], options: Options) -> Shape fails Problem
   evenings = evenings_for(recordings, options.channels)
   aligned = recordings.map(recording => evened(recording, evenings))
   noises = noise.measure(aligned)
-  start = Start(aligned, order, noises, warping, options)
+  start = first_template(aligned, order, noises, warping, options)
   shape_from(start, recordings, evenings, aligned, noises, channels, warping, options)
 }
 
@@ -221,7 +222,7 @@ spec fn Shape.is_kept_in_norm(self, options: Options) -> Bool {
 // Runs the rounds, and compares each recording with the curve that they end at. The band is about
 // the recordings as they were given, and all else is about the samples that are aligned.
 fn shape_from(
-  take start: Start,
+  take start: Template,
   recordings: [Recording],
   evenings: [Evening],
   aligned: [Recording],
@@ -251,7 +252,7 @@ fn shape_from(
   claim result.is_complete(recordings) and result.is_aligned(recordings)
   claim result.is_costed(aligned, options) and result.tells_of_band(recordings)
 
-  Start { curve, landmarks, peaks } = take start
+  Template { curve, landmarks, peaks } = take start
   tracks = aligned.map(recording => Track(recording, landmarks))
   prove tracks.size == recordings.size and every at, recording in recordings {
     identical(tracks[at].series.channels, aligned[at].channels)
