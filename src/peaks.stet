@@ -189,12 +189,6 @@ pub fn turns_of(values: [F64]) -> List<Turn?> {
 }
 
 fn tops(values: [F64]) -> List<Top> {
-  claim every at in 0..values.size {
-    every turn: Turn {
-      if is_lone_top(values, at, turn) { result.has(Top { first: at, last: at, turn }) }
-    }
-  }
-
   claim has_flat_tops(result, values, values.size) and are_apart(result, values.size)
 
   var found = List<Top>(), first = 0
@@ -254,10 +248,7 @@ fn Top.rise(self, values: [F64], distance: Size) -> F64 {
 
 // Whether a sample is higher than those on both sides of it, or for a dip lower.
 spec fn is_lone_top(values: [F64], at: Int, turn: Turn) -> Bool {
-  0 < at < values.size - 1 and match turn {
-    :peak => values[at - 1] < values[at] and values[at] > values[at + 1]
-    :dip => values[at - 1] > values[at] and values[at] < values[at + 1]
-  }
+  0 < at < values.size - 1 and is_flat_top(values, at, at, turn)
 }
 
 // Whether a sample is at a top, which may be flat or at an end. What's next to it or its repeats is

@@ -1,18 +1,11 @@
 // How a round changes the curve, and how it looks after the peaks.
 
-import parallel
 import ./barycenter { Fit, Track, averaged }
+import ./holding { all_have, held_peaks }
 import ./options { Options }
-import ./path { Pair, runs_forward }
-import ./peaks { Peak, Turn, is_top, turns_of }
-import ./series { Series, is_grid, value_at }
-
-// For each channel and sample of a track, whether it's at a top.
-type Turns = List<List<Turn?>>
-
-// Where a peak has fewer steps than samples, the cheapest alignment may put a recording's top this
-// many steps from the curve's.
-const max_top_drift = 8
+import ./path { Pair, pairs_at }
+import ./peaks { Peak, Turn }
+import ./series { Series, value_at }
 
 // Returns the next curve. That's the mean at each step, except that the flanks which are matched
 // with a peak's top can't drag it below a height that every recording reaches, or move it from one
@@ -26,13 +19,7 @@ pub fn updated(tracks: [Track], fit: Fit, peaks: [Peak], options: Options) -> Se
   }
 
   var channels = averaged(tracks, fit, options.votes).channels
-  drift = min(options.max_shift else max_top_drift, max_top_drift)
-  turns = if peaks.any(peak => peak.is_shared) {
-    parallel.map(tracks, track => turns_in(track))
-  } else {
-    []
-  }
-
+  is_held = held_peaks(tracks, fit, peaks, options.max_shift)
   for at, peak in peaks {
     invariant if fit.aligns(tracks) {
       every done in peaks[..at] {
@@ -41,7 +28,7 @@ pub fn updated(tracks: [Track], fit: Fit, peaks: [Peak], options: Options) -> Se
     }
 
     edit value = channels[peak.channel][peak.at]
-    if peak.is_shared and is_in_all(tracks, turns, fit, peak, drift) {
+    if is_held[at] {
       value = fit.curve.channels[peak.channel][peak.at]
     } else {
       reached = reached_by_all(tracks, fit, peak)
@@ -74,16 +61,6 @@ spec fn all_reach(height: F64, peak: Peak, tracks: [Track], pairs: [List<Pair>])
     any pair in pairs[at] {
       pair.step == peak.at
         and peak.turn.reaches(value_at(track.series.channels, peak.channel, pair.sample), height)
-    }
-  }
-}
-
-spec fn all_have(height: F64, peak: Peak, tracks: [Track], pairs: [List<Pair>]) -> Bool {
-  pairs.size == tracks.size > 0 and every at, track in tracks {
-    any pair in pairs[at] {
-      pair.step == peak.at
-        and value_at(track.series.channels, peak.channel, pair.sample) == height
-        and is_top(track.series.channels[peak.channel], pair.sample, peak.turn)
     }
   }
 }
@@ -123,7 +100,7 @@ fn reached_by_all(tracks: [Track], fit: Fit, peak: Peak) -> F64 {
   var reached = fit.curve.channels[peak.channel][peak.at]
   for at, track in tracks {
     samples = track.series.channels[peak.channel]
-    top = top_of(samples, pairs_near(fit.paths[at], peak.at, 0), peak.turn)
+    top = top_of(samples, pairs_at(fit.paths[at], peak.at), peak.turn)
     if peak.turn.reaches(reached, top) { reached = top }
   }
 
@@ -146,52 +123,4 @@ fn top_of(samples: [F64], pairs: [Pair], turn: Turn) -> F64 {
   }
 
   top
-}
-
-fn turns_in(track: Track) -> Turns { track.series.channels.map(samples => turns_of(samples)) }
-
-// Whether every track's own top at a peak has just the curve's height. That's a top which is
-// matched with the peak's step, or failing that, one that has drifted from it.
-fn is_in_all(tracks: [Track], turns: [Turns], fit: Fit, peak: Peak, drift: Size) -> Bool {
-  proved require turns.size == tracks.size
-    and every at, track in tracks { identical(turns[at], turns_in(track)) }
-  claim if fit.aligns(tracks)
-      and all_have(value_at(fit.curve.channels, peak.channel, peak.at), peak, tracks, fit.paths) {
-    result
-  }
-
-  curve = fit.curve.channels[peak.channel]
-  for at, track in tracks {
-    (samples, turn_at) = (track.series.channels[peak.channel], turns[at][peak.channel])
-    tops = pairs_near(fit.paths[at], peak.at, 0).filter(pair => turn_at[pair.sample] == peak.turn)
-    if tops.any(pair => samples[pair.sample] == curve[peak.at]) { continue }
-
-    // A top of another height, or a marked turn of the other kind, is what the track has instead.
-    marks = pairs_near(track.anchors, peak.at, 0)
-    if not tops.is_empty() or marks.any(mark => turn_at[mark.sample] is not none) { return false }
-
-    // A top that's matched with a higher step belongs to another peak.
-    runs = pairs_near(fit.paths[at], peak.at, drift).chunks_by(pair => samples[pair.sample])
-    has_drifted = runs.any(run => {
-      turn_at[run[0].sample] == peak.turn
-        and samples[run[0].sample] == curve[peak.at]
-        and run.all(pair => peak.turn.reaches(curve[peak.at], curve[pair.step]))
-    })
-
-    if not has_drifted { return false }
-  }
-
-  true
-}
-
-fn pairs_near(pairs: [Pair], step: Size, drift: Size) -> [Pair] {
-  claim if runs_forward(pairs) {
-    every pair in pairs {
-      if pair.step == step { result.has(pair) }
-    }
-  }
-
-  from = pairs.partition_point(pair => pair.step < step - drift)
-  to = pairs.partition_point(pair => pair.step <= step + drift)
-  pairs[from..to]
 }
