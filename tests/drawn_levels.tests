@@ -2,16 +2,17 @@
 
 import random
 import typicalshape { Landmark, Norm, Options, Recording, Steps, Votes, average }
-import ./helpers { are_near, bump, evening, marked, single }
+import ./generators { random_peak }
+import ./helpers { are_near, bell, bump, evening, marked, single }
 
-// Another sensor's reading of the same movement.
-data Sensor { level: F64, factor: F64 }
+// The level and the size at which one sensor reads a movement.
+data Calibration { level: F64, factor: F64 }
 
-fn Sensor.new(edit rng: random.Rng) -> Sensor {
-  Sensor { level: 20.0 * rng.normal(), factor: (2.0 * rng.normal()).exp() }
+fn Calibration.new(edit rng: random.Rng) -> Calibration {
+  Calibration { level: 20.0 * rng.normal(), factor: (2.0 * rng.normal()).exp() }
 }
 
-fn Sensor.read(self, movement: [F64]) -> List<F64> {
+fn Calibration.read(self, movement: [F64]) -> List<F64> {
   movement.map(value => @level + @factor * value)
 }
 
@@ -32,7 +33,7 @@ fn scaled_copies(edit rng: random.Rng) -> List<Recording> {
   movements = List.filled_by(1 + rng.below(2), _ => random_movement(edit rng, length))
   landmarks = List.filled_by(rng.below(2), _ => Landmark { name: "a", sample: rng.below(length) })
   List.filled_by(2 + rng.below(6), at => {
-    channels = movements.map(movement => Sensor(edit rng).read(movement))
+    channels = movements.map(movement => Calibration(edit rng).read(movement))
     Recording { name: "{at}", channels, landmarks }
   })
 }
@@ -62,7 +63,7 @@ test "nor has one more of them that's judged, even if it's more precise than the
   var rng = random.new(1)
   for _ in 0..400 {
     copies = scaled_copies(edit rng)
-    raised = Sensor { level: 1e6, factor: 1.0 }
+    raised = Calibration { level: 1e6, factor: 1.0 }
     recordings =
       copies[1..].map(it => Recording { ..it, channels: it.channels.map(row => raised.read(row)) })
     options = Options {
@@ -89,29 +90,26 @@ test "at the default length, their curve is their point-by-point mean" (seed: u3
   }
 }
 
-fn random_peak(edit rng: random.Rng, height: F64) -> List<F64> {
-  rise = List.filled_by(rng.below(20), _ => height * rng.float()).sorted()
-  fall = List.filled_by(rng.below(20), _ => height * rng.float()).sorted().reversed()
-  rise + [height] + fall
-}
-
 fn rest(edit rng: random.Rng) -> List<F64> { List.filled(1 + rng.below(30), 0.0) }
 
 // Evening gives every recording the same highest sample, but the lower peak is left to rounding.
 test "peaks that are shared once they're evened out keep their heights" {
   var rng = random.new(1)
   for _ in 0..150 {
-    (high, low) = (random_peak(edit rng, 10.0), random_peak(edit rng, 6.0))
-    sensors = List.filled_by(2 + rng.below(4), _ => Sensor(edit rng))
-    recordings = sensors.map(sensor => {
+    high = random_peak(edit rng, 10.0, 20).samples
+    low = random_peak(edit rng, 6.0, 20).samples
+    calibrations = List.filled_by(2 + rng.below(4), _ => Calibration(edit rng))
+    recordings = calibrations.map(calibration => {
       movement = rest(edit rng) + high + rest(edit rng) + low + rest(edit rng)
       top = movement.find(6.0) else panic("the low peak has a top")
-      marked("{sensor}", sensor.read(movement), [("low", top)])
+      marked("{calibration}", calibration.read(movement), [("low", top)])
     })
 
     steps = Steps(high.size + low.size + 4 + rng.below(40))
     shape = average(recordings, Options { ..evening(), steps })
-    tops = [10.0, 6.0].map(top => sensors.sum(it => it.level + it.factor * top) / F64(sensors.size))
+    tops = [10.0, 6.0].map(
+      top => calibrations.sum(it => it.level + it.factor * top) / F64(calibrations.size)
+    )
     expect shape.curve[0].any(value => value.is_near(tops[0], 1e-9))
     expect shape.curve[0][shape.landmarks["low"]].is_near(tops[1], 1e-9)
   }
@@ -119,13 +117,11 @@ test "peaks that are shared once they're evened out keep their heights" {
 
 // The bend of a knee through a stride, in degrees.
 fn knee(time: F64) -> F64 {
-  5.0
-    + 15.0 * (-((time - 0.15) / 0.08).powi(2)).exp()
-    + 55.0 * (-((time - 0.7) / 0.14).powi(2)).exp()
+  5.0 + 15.0 * bell(time, 0.15, 0.08) + 55.0 * bell(time, 0.7, 0.14)
 }
 
 test "a stride that's shallow, or from a sensor that's high, is out of the band and on time" {
-  odd = each(Sensor { level: 0.0, factor: 0.65 }, Sensor { level: 10.0, factor: 1.0 })
+  odd = each(Calibration { level: 0.0, factor: 0.65 }, Calibration { level: 10.0, factor: 1.0 })
   var rng = random.new(1)
   for _ in 0..10 {
     recordings = List.filled_by(10, number => {
@@ -141,7 +137,7 @@ test "a stride that's shallow, or from a sensor that's high, is out of the band 
     }
 
     usual = List.filled_by(shape.times.size, step => knee(F64(step) / F64(shape.times.size - 1)))
-    mean = Sensor { level: odd.level / 10.0, factor: (9.0 + odd.factor) / 10.0 }
+    mean = Calibration { level: odd.level / 10.0, factor: (9.0 + odd.factor) / 10.0 }
     expect are_near(shape.curve[0], mean.read(usual), 3.0)
   }
 }

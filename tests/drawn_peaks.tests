@@ -2,27 +2,24 @@
 
 import random
 import typicalshape { ChannelOptions, Landmark, Options, Recording, Shape, Steps, Votes, average }
-import ./helpers { highest }
-
-// The samples that every recording has, and which of them is the highest.
-data Feature { samples: List<F64>, top: Size }
+import ./generators { Feature, random_peak }
+import ./helpers { bell, highest }
 
 // The feature is in the last channel, times the scale, and has its top at these samples.
-data Case { feature: Feature, scale: F64, recordings: List<Recording>, tops: List<Int> }
+data OnePeak { feature: Feature, scale: F64, recordings: List<Recording>, tops: List<Int> }
 
 // A peak of height 10, from 1 to 40 samples wide. It may have a flat top, or run into a dip.
-fn random_feature(edit rng: random.Rng) -> Feature {
-  widest = if rng.chance(0.2) { 20 } else { 4 }
-  rise = List.filled_by(rng.below(widest), _ => 10.0 * rng.float()).sorted()
-  fall = List.filled_by(rng.below(widest), _ => 10.0 * rng.float()).sorted().reversed()
-  var samples = rise + List.filled(if rng.chance(0.15) { 2 } else { 1 }, 10.0) + fall
-  if widest == 4 and rng.chance(0.3) { samples += [-2.0, -6.0, -3.0] }
-  Feature { samples, top: rise.size }
+fn varied_peak(edit rng: random.Rng) -> Feature {
+  is_wide = rng.chance(0.2)
+  var peak = random_peak(edit rng, 10.0, if is_wide { 20 } else { 4 })
+  if rng.chance(0.15) { peak.samples.insert(peak.top, 10.0) }
+  if not is_wide and rng.chance(0.3) { peak.samples += [-2.0, -6.0, -3.0] }
+  peak
 }
 
 // Each recording has rests of any length around the feature. None, some or all mark its top.
-fn random_case(edit rng: random.Rng) -> Case {
-  feature = random_feature(edit rng)
+fn OnePeak.new(edit rng: random.Rng) -> OnePeak {
+  feature = varied_peak(edit rng)
   scale = [1.0, -1.0, 0.07, -123.456][rng.below(4)]
   longest_rest = [4, 20, 70][rng.below(3)]
   noise = [0.0, 0.0, 0.1][rng.below(3)]
@@ -46,7 +43,7 @@ fn random_case(edit rng: random.Rng) -> Case {
     tops.push(top)
   }
 
-  Case { feature, scale, recordings, tops }
+  OnePeak { feature, scale, recordings, tops }
 }
 
 // The steps can always hold the feature, with one to spare on each side.
@@ -59,11 +56,11 @@ fn random_options(edit rng: random.Rng, feature: Feature) -> Options {
 }
 
 // The feature's channel of the curve, scaled back to a peak of height 10.
-fn Case.upright(self, shape: Shape) -> List<F64> {
+fn OnePeak.upright(self, shape: Shape) -> List<F64> {
   shape.curve[shape.curve.size - 1].map(value => value / @scale)
 }
 
-fn Case.typical_time(self) -> F64 {
+fn OnePeak.typical_time(self) -> F64 {
   durations = @recordings.map(recording => recording.channels[0].size - 1)
   times = List.filled_by(@tops.size, at => F64(@tops[at]) / F64(durations[at])).sorted()
   (times[(times.size - 1) / 2] + times[times.size / 2]) / 2.0
@@ -73,7 +70,7 @@ fn is_height(value: F64?, height: F64) -> Bool { value is some(it) and it.is_nea
 
 test "a shared peak or dip keeps its height, and a marked top is at its landmark" (seed: u32) {
   var rng = random.new(seed)
-  case = random_case(edit rng)
+  case = OnePeak(edit rng)
   shape = average(case.recordings, random_options(edit rng, case.feature))
   curve = case.upright(shape)
   expect is_height(curve.max(), 10.0)
@@ -83,7 +80,7 @@ test "a shared peak or dip keeps its height, and a marked top is at its landmark
 
 test "a shared peak comes at the typical time, if there's room for it there" (seed: u32) {
   var rng = random.new(seed)
-  case = random_case(edit rng)
+  case = OnePeak(edit rng)
   curve = case.upright(average(case.recordings, random_options(edit rng, case.feature)))
   typical = case.typical_time() * F64(curve.size - 1)
   width = F64(case.feature.samples.size)
@@ -102,7 +99,7 @@ test "a shared peak comes at the typical time, if there's room for it there" (se
 }
 
 test "a shared peak keeps its height in a channel that only follows the alignment" (seed: u32) {
-  var rng = random.new(seed), case = random_case(edit rng)
+  var rng = random.new(seed), case = OnePeak(edit rng)
   for edit recording in case.recordings {
     samples = recording.channels[recording.channels.size - 1]
     recording.channels = [samples.map(value => 3.0 * value), samples]
@@ -113,8 +110,6 @@ test "a shared peak keeps its height in a channel that only follows the alignmen
   expect is_height(case.upright(average(case.recordings, options)).max(), 10.0)
 }
 
-fn wave(distance: Int, width: F64) -> F64 { (-(F64(distance) / width).powi(2)).exp() }
-
 // No two of these have the same samples, since the noise is on the spike too.
 test "a noisy heartbeat's spike is as high as the recordings' own" (seed: u32) {
   var rng = random.new(seed)
@@ -123,7 +118,9 @@ test "a noisy heartbeat's spike is as high as the recordings' own" (seed: u32) {
   recordings = List.filled_by(3 + rng.below(4), number => {
     (top, after) = (30 + rng.below(20), 0.2 + 0.1 * rng.float())
     samples = List.filled_by(90 + rng.below(41), at => {
-      wave(at - top, width) + after * wave(at - top - 30, 7.0) + 0.002 * rng.normal()
+      bell(F64(at), F64(top), width)
+        + after * bell(F64(at), F64(top + 30), 7.0)
+        + 0.002 * rng.normal()
     })
 
     landmarks: List<Landmark> = if is_marked { [Landmark { name: "top", sample: top }] } else { [] }
@@ -137,7 +134,7 @@ test "a noisy heartbeat's spike is as high as the recordings' own" (seed: u32) {
 
 test "a shared peak keeps its height with the least shift that lines it up" (seed: u32) {
   var rng = random.new(seed)
-  feature = random_feature(edit rng)
+  feature = varied_peak(edit rng)
   tops = List.filled_by(2 + rng.below(4), _ => 30 + rng.below(20))
   recordings = List.filled_by(tops.size, at => {
     var samples = List.filled(tops[at] - feature.top, 0.0) + feature.samples
@@ -145,7 +142,7 @@ test "a shared peak keeps its height with the least shift that lines it up" (see
     Recording { name: "{at}", channels: [samples] }
   })
 
-  case = Case { feature, scale: 1.0, recordings, tops }
+  case = OnePeak { feature, scale: 1.0, recordings, tops }
   farthest = tops.map(top => (F64(top) - 80.0 * case.typical_time()).abs()).max() else 0.0
   max_shift = Size((farthest - 1e-9).ceil().to_int(0, 80) else panic("a top is at a sample"))
   shape = average(recordings, Options { max_shift, votes: Votes.all[rng.below(2)] })
@@ -158,7 +155,8 @@ test "a noisy peak is as high with the least shift that lines it up as with no l
   width = 1.0 + 5.0 * rng.float()
   tops = List.filled_by(2 + rng.below(5), _ => 25 + rng.below(31)).sorted()
   recordings = List.filled_by(tops.size, number => {
-    samples = List.filled_by(81, at => wave(at - tops[number], width) + 0.002 * rng.normal())
+    samples =
+      List.filled_by(81, at => bell(F64(at), F64(tops[number]), width) + 0.002 * rng.normal())
     Recording { name: "{rng.below(100)} {number}", channels: [samples] }
   })
 

@@ -1,27 +1,16 @@
 // Draws recordings whose timing is known, and checks what's reported against that.
 
 import random
-import typicalshape { Options, Recording, Steps, average }
-import ./helpers { single }
-
-fn peak(time: F64, center: F64) -> F64 { (-((time - center) / 0.04).powi(2)).exp() }
-
-// Noise of about 0.01, in which each sample keeps a share of the one before, as after a filter.
-fn noise(edit rng: random.Rng, length: Size, kept: F64) -> List<F64> {
-  var values: List<F64> = [0.01 * rng.normal()]
-  for at in 1..length {
-    values.push(kept * values[at - 1] + 0.01 * (1.0 - kept * kept).sqrt() * rng.normal())
-  }
-
-  values
-}
+import typicalshape { Options, Recording, average }
+import ./generators { filtered_noise, random_steps }
+import ./helpers { bell, single }
 
 // Two to eight noisy recordings of a movement. The first is behind by a delay at the middle.
 fn noisy(edit rng: random.Rng, delay: F64, movement: fn(F64) -> F64) -> List<Recording> {
   kept = [0.0, 0.7, 0.9, 0.97][rng.below(4)]
   List.filled_by(2 + rng.below(7), number => {
     length = 80 + rng.below(41)
-    var samples = noise(edit rng, length, kept)
+    var samples = filtered_noise(edit rng, length, kept).map(value => 0.01 * value)
     for at, edit sample in samples {
       time = F64(at) / F64(length - 1)
       sample += movement(if number == 0 { time - 4.0 * delay * time * (1.0 - time) } else { time })
@@ -31,22 +20,18 @@ fn noisy(edit rng: random.Rng, delay: F64, movement: fn(F64) -> F64) -> List<Rec
   })
 }
 
-fn random_steps(edit rng: random.Rng) -> Options {
-  Options { steps: if rng.chance(0.5) { Steps(100 + rng.below(150)) } else { none } }
-}
-
 // A slow drift can look like a feature by chance, so this counts the draws that go wrong.
 test "whatever goes on in a rest, recordings that are on time seldom slip" {
   var rng = random.new(1), wrong = 0
   for _ in 0..100 {
     center = 0.15 + 0.2 * rng.float()
-    var recordings = noisy(edit rng, 0.0, time => peak(time, center))
+    var recordings = noisy(edit rng, 0.0, time => bell(time, center, 0.04))
     if recordings.size > 2 and rng.chance(0.3) {
       edit samples = recordings[0].channels[0]
       samples[samples.size - 2 - rng.below(30)] += 0.8
     }
 
-    reports = average(recordings, random_steps(edit rng)).reports
+    reports = average(recordings, Options { steps: random_steps(edit rng, 100, 150) }).reports
     if reports[1..].any(report => not report.slips.is_empty()) { wrong += 1 }
   }
 
@@ -57,10 +42,10 @@ test "a judged recording that's on time seldom slips in a rest, and a late one s
   var rng = random.new(1), wrong = 0
   for _ in 0..100 {
     center = 0.15 + 0.2 * rng.float()
-    recordings = noisy(edit rng, 0.15, time => peak(time, center))
+    recordings = noisy(edit rng, 0.15, time => bell(time, center, 0.04))
     if recordings.size < 4 { continue }
 
-    norm = average(recordings[2..], random_steps(edit rng)).norm
+    norm = average(recordings[2..], Options { steps: random_steps(edit rng, 100, 150) }).norm
     expect norm.judge(recordings[0]).slips.any(slip => slip.direction == :late)
     if not norm.judge(recordings[1]).slips.is_empty() { wrong += 1 }
   }
@@ -74,11 +59,16 @@ test "a delay is seldom missed in small features that are well above the noise" 
   for _ in 0..100 {
     is_ripple = rng.chance(0.5)
     recordings = noisy(edit rng, 0.15, time => {
-      small = if is_ripple { 0.5 * (1800.0 * time).to_radians().sin() } else { peak(time, 0.5) }
-      peak(time, 0.08) + 0.2 * small
+      small = if is_ripple {
+        0.5 * (1800.0 * time).to_radians().sin()
+      } else {
+        bell(time, 0.5, 0.04)
+      }
+
+      bell(time, 0.08, 0.04) + 0.2 * small
     })
 
-    reports = average(recordings, random_steps(edit rng)).reports
+    reports = average(recordings, Options { steps: random_steps(edit rng, 100, 150) }).reports
     middle = reports[0].offsets.size / 2
     behind = reports[0].offsets[middle] - reports[1].offsets[middle]
     if not behind.is_near(0.15, 0.05) { wrong += 1 }

@@ -9,16 +9,14 @@ pub fn marked(name: Str, samples: List<F64>, marks: [(Str, Int)]) -> Recording {
   Recording { name, channels: [samples], landmarks }
 }
 
-// A smooth peak. Its center is a share of the recording's duration.
-pub fn bump(length: Size, center: F64, height: F64 = 1.0) -> List<F64> {
-  List.filled_by(length, at => {
-    height * (-((F64(at) / F64(length - 1) - center) / 0.08).powi(2)).exp()
-  })
+// A smooth peak of height 1. The center and the width are in the same units as the place.
+pub fn bell(place: F64, center: F64, width: F64) -> F64 {
+  (-((place - center) / width).powi(2)).exp()
 }
 
-// A smooth peak of height 1, at one sample. Its center and its width are in samples.
-pub fn bell(at: Int, center: F64, width: F64) -> F64 {
-  (-((F64(at) - center) / width).powi(2)).exp()
+// The samples of a bell whose center is a share of the recording's duration.
+pub fn bump(length: Size, center: F64, height: F64 = 1.0) -> List<F64> {
+  List.filled_by(length, at => height * bell(F64(at) / F64(length - 1), center, 0.08))
 }
 
 pub fn highest(values: [F64]) -> F64 { values.max() else panic("there are no values") }

@@ -2,33 +2,30 @@
 
 import random
 import typicalshape { Landmark, Options, Recording, Shape, Steps, Votes, average }
+import ./generators { Feature, random_peak, random_steps }
 
 const heights: List<F64> = [10.0, 9.0, 7.5, 4.0, 1.0, -2.0, -5.5, -6.0, -10.0]
 
-// The samples that every recording has in one channel, and which of them is the top.
-data Feature { channel: Size, samples: List<F64>, top: Size }
-
-fn Feature.height(self) -> F64 { @samples[@top] }
+// A feature that every recording has in one channel.
+data ChannelFeature { channel: Size, feature: Feature }
 
 // The features are in order of time.
-data Case { features: List<Feature>, recordings: List<Recording> }
+data ManyPeaks { features: List<ChannelFeature>, recordings: List<Recording> }
 
 // Two to five peaks and dips, each from 1 to 7 samples wide. Some may have the same height.
-fn random_features(edit rng: random.Rng, channels: Size) -> List<Feature> {
+fn several_peaks(edit rng: random.Rng, channels: Size) -> List<ChannelFeature> {
   List.filled_by(2 + rng.below(4), _ => {
     height = heights[rng.below(heights.size)]
-    rise = List.filled_by(rng.below(4), _ => rng.float()).sorted()
-    fall = List.filled_by(rng.below(4), _ => rng.float()).sorted().reversed()
-    samples = (rise + [1.0] + fall).map(share => share * height)
-    Feature { channel: rng.below(channels), samples, top: rise.size }
+    feature = random_peak(edit rng, height, 4)
+    ChannelFeature { channel: rng.below(channels), feature }
   })
 }
 
 // Each recording has rests of any length around the features. It marks a share of the tops, and may
 // mark a sample of each rest.
-fn random_case(edit rng: random.Rng, share_marked: F64) -> Case {
+fn ManyPeaks.new(edit rng: random.Rng, share_marked: F64) -> ManyPeaks {
   channel_count = 1 + rng.below(2)
-  features = random_features(edit rng, channel_count)
+  features = several_peaks(edit rng, channel_count)
   longest_rest = [3, 12, 40][rng.below(3)]
   noise = [0.0, 0.0, 0.02][rng.below(3)]
   share_of_rests = [0.0, 0.5, 1.0][rng.below(3)]
@@ -43,41 +40,34 @@ fn random_case(edit rng: random.Rng, share_marked: F64) -> Case {
 
       for edit samples in channels { samples += List.filled_by(rest, _ => noise * rng.normal()) }
 
-      feature = features.get(at) else break
+      ChannelFeature { channel: own, feature } = features.get(at) else break
       if rng.chance(share_marked) {
         landmarks.push(Landmark { name: "top {at}", sample: channels[0].size + feature.top })
       }
 
       for channel, edit samples in channels {
-        samples += feature.samples.map(value => if channel == feature.channel {
-          value
-        } else {
-          0.0
-        })
+        samples += feature.samples.map(value => if channel == own { value } else { 0.0 })
       }
     }
 
     Recording { name: "{rng.below(100)} {number}", channels, landmarks }
   })
 
-  Case { features, recordings }
+  ManyPeaks { features, recordings }
 }
 
 // The curve has the median length, or is at least as long as every recording.
-fn Case.roomy_options(self, edit rng: random.Rng) -> Options {
+fn ManyPeaks.roomy_options(self, edit rng: random.Rng) -> Options {
   longest = @recordings.map(recording => recording.channels[0].size).max() else 0
-  Options {
-    steps: if rng.chance(0.5) { Steps(longest + rng.below(60)) } else { none },
-    votes: Votes.all[rng.below(2)],
-  }
+  Options { steps: random_steps(edit rng, longest, 60), votes: Votes.all[rng.below(2)] }
 }
 
-fn Feature.is_at(self, shape: Shape, step: Int) -> Bool {
-  shape.curve[@channel][step].is_near(@height(), 1e-9)
+fn ChannelFeature.is_at(self, shape: Shape, step: Int) -> Bool {
+  shape.curve[@channel][step].is_near(@feature.height(), 1e-9)
 }
 
 // Whether the curve has each feature's height, in their order, and a marked one at its landmark.
-fn Case.is_kept_by(self, shape: Shape) -> Bool {
+fn ManyPeaks.is_kept_by(self, shape: Shape) -> Bool {
   var step = 0
   for at, feature in @features {
     if shape.landmarks.get("top {at}") is some(marked) and not feature.is_at(shape, marked) {
@@ -93,7 +83,7 @@ fn Case.is_kept_by(self, shape: Shape) -> Bool {
 
 test "several shared peaks and dips all keep their heights, whichever are marked" (seed: u32) {
   var rng = random.new(seed)
-  case = random_case(edit rng, share_marked: [0.0, 0.5, 1.0][seed % 3])
+  case = ManyPeaks(edit rng, share_marked: [0.0, 0.5, 1.0][seed % 3])
   expect case.is_kept_by(average(case.recordings, case.roomy_options(edit rng)))
 }
 
@@ -101,10 +91,10 @@ test "peaks and dips that every recording marks keep their heights in the fewest
   seed: u32,
 ) {
   var rng = random.new(seed)
-  case = random_case(edit rng, share_marked: 1.0)
+  case = ManyPeaks(edit rng, share_marked: 1.0)
 
   // There's one for each of the features' samples, each landmark and each end.
-  steps = Steps(case.features.sum(feature => feature.samples.size + 2) + 3)
+  steps = Steps(case.features.sum(it => it.feature.samples.size + 2) + 3)
   shape = average(case.recordings, Options { steps, votes: Votes.all[rng.below(2)] })
   expect case.is_kept_by(shape)
 }

@@ -2,6 +2,7 @@
 
 import random
 import typicalshape { ChannelOptions, Landmark, Norm, Options, Recording, Report, Steps, average }
+import ./generators { filtered_noise, random_steps }
 import ./helpers { are_near, bell, marked, single, twice }
 
 // How a sensor reads a movement with one peak.
@@ -20,10 +21,9 @@ data Sensor {
 // The top is in hundredths of the length.
 fn Sensor.read(self, edit rng: random.Rng, name: Str, top: F64 = 25.0) -> Recording {
   stretch = F64(@length) / 100.0
-  var drift = rng.normal()
+  drift = filtered_noise(edit rng, @length + 1, @kept)[1..]  // The first only starts the filter.
   single(name, List.filled_by(@length, at => {
-    drift = @kept * drift + (1.0 - @kept * @kept).sqrt() * rng.normal()
-    value = @level + @height * bell(at, top * stretch, 6.0 * stretch) + @noise * drift
+    value = @level + @height * bell(F64(at), top * stretch, 6.0 * stretch) + @noise * drift[at]
     @unit * if @is_rounded { value.round() } else { value }
   }))
 }
@@ -186,13 +186,9 @@ fn Sensor.varied(self, edit rng: random.Rng) -> Sensor {
   }
 }
 
-fn any_steps(edit rng: random.Rng) -> Options {
-  Options { steps: if rng.chance(0.5) { Steps(40 + rng.below(150)) } else { none } }
-}
-
 // Averages some recordings that are on time, judges five more, and returns all of their reports.
 fn Sensor.reports(self, edit rng: random.Rng, count: Size) -> List<Report> {
-  options = any_steps(edit rng)
+  options = Options { steps: random_steps(edit rng, 40, 150) }
   shape = average(List.filled_by(count, at => @read(edit rng, "{at}")), options)
   shape.reports + List.filled_by(5, _ => shape.norm.judge(@read(edit rng, "new")))
 }
@@ -226,7 +222,7 @@ test "a norm of one recording or of its copies tells those on time from late one
     reference = sensor.read(edit rng, "")
     copies = List.filled_by(1 + rng.below(3), at => Recording { ..reference, name: "{at}" })
     channels: List<ChannelOptions> = [ChannelOptions { even_out: rng.chance(0.3) }]
-    norm = average(copies, Options { ..any_steps(edit rng), channels }).norm
+    norm = average(copies, Options { steps: random_steps(edit rng, 40, 150), channels }).norm
     reports += List.filled_by(5, _ => norm.judge(sensor.read(edit rng, "new")))
     expect norm.judge(sensor.read(edit rng, "late", 40.0)).slips.any(it => it.direction == :late)
   }
@@ -247,7 +243,7 @@ test "rounded readings of any size tell those on time from late ones, in one cha
       ),
     })
 
-    shape = average(recordings[5..], Options { ..any_steps(edit rng), channels })
+    shape = average(recordings[5..], Options { steps: random_steps(edit rng, 40, 150), channels })
     reports += shape.reports + recordings[1..5].map(recording => shape.norm.judge(recording))
     expect shape.norm.judge(recordings[0]).slips.any(slip => slip.direction == :late)
   }

@@ -4,16 +4,14 @@ import random
 import typicalshape { Landmark, Options, average }
 import ./helpers { are_near, bell, evening, highest, single }
 
-fn wave(time: F64, center: F64, width: F64) -> F64 { (-((time - center) / width).powi(2)).exp() }
-
 // A small wave, a spike, a dip and a broad wave, at a pace of its own and with a little noise.
 fn heartbeat(edit rng: random.Rng, length: Size, scale: F64 = 1.0) -> List<F64> {
   delay = 0.6 * (rng.float() - 0.5)
   List.filled_by(length, at => {
     even = F64(at) / F64(length - 1)
     time = even - delay * even * (1.0 - even)
-    waves = 0.2 * wave(time, 0.2, 0.04) + 0.4 * wave(time, 0.75, 0.06)
-    scale * (waves + wave(time, 0.45, 0.02) - 0.3 * wave(time, 0.52, 0.02)) + 0.005 * rng.normal()
+    waves = 0.2 * bell(time, 0.2, 0.04) + 0.4 * bell(time, 0.75, 0.06)
+    scale * (waves + bell(time, 0.45, 0.02) - 0.3 * bell(time, 0.52, 0.02)) + 0.005 * rng.normal()
   })
 }
 
@@ -72,7 +70,7 @@ test "a recording of middling height doesn't erase a small peak that it lacks, u
       }
 
       samples = List.filled_by(101, at => {
-        small * bell(at, 30.0, 3.0) + large * bell(at, 75.0, 10.0) + 0.1 * rng.normal()
+        small * bell(F64(at), 30.0, 3.0) + large * bell(F64(at), 75.0, 10.0) + 0.1 * rng.normal()
       })
 
       single(if number == 0 { odd_name } else { ten_names[number] }, samples)
@@ -91,8 +89,9 @@ test "a recording of middling height doesn't erase a small peak that it lacks, u
 test "evened out, a recording that rests above the others' small peak doesn't erase it" {
   recordings = List.filled_by(10, number => {
     single(ten_names[number], List.filled_by(101, at => {
-      if number == 0 { return 20.0 + 60.0 * bell(at, 75.0, 10.0) }
-      5.0 * bell(at, 30.0, 3.0) + (if number < 5 { 50.0 } else { 70.0 }) * bell(at, 75.0, 10.0)
+      if number == 0 { return 20.0 + 60.0 * bell(F64(at), 75.0, 10.0) }
+      5.0 * bell(F64(at), 30.0, 3.0)
+        + (if number < 5 { 50.0 } else { 70.0 }) * bell(F64(at), 75.0, 10.0)
     }))
   })
 
@@ -130,8 +129,8 @@ fn nine_and_an_odd_one(edit rng: random.Rng, height: F64, noise: F64) -> List<Li
 
     List.filled_by(length, at => {
       time = F64(at) / F64(length - 1)
-      share * height * wave(time, place, width)
-        + large * wave(time, 0.7, 0.1)
+      share * height * bell(time, place, width)
+        + large * bell(time, 0.7, 0.1)
         + noise * rng.normal()
     })
   })

@@ -5,6 +5,7 @@ import typicalshape {
   ChannelOptions, Direction, Flaw, Landmark, Norm, Options, Pair, Problem, Recording, Report, Shape,
   Side, average,
 }
+import ./generators { random_steps }
 import ./helpers { are_near, highest, is_finite, lowest, single }
 
 // Has flat stretches, ties, noise, and landmarks that are missing, shared or at an end.
@@ -31,7 +32,7 @@ fn random_case(edit rng: random.Rng) -> (List<Recording>, Options) {
   share_evened = [0.0, 0.0, 0.5, 1.0][rng.below(4)]
   recordings = List.filled_by(count, at => random_recording(edit rng, "{at}", channel_count, scale))
   options = Options {
-    steps: if rng.chance(0.5) { typicalshape.Steps(2 + rng.below(30)) } else { none },
+    steps: random_steps(edit rng, 2, 30),
     channels: List.filled_by(channel_count, _ => ChannelOptions {
       weight: F64(rng.below(3)),
       min_tolerance: if rng.chance(0.5) {

@@ -1,6 +1,6 @@
 import random
 import typicalshape { ChannelOptions, Direction, Options, Recording, average }
-import ./helpers { bump, marked, single }
+import ./helpers { bell, bump, marked, single }
 
 fn three_on_time_and(odd_center: F64) -> List<Recording> {
   [
@@ -77,8 +77,6 @@ fn noisy_with_one_late(movement: fn(F64) -> F64) -> List<Recording> {
   })
 }
 
-fn peak(time: F64, center: F64) -> F64 { (-((time - center) / 0.04).powi(2)).exp() }
-
 fn only_first_is_late(recordings: [Recording], options: Options = Options {}) -> Bool {
   reports = average(recordings, options).reports
   reports[0].slips.any(slip => slip.direction == :late and slip.amount > 0.1)
@@ -86,13 +84,13 @@ fn only_first_is_late(recordings: [Recording], options: Options = Options {}) ->
 }
 
 test "noise during a rest doesn't make anyone early or late" {
-  expect only_first_is_late(noisy_with_one_late(time => peak(time, 0.4)))
+  expect only_first_is_late(noisy_with_one_late(time => bell(time, 0.4, 0.04)))
 }
 
 // One peak at the same time in every recording, with a slow ripple of 1% that's different in each.
 fn rippled(number: Int) -> Recording {
   samples = List.filled_by(101, at => {
-    peak(F64(at) / 100.0, 0.2) + 0.01 * (F64(at * (number + 2)) / 10.0 + F64(number)).sin()
+    bell(F64(at) / 100.0, 0.2, 0.04) + 0.01 * (F64(at * (number + 2)) / 10.0 + F64(number)).sin()
   })
 
   single("{number}", samples)
@@ -108,7 +106,7 @@ test "nor does a blip that one recording has during a rest" {
   recordings = List.filled_by(7, number => {
     samples = List.filled_by(151, at => {
       blip = if number == 0 and 119 <= at <= 121 { 0.8 } else { 0.0 }
-      peak(F64(at) / 150.0, 0.2) + blip + 0.01 * rng.normal()
+      bell(F64(at) / 150.0, 0.2, 0.04) + blip + 0.01 * rng.normal()
     })
 
     single("{number}", samples)
@@ -119,11 +117,13 @@ test "nor does a blip that one recording has during a rest" {
 
 test "neither a slow ramp nor a small peak is taken for a rest" {
   expect only_first_is_late(noisy_with_one_late(time => time))
-  expect only_first_is_late(noisy_with_one_late(time => peak(time, 0.05) + 0.15 * peak(time, 0.5)))
+  expect only_first_is_late(
+    noisy_with_one_late(time => bell(time, 0.05, 0.04) + 0.15 * bell(time, 0.5, 0.04))
+  )
 }
 
 test "a channel with no weight has no say in where the rests are" {
-  var rng = random.new(7), recordings = noisy_with_one_late(time => peak(time, 0.4))
+  var rng = random.new(7), recordings = noisy_with_one_late(time => bell(time, 0.4, 0.04))
   for edit recording in recordings {
     recording.channels.push(recording.channels[0].map(_ => 100.0 * rng.normal()))
   }
