@@ -1,5 +1,7 @@
-import typicalshape { ChannelOptions, Excursion, Options, Pair, Recording, average }
-import ./helpers { bump, single }
+import random
+import typicalshape { ChannelOptions, Excursion, Options, Pair, Recording, Shape, Side, average }
+import ./generators { average_and_judge, random_input }
+import ./helpers { bump, difference, highest, is_close, single }
 
 fn two_ramps() -> List<Recording> {
   [single("a", [0.0, 10.0, 20.0]), single("b", [0.0, 12.0, 20.0])]
@@ -29,7 +31,7 @@ test "timing alone takes nobody out of the band" {
 }
 
 test "a recording that's too high or too low is the only one reported, in the right channel" {
-  (height, side) = each((1.5, typicalshape.Side.above), (0.5, typicalshape.Side.below))
+  (height, side) = each((1.5, Side.above), (0.5, Side.below))
   recordings = List.filled_by(8, at => {
     center = 0.4 + 0.03 * F64(at)
     second = bump(101, center, if at == 3 { height } else { 1.0 })
@@ -44,6 +46,74 @@ test "a recording that's too high or too low is the only one reported, in the ri
     expect report.excursions.all(it => if it.channel == 1 { it.side == side } else { weight > 0.0 })
     if at == 3 {
       expect report.excursions.any(it => it.channel == 1 and it.from.sample <= 49 <= it.to.sample)
+    }
+  }
+}
+
+test "the spread is the root mean square of the votes at each step" (seed: u32) {
+  var rng = random.new(seed)
+  (recordings, options) = random_input(edit rng)
+  shape = average(recordings, options)
+  for channel, spreads in shape.band.spread {
+    for step, spread in spreads {
+      var votes = List<F64>()
+      for at, recording in recordings {
+        pairs = shape.reports[at].alignment.filter(pair => pair.step == step)
+        squares = pairs.map(pair => difference(recording, shape, channel, pair).powi(2))
+        match options.votes {
+          :per_sample => votes.extend(squares)
+          :per_recording => votes.push(squares.sum() / F64(squares.size))
+        }
+      }
+
+      expect is_close(spread, (votes.sum() / F64(votes.size)).sqrt())
+    }
+  }
+}
+
+test "the band reaches some spreads to each side, and at least its channel's tolerance" (
+  seed: u32,
+) {
+  var rng = random.new(seed)
+  (recordings, options) = random_input(edit rng)
+  Shape { curve, band, .. } = average(recordings, options)
+  for channel, values in curve {
+    in_order = values.sorted()
+    least = options.channels[channel].min_tolerance
+      else (0.05 * (in_order[values.size - 1] - in_order[0]))
+    for step, value in values {
+      reach = max(options.band_width * band.spread[channel][step], least)
+      expect band.low[channel][step] == value - reach and band.high[channel][step] == value + reach
+    }
+  }
+}
+
+test "a sample is in an excursion just when it's outside the band" (seed: u32) {
+  var rng = random.new(seed)
+  var (recordings, options) = random_input(edit rng)
+  shape = average_and_judge(edit rng, edit recordings, options)
+  for at, report in shape.reports {
+    expect report.excursions.map(it => (it.channel, it.from.sample, it.from.step)).is_sorted()
+    for channel, samples in recordings[at].channels {
+      for side in Side.all {
+        // How far each sample gets past this edge, at the worst of its steps.
+        var past = List.filled(samples.size, 0.0)
+        for Pair { sample, step } in report.alignment {
+          over = samples[sample] - shape.band.high[channel][step]
+          under = shape.band.low[channel][step] - samples[sample]
+          past[sample] = max(past[sample], if side == :above { over } else { under })
+        }
+
+        runs =
+          List.filled_by(past.size, sample => sample).split_where(sample => past[sample] == 0.0)
+        expected = runs.filter(run => not run.is_empty()).map(run => {
+          (run[0], run[run.size - 1], highest(run.map(sample => past[sample])))
+        })
+
+        found = report.excursions.filter(it => it.channel == channel and it.side == side)
+        expect found.map(it => (Int(it.from.sample), Int(it.to.sample), it.excess)) == expected
+        expect found.all(it => report.alignment.has(it.from) and report.alignment.has(it.to))
+      }
     }
   }
 }

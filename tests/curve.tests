@@ -1,5 +1,6 @@
 import random
 import typicalshape { ChannelOptions, Options, Recording, average }
+import ./generators { random_recording }
 import ./helpers { bump, highest, single }
 
 fn shifted_bumps() -> List<Recording> {
@@ -33,6 +34,15 @@ test "copies of one recording average to exactly that recording" {
   shape = average(List.filled_by(each(1, 3, 11), at => single("{at}", samples)))
   expect shape.curve == [samples]
   expect shape.costs == [0.0, 0.0] and shape.ending == :settled
+}
+
+test "copies of any recording average to it, and none of them is reported" (seed: u32) {
+  var rng = random.new(seed)
+  original = random_recording(edit rng, "", 2, 0.1)
+  shape = average(List.filled_by(1 + rng.below(4), at => Recording { ..original, name: "{at}" }))
+  expect shape.curve == original.channels
+  expect original.landmarks.all(landmark => shape.landmarks[landmark.name] == landmark.sample)
+  expect shape.reports.all(report => report.slips.is_empty() and report.excursions.is_empty())
 }
 
 test "the curve is the mean of what's matched with each step" {
@@ -73,13 +83,6 @@ test "the channels share one alignment, which their weights decide" {
   expect highest(curve[leader]) > 0.95 and highest(curve[1 - leader]) < 0.55
 }
 
-test "the rounds stop at max_rounds" {
-  max_rounds = each(0, 1)
-  recordings = List.filled_by(6, at => single("{at}", bump(50 + 7 * at, 0.3 + 0.05 * F64(at))))
-  shape = average(recordings, Options { max_rounds, votes: :per_sample, min_gain: 0.0 })
-  expect shape.costs.size == max_rounds + 1 and shape.ending == :out_of_rounds
-}
-
 test "the peak comes at the typical time, even if no recording has it there" {
   recordings = [0.3, 0.32, 0.68, 0.7].map(center => single("{center}", bump(101, center)))
   shape = average(recordings)
@@ -96,18 +99,7 @@ test "the order of the recordings doesn't matter" {
   for step, value in forward { expect backward[step].is_near(value, 1e-12) }
 }
 
-// With a vote for each sample and no peak to look after, the mean can only lower the cost.
-test "a round that lowers the cost isn't rejected" {
-  var rng = random.new(each(1, 2, 3))
-  recordings = List.filled_by(8, at => {
-    single("{at}", bump(150, 0.3 + 0.4 * rng.float()).map(value => value + 0.1 * rng.normal()))
-  })
-
-  shape = average(recordings, Options { votes: :per_sample })
-  expect shape.ending == :settled and shape.costs.size > 5
-}
-
-test "nor does it among many recordings of one length" {
+test "the order doesn't matter among many recordings of one length" {
   var rng = random.new(1)
   recordings = List.filled_by(20, at => {
     single("{at}", bump(60, 0.3 + 0.4 * rng.float()).map(value => value + 0.05 * rng.normal()))

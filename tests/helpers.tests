@@ -1,4 +1,4 @@
-import typicalshape { ChannelOptions, Landmark, Options, Recording, Report }
+import typicalshape { ChannelOptions, Landmark, Options, Pair, Recording, Report, Shape }
 
 pub fn single(name: Str, samples: List<F64>) -> Recording {
   Recording { name, channels: [samples] }
@@ -29,6 +29,9 @@ pub fn are_near(found: [F64], expected: [F64], tolerance: F64 = 1e-9) -> Bool {
     and List.filled_by(found.size, at => found[at] - expected[at]).all(it => it.abs() <= tolerance)
 }
 
+// Whether a number is the same as another, up to a share of its size that rounding could give.
+pub fn is_close(a: F64, b: F64) -> Bool { (a - b).abs() <= 1e-9 * a.abs() }
+
 // Evens out every channel.
 pub fn evening(channel_count: Size = 1) -> Options {
   Options { channels: List.filled(channel_count, ChannelOptions { even_out: true }) }
@@ -36,6 +39,11 @@ pub fn evening(channel_count: Size = 1) -> Options {
 
 pub fn twice(recording: Recording) -> List<Recording> {
   [Recording { ..recording, name: "first" }, Recording { ..recording, name: "second" }]
+}
+
+// How far a sample is above the curve, at a step that it's matched with.
+pub fn difference(recording: Recording, shape: Shape, channel: Int, pair: Pair) -> F64 {
+  recording.channels[channel][pair.sample] - shape.curve[channel][pair.step]
 }
 
 pub fn is_finite(report: Report) -> Bool {

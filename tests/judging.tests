@@ -1,5 +1,9 @@
-import typicalshape { ChannelOptions, Norm, Options, Pair, Recording, Report, Side, average }
-import ./helpers { are_near, evening, marked, single, twice }
+import random
+import typicalshape {
+  ChannelOptions, Norm, Options, Pair, Problem, Recording, Report, Side, average,
+}
+import ./generators { random_input, random_recording }
+import ./helpers { are_near, evening, is_finite, marked, single, twice }
 
 fn low_and_high() -> List<Recording> {
   [single("low", [0.0, 4.0, 8.0, 4.0, 0.0]), single("high", [0.0, 6.0, 12.0, 6.0, 0.0])]
@@ -168,4 +172,58 @@ test "a recording with a flaw is refused as in averaging, but any name will do" 
   expect refusal(norm, peak_with([("top", 5)])).contains("outside its samples")
   expect refusal(norm, peak_with([("top", 1), ("top", 2)])).contains("more than once")
   expect refusal(norm, single(each("a", ""), [1.0, 2.0])) == "accepted"
+}
+
+test "judging a recording that was averaged gives just the report that it had" (seed: u32) {
+  var rng = random.new(seed)
+  (recordings, options) = random_input(edit rng)
+  shape = average(recordings, options)
+  expect recordings.map(recording => shape.norm.judge(recording)) == shape.reports
+}
+
+test "a recording is refused just when a landmark is unknown, or two are reversed" (seed: u32) {
+  var rng = random.new(seed)
+  (recordings, options) = random_input(edit rng)
+  norm = average(recordings, options).norm
+  var recording = random_recording(edit rng, "new", norm.curve.size, 1.0)
+  for edit landmark in recording.landmarks {
+    landmark.sample = rng.below(recording.channels[0].size)
+  }
+
+  var faults = List<Problem>()
+  for a in recording.landmarks {
+    step = norm.landmarks.get(a.name) else {
+      faults.push(:bad_recording("new", :unknown_landmark(a.name)))
+      continue
+    }
+
+    for b in recording.landmarks {
+      if a.sample < b.sample and norm.landmarks.get(b.name) is some(other) and other < step {
+        faults.push(:bad_recording("new", :reversed_landmarks(a.name, b.name)))
+      }
+    }
+  }
+
+  _ = norm.judge(recording) catch problem {
+    expect faults.has(problem)
+    return
+  }
+
+  expect faults.is_empty()
+}
+
+test "any floats are either refused or judged with finite results" (
+  first: List<F64>,
+  second: List<F64>,
+) {
+  options = Options { channels: [ChannelOptions { even_out: each(false, true) }] }
+  shape = average([single("a", first)], options) catch _ { return }
+  expect Norm.load(shape.norm.text()) == shape.norm
+  is_usable = second.size >= 2 and second.all(x => -1e90 <= x <= 1e90)
+  report = shape.norm.judge(single("b", second)) catch _ {
+    expect not is_usable
+    return
+  }
+
+  expect is_usable and is_finite(report)
 }

@@ -90,3 +90,18 @@ test "landmarks on the same sample conflict with neither order" {
   tied = marked("tied", [0.0, 1.0, 0.0], [("x", 1), ("y", 1)])
   expect refusal([tied, ordered("a", each("x y", "y x"))]) == "accepted"
 }
+
+test "any floats are either refused or give finite results" (first: List<F64>, second: List<F64>) {
+  is_usable = first.size >= 2 and second.size >= 2 and (first + second).all(x => -1e90 <= x <= 1e90)
+  options = Options { channels: [ChannelOptions { even_out: each(false, true) }] }
+  shape = average([single("a", first), single("b", second)], options) catch _ {
+    expect not is_usable
+    return
+  }
+
+  numbers = shape.curve[0] + shape.band.low[0] + shape.band.high[0] + shape.costs + shape.times
+  expect is_usable and numbers.all(x => x.is_finite())
+  expect shape.reports.all(
+    report => (report.relative_sizes + report.offsets + report.scores).all(x => x.is_finite())
+  )
+}

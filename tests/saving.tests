@@ -1,7 +1,9 @@
 import bytes { Bytes }
 import json { Json }
+import random
 import typicalshape { ChannelOptions, Landmark, Norm, Options, Recording, Shape, average }
-import ./helpers { evening, marked, single, twice }
+import ./generators { average_and_judge, random_input, stranger }
+import ./helpers { evening, is_finite, marked, single, twice }
 
 // Has every kind of part, with channels that are evened, flat and as recorded.
 fn shape_with_every_part() -> Shape {
@@ -38,6 +40,15 @@ test "a norm is saved with a version, and without the recordings' names" {
   norm = shape_with_every_part().norm
   expect norm.text() == version_1 and not version_1.contains("patient")
   expect Norm.load(version_1) == norm and Norm.load(json.pretty(version_1) + "\n") == norm
+}
+
+test "saving and loading changes no report" (seed: u32) {
+  var rng = random.new(seed)
+  var (recordings, options) = random_input(edit rng)
+  shape = average_and_judge(edit rng, edit recordings, options)
+  loaded = Norm.load(shape.norm.text())
+  expect loaded == shape.norm and loaded.text() == shape.norm.text()
+  expect recordings.map(recording => loaded.judge(recording)) == shape.reports
 }
 
 test "landmarks keep their names and their order" {
@@ -137,4 +148,53 @@ test "any other part that doesn't fit is refused, with its own reason" {
   )
 
   expect refusal_with(part, replacement).contains(reason)
+}
+
+// Changes a number, or drops or repeats what's between two commas. Every part is as likely to be
+// hit.
+fn damaged(edit rng: random.Rng, text: Str) -> Text {
+  var parts = text.split(':').map(part => copy part)
+  edit part = parts[rng.below(parts.size)]
+  var items = part.split(',').map(item => copy item)
+  at = rng.below(items.size)
+  number = items[at].trim_chars(ascii_set("[]}"))
+  if number.to_float() is not none and rng.chance(0.8) {
+    others = [
+      "0",
+      "-0.0",
+      "1",
+      "-1",
+      "2",
+      "7",
+      "5e-324",
+      "2e90",
+      "-2e90",
+      "1.7e308",
+      "-1.7e308",
+      "{1 << 56}",
+    ]
+    items[at] = items[at].replace(number, others[rng.below(others.size)])
+  } else if rng.chance(0.5) {
+    _ = items.remove(at)
+  } else {
+    items.insert(at, items[at])
+  }
+
+  part = items.join(",")
+  parts.join(":")
+}
+
+test "a damaged norm is refused, or else judges with finite results" {
+  var rng = random.new(1), loaded = 0
+  for _ in 0..100 {
+    (recordings, options) = random_input(edit rng)
+    text = average(recordings, options).norm.text()
+    for _ in 0..40 {
+      norm = Norm.load(damaged(edit rng, text)) catch _ { continue }
+      loaded += 1
+      expect is_finite(norm.judge(stranger(edit rng, norm)))
+    }
+  }
+
+  expect loaded > 200
 }

@@ -1,5 +1,6 @@
 import random
 import typicalshape { ChannelOptions, Direction, Options, Recording, average }
+import ./generators { average_and_judge, random_input }
 import ./helpers { bell, bump, marked, single }
 
 fn three_on_time_and(odd_center: F64) -> List<Recording> {
@@ -136,4 +137,26 @@ test "a duration is relative to the median, which may be between two" {
   recordings = [41, 11, 31, 11].map(length => List.filled(length, 7.0))
   shape = average(List.filled_by(4, at => single("{at}", recordings[at])))
   expect shape.reports.map(report => report.relative_duration) == [2.0, 0.5, 1.5, 0.5]
+}
+
+test "time runs forward, and a step is in a slip just when it's off time" (seed: u32) {
+  var rng = random.new(seed)
+  var (recordings, options) = random_input(edit rng)
+  shape = average_and_judge(edit rng, edit recordings, options)
+  expect shape.times.is_sorted() and shape.times.first() == 0.0 and shape.times.last() == 1.0
+  for report in shape.reports {
+    for step, offset in report.offsets {
+      found = report.slips.filter(slip => slip.from.step <= step <= slip.to.step)
+      expected: List<Direction> = if offset > options.timing_tolerance {
+        [:late]
+      } else if offset < -options.timing_tolerance {
+        [:early]
+      } else {
+        []
+      }
+
+      expect found.map(slip => slip.direction) == expected
+      expect found.all(slip => offset.abs() <= slip.amount <= 1.0)
+    }
+  }
 }
