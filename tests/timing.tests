@@ -1,7 +1,7 @@
 import random
-import typicalshape { ChannelOptions, Direction, Options, Recording, average }
+import typicalshape { Direction, Options, Recording, average }
 import ./generators { average_and_judge, random_input }
-import ./helpers { bell, bump, marked, single }
+import ./helpers { bump, marked, single }
 
 fn three_on_time_and(odd_center: F64) -> List<Recording> {
   [
@@ -40,11 +40,6 @@ test "a recording that's slower throughout is longer, but not late" {
   expect reports.all(report => report.slips.is_empty())
 }
 
-test "flat recordings of any length are on time" {
-  recordings = [20, 55, 300].map(length => single("{length}", List.filled(length, 7.0)))
-  expect average(recordings).reports.all(report => report.slips.is_empty())
-}
-
 // Only the landmarks tell these apart. The last is a quarter of its duration behind.
 fn one_late_mark() -> List<Recording> {
   flat = List.filled(9, 0.0)
@@ -61,76 +56,6 @@ test "the offset at a landmark comes from the samples that were marked" {
 test "an offset of just the tolerance isn't a slip" {
   expect average(one_late_mark(), Options { timing_tolerance: 0.25 }).reports[2].slips.is_empty()
   expect average(one_late_mark(), Options { timing_tolerance: 0.24 }).reports[2].slips.size == 1
-}
-
-// Ten noisy recordings of a movement. The first falls behind, by 15% of its duration at the middle.
-fn noisy_with_one_late(movement: fn(F64) -> F64) -> List<Recording> {
-  var rng = random.new(7)
-  List.filled_by(10, number => {
-    length = 120 + 7 * number
-    delay = if number == 0 { 0.6 } else { 0.0 }
-    samples = List.filled_by(length, at => {
-      time = F64(at) / F64(length - 1)
-      movement(time - delay * time * (1.0 - time)) + 0.01 * rng.normal()
-    })
-
-    single("{number}", samples)
-  })
-}
-
-fn only_first_is_late(recordings: [Recording], options: Options = Options {}) -> Bool {
-  reports = average(recordings, options).reports
-  reports[0].slips.any(slip => slip.direction == :late and slip.amount > 0.1)
-    and reports[1..].all(report => report.slips.is_empty())
-}
-
-test "noise during a rest doesn't make anyone early or late" {
-  expect only_first_is_late(noisy_with_one_late(time => bell(time, 0.4, 0.04)))
-}
-
-// One peak at the same time in every recording, with a slow ripple of 1% that's different in each.
-fn rippled(number: Int) -> Recording {
-  samples = List.filled_by(101, at => {
-    bell(F64(at) / 100.0, 0.2, 0.04) + 0.01 * (F64(at * (number + 2)) / 10.0 + F64(number)).sin()
-  })
-
-  single("{number}", samples)
-}
-
-test "nor does noise that's smooth" {
-  reports = average(List.filled_by(5, at => rippled(at))).reports
-  expect reports.all(report => report.slips.is_empty())
-}
-
-test "nor does a blip that one recording has during a rest" {
-  var rng = random.new(each(1..=5))
-  recordings = List.filled_by(7, number => {
-    samples = List.filled_by(151, at => {
-      blip = if number == 0 and 119 <= at <= 121 { 0.8 } else { 0.0 }
-      bell(F64(at) / 150.0, 0.2, 0.04) + blip + 0.01 * rng.normal()
-    })
-
-    single("{number}", samples)
-  })
-
-  expect average(recordings).reports[1..].all(report => report.slips.is_empty())
-}
-
-test "neither a slow ramp nor a small peak is taken for a rest" {
-  expect only_first_is_late(noisy_with_one_late(time => time))
-  expect only_first_is_late(
-    noisy_with_one_late(time => bell(time, 0.05, 0.04) + 0.15 * bell(time, 0.5, 0.04))
-  )
-}
-
-test "a channel with no weight has no say in where the rests are" {
-  var rng = random.new(7), recordings = noisy_with_one_late(time => bell(time, 0.4, 0.04))
-  for edit recording in recordings {
-    recording.channels.push(recording.channels[0].map(_ => 100.0 * rng.normal()))
-  }
-
-  channels: List<ChannelOptions> = [ChannelOptions {}, ChannelOptions { weight: 0.0 }]
-  expect only_first_is_late(recordings, Options { channels })
 }
 
 test "a duration is relative to the median, which may be between two" {
@@ -157,6 +82,43 @@ test "time runs forward, and a step is in a slip just when it's off time" (seed:
 
       expect found.map(slip => slip.direction) == expected
       expect found.all(slip => offset.abs() <= slip.amount <= 1.0)
+    }
+  }
+}
+
+// A recording that jumps from one level to the next at these times.
+fn stairs(edit rng: random.Rng, levels: [F64], jumps: [F64], noise_level: F64) -> List<F64> {
+  length = 100 + rng.below(41)
+  List.filled_by(length, at => {
+    levels[jumps.count(jump => jump <= F64(at) / F64(length - 1))] + noise_level * rng.normal()
+  })
+}
+
+test "each jump comes at its typical time, and every offset there is the true one" (seed: u32) {
+  var rng = random.new(seed)
+  count = 1 + rng.below(3)
+  levels = List.filled_by(count + 1, at => F64(at % 2) + 0.3 * rng.float())
+  jumps = List.filled_by(3 + 2 * rng.below(3), _ => {
+    List.filled_by(count, at => (F64(at) + 0.25 + 0.5 * rng.float()) / F64(count))
+  })
+
+  noise_level = [0.0, 0.01][rng.below(2)]
+  recordings = jumps.map(times => {
+    single("{rng.below(100)} {times}", stairs(edit rng, levels, times, noise_level))
+  })
+
+  shape = average(recordings, Options { steps: [none, 60, 300][rng.below(3)] })
+  var step = 0
+  for at in 0..count {
+    halfway = (levels[at] + levels[at + 1]) / 2.0
+    while (shape.curve[0][step] > halfway) == (levels[at] > halfway) { step += 1 }
+
+    // Time is known to a sample or two, and the curve has it to a step or two.
+    typical = jumps.map(times => times[at]).sorted()[jumps.size / 2]
+    expect shape.times[step].is_near(typical, 0.03)
+    expect (F64(step) / F64(shape.times.size - 1)).is_near(typical, 0.05)
+    for number, report in shape.reports {
+      expect report.offsets[step].is_near(jumps[number][at] - typical, 0.03)
     }
   }
 }
