@@ -5,7 +5,7 @@ pub module
 
 import ./src/alignment { weighted_squares }
 import ./src/band as bands
-import ./src/barycenter { Track, ended_rightly, joins_landmarks, never_rises }
+import ./src/barycenter { ended_rightly, never_rises }
 import ./src/conflict { all_follow, has_conflict, is_conflict, one_order_has_no_conflict }
 import ./src/evening { Evening, are_on_as_asked, changes_only_evened, evened, evenings_for }
 import ./src/noise { Noise }
@@ -22,6 +22,7 @@ import ./src/start { first_template, has_right_length }
 import ./src/suiting { follow_steps, joined_ones_follow, suits }
 import ./src/template { Template }
 import ./src/timing as timings
+import ./src/track { Track, joins_landmarks }
 
 pub type Recording = input.Recording
 pub type Landmark = input.Landmark

@@ -1,9 +1,10 @@
 // The tolerance band around the curve, and where a recording leaves it.
 
-import ./barycenter { Fit, Track }
+import ./fit { Fit, spread_by_step }
 import ./options { ChannelOptions, Options }
 import ./path { Pair, runs_forward }
 import ./series { is_grid, value_at }
+import ./track { Track }
 
 // The default for min_tolerance, as a share of the curve's range. Where the recordings happen to
 // agree closely, the spread alone would make the band so thin that any ripple left it.
@@ -40,7 +41,7 @@ pub data Excursion {
 pub fn around(fit: Fit, tracks: [Track], channels: [ChannelOptions], options: Options) -> Band {
   claim result.has_size(fit.curve.channels.size, fit.curve.length)
 
-  spread = barycenter.spread(tracks, fit, options.votes)
+  spread = spread_by_step(tracks, fit, options.votes)
   var low = copy fit.curve.channels, high = copy fit.curve.channels
   for channel, settings in channels {
     least = settings.min_tolerance else default_tolerance_share * fit.curve.range(channel)

@@ -1,9 +1,9 @@
 // Evens out the recordings' level and size, so that an alignment can't pass them off as timing.
 
-import ./barycenter { Track }
 import ./extent { Extent, is_constant }
 import ./options { ChannelOptions }
 import ./recording { Recording, max_mean }
+import ./track { Track }
 
 // How far rounding may have moved a sample, as a share of the recording's largest magnitude. It
 // leaves room for the caller's own arithmetic.

@@ -4,10 +4,11 @@
 // another peak, so it's held only while each recording's own top has that height.
 
 import parallel
-import ./barycenter { Fit, Track }
+import ./fit { Fit }
 import ./path { Pair, pairs_at, pairs_between }
 import ./peaks { Peak, Turn, is_top, turns_of }
 import ./series { value_at }
+import ./track { Track }
 
 // Where a peak has fewer steps than samples, the cheapest alignment may put a recording's top this
 // many steps from the curve's.

@@ -10,10 +10,10 @@
 // Peaks and swings go by the bend alone, and timing goes by all three.
 
 import parallel
-import ./barycenter { Track }
 import ./flicker { Flicker }
 import ./recording { Recording }
 import ./series { Series, median }
+import ./track { Track }
 
 // With fewer samples than this, the peaks themselves would set the usual bend.
 const min_samples_for_bend = 20

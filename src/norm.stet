@@ -5,9 +5,9 @@ part saving
 import json { Json }
 import ./alignment { align, weighted_squares }
 import ./band as bands { Band, Excursion, are_all_outside, misses_none }
-import ./barycenter { Fit, Track, joins_landmarks }
 import ./evening { Evening, are_on_as_asked, evened, is_alike, keeps_unevened, pattern_of }
 import ./extent { Ranges }
+import ./fit { Fit }
 import ./noise { Noise }
 import ./options { Amount, Options }
 import ./path { Pair, is_path, runs_forward }
@@ -18,6 +18,7 @@ import ./score as scoring
 import ./series { Series, is_grid }
 import ./suiting { check_against, is_true_of, suits }
 import ./timing as timings { Slip, Timing }
+import ./track { Track, joins_landmarks }
 
 // All that a report needs to know about the recordings that were averaged, and about the options.
 pub type Norm {

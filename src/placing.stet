@@ -1,10 +1,11 @@
 // Gives every landmark a step, on a curve that was made from one recording.
 
-import ./barycenter { Fit, Track }
+import ./fit { Fit }
 import ./order { Order }
 import ./recording { Recording }
 import ./routes { Warping }
 import ./series { Series, upper_median }
+import ./track { Track }
 
 // Each landmark's step, and how the recordings fit the curve when they're held to those.
 pub data Placed { landmarks: Map<Text, Size>, fit: Fit }

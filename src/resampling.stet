@@ -1,8 +1,9 @@
 // Gives a series another number of steps.
 
-import ./barycenter { Fit, Track, averaged }
+import ./fit { Fit, averaged }
 import ./routes { Warping }
 import ./series { Series }
+import ./track { Track }
 
 // A ramp that's no longer than this does a peak no harm.
 const max_ramp_steps = 2.0

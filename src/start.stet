@@ -1,6 +1,5 @@
 // Finds the template that the rounds start from.
 
-import ./barycenter { Track }
 import ./noise { Noise }
 import ./options { Options }
 import ./order { Order }
@@ -10,6 +9,7 @@ import ./routes { Warping }
 import ./series { is_upper_median, upper_median }
 import ./template { Template }
 import ./ties { untie }
+import ./track { Track }
 import ./trials { best_trial }
 import ./update { updated }
 

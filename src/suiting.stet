@@ -1,9 +1,9 @@
 // Checks that a recording can be judged against a norm.
 
-import ./barycenter { joins_landmarks }
 import ./path { Pair, runs_forward }
 import ./problem { Flaw, Problem }
 import ./recording { Landmark, Recording }
+import ./track { joins_landmarks }
 
 // Takes the norm's number of channels, and the step of each of its landmarks.
 pub fn check_against(recording: Recording, channel_count: Size, steps: Map<Text, Size>)

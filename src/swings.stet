@@ -4,7 +4,7 @@
 // missing, since a small peak adds less to it than a large one whose height is a little off.
 
 import parallel
-import ./barycenter { Fit }
+import ./fit { Fit }
 import ./noise { Noise }
 import ./path { Pair }
 import ./recording { Recording }

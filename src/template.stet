@@ -1,6 +1,6 @@
 // A curve with its landmarks and peaks, and how it's moved to the recordings' typical timing.
 
-import ./barycenter { Fit, Track }
+import ./fit { Fit }
 import ./noise { Noise }
 import ./options { Options }
 import ./pacing { Pacing }
@@ -11,6 +11,7 @@ import ./routes { Warping }
 import ./series { Series }
 import ./ties { Untied }
 import ./timing { Timing }
+import ./track { Track }
 import ./update { updated }
 
 // Once the rounds begin, the landmarks stay at these steps, so that the rounds' costs can be

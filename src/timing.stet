@@ -2,11 +2,12 @@
 //
 // A time here is a share of a recording's own duration: 0 at its first sample, and 1 at its last.
 
-import ./barycenter { Fit, Track }
+import ./fit { Fit }
 import ./noise { Noise, Slack, spreads_around }
 import ./path { Pair }
 import ./rests { moving_steps }
 import ./series { Series, median }
+import ./track { Track }
 
 pub type Direction = early | late
 

@@ -1,6 +1,6 @@
 // Chooses the recording to start from, by trying a few as the curve.
 
-import ./barycenter { Fit, Track }
+import ./fit { Fit }
 import ./noise { Noise }
 import ./order { Order }
 import ./pacing { Pacing }
@@ -11,6 +11,7 @@ import ./resampling { step_at, stretched }
 import ./routes { Warping }
 import ./series { Series, lower_median }
 import ./swings { lost_swing }
+import ./track { Track }
 
 // Trying a recording as the start costs as much as a round, so only this many are tried.
 const candidate_count = 8

@@ -1,11 +1,12 @@
 // How a round changes the curve, and how it looks after the peaks.
 
-import ./barycenter { Fit, Track, averaged }
+import ./fit { Fit, averaged }
 import ./holding { all_have, held_peaks }
 import ./options { Options }
 import ./path { Pair, pairs_at }
 import ./peaks { Peak, Turn }
 import ./series { Series, value_at }
+import ./track { Track }
 
 // Returns the next curve. That's the mean at each step, except that the flanks which are matched
 // with a peak's top can't drag it below a height that every recording reaches, or move it from one
