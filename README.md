@@ -1,11 +1,16 @@
 # typicalshape
 
-Averages recordings of different lengths and pacing into one typical curve, without smearing their
-peaks. It aligns each recording with a working curve by time warping, updates the curve from the
-aligned samples, and repeats. You get the curve, a tolerance band, and where each recording runs
-early, late or outside the band. You can save that as a norm, and judge new recordings against it.
+This package finds the typical shape of a movement that you've recorded several times, such as a stride
+or a heartbeat, and tells you how each recording differs from it.
 
-Add it to your project with `stet add DIR shapes/typicalshape`, where DIR is this folder.
+Repetitions differ in length and pacing, so a point-by-point mean smears their peaks. The package instead
+aligns each recording with a working curve by time warping, updates the curve from the aligned samples,
+and repeats. You get the curve, a tolerance band around it, and a report of where each recording runs
+early, late or outside the band. You can save the result as a norm, and judge new recordings against it.
+
+## A first program
+Add the package to your project with `stet add DIR shapes/typicalshape`, where DIR is this folder. This
+program averages three jumps, and then judges a fourth.
 
 ```stet
 import shapes/typicalshape { Landmark, Recording, average }
@@ -21,69 +26,118 @@ fn main() {
     jump("third", [0.0, 0.0, 0.0, 0.0, 0.0, 6.0, 11.0, 6.0, 0.0], 6),
   ])
 
-  Console.print("{shape.curve[0]}")  // [0, 0, 5, 10, 5, 0, 0]
+  Console.print("The typical jump is {shape.curve[0]}.")
   for report in shape.reports {
     for slip in report.slips {
-      // third is late by up to 0.29
-      Console.print("{report.name} is {slip.direction} by up to {slip.amount.to_fixed(2)}")
+      Console.print("The {report.name} is {slip.direction} by up to {slip.amount.to_fixed(2)}.")
     }
+  }
+
+  fourth = shape.norm.judge(jump("fourth", [0.0, 0.0, 5.0, 14.0, 5.0, 0.0, 0.0], 3))
+  for excursion in fourth.excursions {
+    Console.print("The fourth is {excursion.side} the band by {excursion.excess.to_fixed(2)}.")
   }
 }
 ```
 
-demo/main.stet is a fuller program, with two channels and the band. Build it with
-`stet build demo/main.stet -o tmp/demo`, and run `tmp/demo`.
+It prints this:
 
-## What goes in
-A `Recording` has a unique name, one list of evenly spaced samples for each channel, and any
-landmarks. Landmarks with the same name correspond, and a recording needn't mark them all.
+```text
+The typical jump is [0, 0, 5, 10, 5, 0, 0].
+The third is late by up to 0.29.
+The fourth is above the band by 2.37.
+```
 
-`average(recordings, Options { … })` takes these, which are all optional.
+A recording has *samples*, and the curve has *steps*. A *slip* is a stretch where a recording is early or
+late, by a share of its own duration. An *excursion* is a stretch where it's outside the band.
 
-| Option | Default | What it sets |
+demo/main.stet is a fuller program, with two channels. Build it with
+`stet build demo/main.stet -o tmp/demo`, and run `tmp/demo`. Read [Limits](#limits) before you rely on a
+report.
+
+## Averaging recordings
+A `Recording` has a unique name, one list of evenly spaced samples for each channel, and any landmarks.
+A landmark names a moment, such as the top of a jump. Landmarks with the same name are matched with each
+other, and a recording needn't mark them all.
+
+`average(recordings, Options { … })` takes these options, and you can leave out any of them.
+
+| Option | Default | What it does |
 |-|-|-|
-| `steps` | the median length | The curve's length |
-| `channels` | | A `ChannelOptions` for each channel, with the next three |
-| … `weight` | 1 | Its share in the cost. Channels keep their units, so use this if those differ |
-| … `min_tolerance` | 5% of the curve's range | The least that the band reaches to each side |
-| … `even_out` | `false` | Whether the recordings get the same level and size before they're aligned. See below |
-| `band_width` | 2 | How many spreads the band reaches to each side |
-| `timing_tolerance` | 0.05 | How early or late a recording may be, as a share of its duration |
-| `max_shift` | no limit | How many steps a sample may move from even pacing between landmarks |
-| `votes` | `:per_recording` | `:per_sample` gives the classic update, in which one tall recording can raise a spike |
-| `max_rounds`, `min_gain` | 30, 0.0001 | The rounds end after this many, or when one saves no more than this share of the cost |
-| `skip_bad` | `false` | Whether to leave out the recordings that have a flaw, and average the rest. See below |
+| `steps` | the median length | It sets the curve's length. |
+| `channels` | | It has a `ChannelOptions` for each channel, with the next three options. |
+| … `weight` | 1 | It sets the channel's share in the cost. Channels keep their units, so use it if those differ. |
+| … `min_tolerance` | 5% of the curve's range | The band reaches at least this far to each side. |
+| … `even_out` | `false` | It gives the recordings the same level and size before they're aligned. |
+| `band_width` | 2 | The band reaches this many spreads to each side. |
+| `timing_tolerance` | 0.05 | A recording may be early or late by this share of its duration without a slip. |
+| `max_shift` | no limit | A sample may move this many steps from even pacing between landmarks. |
+| `votes` | `:per_recording` | Each recording has one vote at a step. `:per_sample` gives the classic update, in which one tall recording can raise a spike. |
+| `max_rounds`, `min_gain` | 30, 0.0001 | The rounds end after this many, or when one saves no more than this share of the cost. A round that would raise the cost is rejected, and ends them too. |
+| `skip_bad` | `false` | It leaves out the recordings that have a flaw, and averages the rest. |
 
-It fails with a `Problem` that names any recording at fault, as in:
+Bad input fails with a `Problem` that names any recording at fault, as in:
 
     landmarks come in conflicting orders: "top" is before "drop" in "a", "c"; "drop" is before "top" in "b"
 
-## What comes out
-| In the `Shape` | |
-|-|-|
-| `curve[channel][step]` | The typical curve |
-| `band.spread`, `band.low`, `band.high` | The recorded samples' root mean square difference from the curve, and the band's edges, indexed likewise |
-| `times[step]`, `landmarks[name]` | When a step is typically reached, from 0 to 1, and each landmark's step |
-| `costs`, `ending` | The total cost at the start and after each accepted round, and why the rounds ended |
-| `reports` | One for each recording that was averaged, in order |
-| `left_out` | The `position`, `name` and `reason` of each that `skip_bad` left out, in order |
-| `norm` | What you need to judge other recordings. See below |
+Otherwise you get a `Shape`.
 
-| In a `Report` | |
+| In the `Shape` | What it tells you |
 |-|-|
-| `alignment`, `cost` | Which samples are matched with which steps, and their weighted squared differences |
-| `offsets[step]`, `slips` | How late it is at each step (negative for early), and the runs that are past the tolerance |
-| `relative_duration` | Its duration over the median. Being slower throughout shows here, and isn't a slip |
-| `relative_sizes[channel]` | Its range as recorded, highest less lowest, over the mean of all the ranges. It's 1 if all are flat |
-| `excursions` | The runs of samples that are above or below the band, as recorded |
-| `scores[channel]`, `score` | How far it is from the curve, measured by the band, and the largest of those |
+| `curve[channel][step]` | This is the typical curve. |
+| `band.spread`, `band.low`, `band.high` | The spread is the recorded samples' root mean square difference from the curve, and the others are the band's edges. They're indexed as the curve is. |
+| `times[step]`, `landmarks[name]` | These say when a step is typically reached, from 0 to 1, and which step a landmark is at. |
+| `costs`, `ending` | These give the total cost at the start and after each accepted round, and why the rounds ended. |
+| `reports` | There's one for each recording that was averaged, in order. |
+| `left_out` | It has the `position`, `name` and `reason` of each recording that `skip_bad` left out, in order. |
+| `norm` | It judges other recordings. |
+
+| In a `Report` | What it tells you |
+|-|-|
+| `alignment`, `cost` | These say which samples are matched with which steps, and add up their weighted squared differences. |
+| `offsets[step]`, `slips` | An offset is how late the recording is at a step, and is negative if it's early. The slips are the runs that are past the tolerance. |
+| `relative_duration` | This is its duration over the median. Being slower throughout shows here, and isn't a slip. |
+| `relative_sizes[channel]` | This is its range as recorded, highest less lowest, over the mean of all the ranges. It's 1 if all are flat. |
+| `excursions` | These are the runs of samples that are above or below the band, as recorded. |
+| `scores[channel]`, `score` | A channel's score is how far it is from the curve, measured by the band. `score` is the largest of them. |
 
 A recorded sample's distance is its difference from the curve, over that of the band's edge on the same
 side. So it's 0 on the curve and 1 on the edge. It's at most 1e90, which any difference counts as where
 the edge is on the curve. A channel's score takes the mean squared distance at each step, and is the
 square root of the mean of those. Weights play no part in it.
 
-## Leaving out bad recordings
+### Peaks keep their height
+A peak or a dip that has the same samples in every recording has that height in the curve, up to
+rounding, however sharp it is. It comes at the typical time, and a marked top is at its landmark's
+step. In a channel that's evened out, all of this is about the evened samples.
+
+Real recordings seldom have just the same samples. Their peak is looked after too if it's sharp, which
+means that its top is the highest within two steps, and stands out there by more than the noise and 2% of
+the range. Its height is then the mean of what's matched with its step, but no less than every recording
+reaches there. Any other peak is a plain mean.
+
+One odd recording doesn't cost the curve a clear peak or dip that the other nine have, whatever it's
+called. [Limits](#limits) has the exceptions to all of these.
+
+### Evening out level and size
+Time warping can pass off a difference in level or size as one in timing. A stride that bends the knee
+less is then reported as late going up and early coming down, and it distorts the curve's peak. Turn on
+`even_out` for a channel in which every recording has the same clear movement, but some are shallower
+or deeper, or come from a sensor that sits high or low.
+
+```stet
+shape = average(strides, Options { channels: [ChannelOptions { even_out: true }] })
+```
+
+In that channel, each recording is shifted and stretched so that its lowest sample is at the mean of the
+recordings' lowest samples, and its highest at the mean of their highest. One that's flat there is left
+as it is, and counts toward neither mean.
+
+The alignments, the curve, the costs and all timing use the evened samples. The spread, the band and the
+excursions use the samples as recorded, over the same alignments. So a shallow stride is reported as too
+low, in your units, and not as late. `relative_sizes` says how shallow, with the setting on or off.
+
+### Leaving out bad recordings
 One broken recording gets the whole call refused. With `skip_bad` on, it's left out and listed, and you
 get just the shape that the kept recordings would give alone.
 
@@ -158,106 +212,120 @@ that the norm was made from gets just the report that it had in the average.
 `text` returns JSON with a version. It holds no recording's name, and doesn't grow with their number. With
 `even_out` on, it does hold one recording's evened shape, and if they differ only in the levels of flat
 channels, that recording's other channels too. `Norm.load` fails with a `BadNorm`, which says why,
-unless the text is a whole and consistent norm of a known version. It can't tell that a number was
-changed to another that fits. A saved norm keeps the steps at which it reads time. If an old one gives
-false slips, average its recordings again.
+if the text's version is unknown, or a part is missing, unknown, out of range or at odds with another.
 
-Judging has these limits:
-- **A score leaves out timing.** A stride that has the right shape at the wrong time can score 0. Look at
-  `slips` and `relative_duration` too.
+## Limits
+The ones that you're most likely to meet come first.
+
+### The band and the score
+- **With five recordings or fewer, even an odd one seldom leaves the band.** There's one band for all, and
+  each recording that's averaged widens it. Judge the odd one against a norm of the others, look at
+  `relative_sizes`, or set `band_width: 0.0` and a `min_tolerance` of your own.
 - **New recordings leave a band more often than those that made it,** since the curve and the band were
   fitted to those. With a norm of ten drawn strides, it was about twice as often. So rank by `score`, and
   set any cutoff from good recordings that aren't in the norm.
-- **What counts as noise is settled by the norm's recordings.** One that's much noisier can get false
-  slips, above all with `even_out` on.
-- **A norm of one recording, or of copies, tells noise only by how jagged it is.** A feature then has to
-  be about 10 times the noise, and a movement that turns round every few samples throughout isn't timed.
-  Noise that's been smoothed is timed, and so is any in under 20 samples. Use two or more recordings then.
+- **A score leaves out timing.** A stride that has the right shape at the wrong time can score 0. Look at
+  `slips` and `relative_duration` too.
+- **A score under 1 can have excursions,** since it's a mean over all of the steps. Look at
+  `excursions` too.
+- **A recording with far fewer samples than there are steps nearly always leaves the band,** even if it's
+  only faster. Each sample is matched with several steps, and has to be inside at all of them. Interpolate
+  it to about the length of the others first, or set a `min_tolerance` that covers the change from one of
+  its samples to the next.
+- **A channel that's constant in the norm swamps `score`.** Its band has no width, so the least difference
+  there gives a score near 1e90. Give that channel a `min_tolerance`, or read `scores` by channel.
 
-## Evening out level and size
-Time warping can pass off a difference in level or size as one in timing. A stride that bends the knee
-less is then reported as late going up and early coming down, and it distorts the curve's peak. Turn on
-`even_out` for a channel in which every recording has the same clear movement, but some are shallower
-or deeper, or come from a sensor that sits high or low.
+### Differences in level and size
+- **A difference in height can pass for one in timing.** A low, broad peak may be reported as late going
+  up and early coming down. If the recordings rest at different levels, the curve may rest near the highest
+  or the lowest, with too thin a band. Turn on `even_out`. Landmarks, `max_shift`, or giving the weight to
+  a steadier channel all limit it too.
+- **One odd recording can erase a small peak if it rests above that peak's top,** or below a dip. The peak
+  is then spread over the whole rest. Turn on `even_out`.
+- **`even_out` stretches noise like anything else.** A channel or a recording that holds nothing but noise
+  becomes as large as the others' movement. Noisy recordings that already agree in level and size get
+  somewhat more false slips with it on. Leave it off for such channels.
+- **`even_out` stretches a small feature along with the large one.** If a recording is shallow only in its
+  main peak, its other peaks come out too high, and that can pass for timing. Leave it off if your
+  recordings differ in that way.
 
-```stet
-shape = average(strides, Options { channels: [ChannelOptions { even_out: true }] })
-```
+### Mistakes in the input
+- **A stray spike of ten times a peak's height can nearly double that peak,** even with `even_out` off.
+  With it on, the spike also sets its recording's range, which squeezes the rest of that recording and moves
+  the means for all. `skip_bad` doesn't count a spike as a flaw, so take out spikes first.
+- **One misplaced mark lowers a peak,** because whatever it marks is averaged into the top. Its recording
+  gets a slip and a high `cost`, so check the marks of any such recording, and average again.
+- **`skip_bad` can leave out nearly all of the recordings and still succeed.** For example, it keeps only
+  the first if they all have the same name. Always look at `left_out`.
+- **`judge` can refuse an order of landmarks that no recording contradicted.** Two that were never marked
+  together still have an order in the norm. Mark both in the recordings that you average.
 
-In that channel, each recording is shifted and stretched so that its lowest sample is at the mean of the
-recordings' lowest samples, and its highest at the mean of their highest. One that's flat there is left
-as it is, and counts toward neither mean.
+### Slips that are missed
+- **A feature of under about 8 times the noise isn't timed,** and nor is one of under about 4 digits where
+  the last digit flickers. Mark it, since a landmark is always timed.
+- **One recording that sits high, or is very noisy, can hide another's slip,** since it adds to what counts
+  as noise for all. Turn on `even_out` for a high one, leave out a noisy one, or mark the feature.
+- **A norm of one recording, or of copies, tells noise only by how jagged it is.** A feature then has to be
+  about 10 times the noise, and from 20 samples on, a movement that turns round every few samples
+  throughout isn't timed. Use two or more recordings.
 
-The alignments, the curve, the costs and all timing use the evened samples. The spread, the band and the
-excursions use the samples as recorded, over the same alignments. So a shallow stride is reported as too
-low, in your units, and not as late. `relative_sizes` says how shallow, with the setting on or off.
+### False slips
+- **Recordings of about 16 samples or fewer can slip just because their lengths differ.** Interpolate them
+  to more samples, or raise `timing_tolerance`.
+- **A landmark in a rest that few recordings mark can give those few a slip,** since the others' noise
+  decides its step. Mark it in all of them, or in none.
+- **Many noisy channels give a few slips in a rest.** Give the weight to one or two clear channels, and 0
+  to the others.
+- **Smooth noise can be taken for a feature.** That happens now and then to a slow drift in a rest. Where
+  nothing else stands out, or the norm is of one recording, it can happen to any noise that's been smoothed
+  a lot, or that's in under 20 samples. Pass the samples unsmoothed, and use two or more recordings.
+- **A judged recording that's much noisier than the norm's can slip,** above all with `even_out` on. The
+  norm's recordings settle what counts as noise, so make it from ones that are as noisy as those you judge.
+- **A flickering last digit can slip in a small range.** The digit is the smallest change from one sample
+  to the next. It flickers if, in at least half of the recordings, a steady reading goes up or down by one
+  digit for up to 3 samples and comes straight back. That counts as noise, in any units, unless the whole
+  range is under 10 digits and most of the recordings turn round equally often, as a lone one always does.
+  With `even_out` on, a flicker also moves a recording's lowest sample, and a few in 100 may slip. Record
+  with more digits, or take out the blips first.
+- **A slip that starts or ends in a rest has only a rough sample there.** Go by its `amount`, or by the
+  offset at a landmark.
 
-It has these limits:
-- **One stray spike sets a recording's range.** The rest of that recording is then squeezed, and the
-  means move for all. Take out spikes first. Ordinary noise does a little of the same, so noisy
-  recordings that already agree in level and size get somewhat more false slips with it on.
-- **A channel that's only noise is stretched like any other.** So is a recording that holds nothing but
-  noise, which becomes as large as the others' movement. Leave it off for such a channel.
-- **A small feature is stretched along with the large one.** If a recording is shallow only in its main
-  peak, its other peaks come out too high, and that can pass for timing.
+### The height and width of a peak
+If a shared peak's height is off for one of these reasons, nothing in the result says so but the spread
+there.
+- **`max_shift` can be too small to line a peak up.** Make it reach from each recording's peak to the
+  typical time.
+- **The alignment can match a peak with something else.** That can happen if its channel has no weight, if
+  larger features disagree with it, if it's little higher than the noise, or if a recording starts or ends
+  partway up it. It can also happen to a peak that isn't sharp, among others of just the same height of
+  which the recordings have different numbers. Mark the top in every recording, and see that no other
+  landmark is before it in one recording and after it in another.
+- **There can be too few `steps` for a peak.** Allow one for each of its samples, each landmark and each
+  end. Where peaks are so crowded that some would be over 5 steps from their time, those near a higher one
+  give way first. Few steps can also round off a peak that's neither shared nor sharp.
+- **Several peaks can be so crowded that a rest between two of them gets no step.** The alignment may then
+  match one with its neighbor, or put a landmark that only some recordings mark beside its top. Mark the
+  tops in every recording, or give as many steps as there are samples.
+- **Few steps make a peak look wider than it is.** A narrow one keeps a step for each of its samples, and
+  near an end or another peak it may be up to 5 steps from its typical time. The rounds also take steps from
+  the rests and give them to the slopes, so a peak that's 3 or 4 steps wide at half its height can come out
+  over half as wide again. A wide one shares its top step with its flanks, so the spread there may not be 0.
+  Give more steps, since a peak that's 15 steps wide keeps its width.
 
-## Peak heights
-A peak or a dip that has the same samples in every recording has that height in the curve, up to
-rounding, however sharp it is. It comes at the typical time, and a marked top is at its landmark's
-step. In a channel that's evened out, all of this is about the evened samples. The height may be off in
-these cases, and nothing in the result says so but the spread there:
+### Long recordings, repeat runs and saved norms
+- **An alignment takes time, and a byte of memory, for every pair of a sample and a step,** and one runs on
+  each core. For recordings of over 10,000 samples, mark landmarks or set `max_shift`.
+- **With whole-number readings, the recordings' order can change the curve a little,** and now and then a
+  slip. Nothing is random, but the order affects rounding, which may settle a near tie. Sort the recordings
+  by name if you need the same answer every time.
+- **The rounds find a good curve, which may not be the best possible.** Landmarks steer them toward the one
+  that you expect.
+- **A saved norm keeps the steps at which it reads time.** If one from an earlier release gives false
+  slips, average its recordings again.
+- **`Norm.load` can't tell that a number was changed to another that fits.** Keep a checksum beside the text
+  if that matters.
 
-- **`max_shift` is too small.** It has to reach from each recording's peak to the typical time.
-- **There are too few `steps`.** Allow one for each of the peak's samples, each landmark and each end.
-  Where peaks are so crowded that some would be over 5 steps from their time, those near a higher one
-  give way first.
-- **The alignment matches the peak with something else.** That can happen if its channel has no weight,
-  if larger features disagree with it, if it's little higher than the noise, or if a recording starts
-  or ends partway up it. Mark the top in every recording. It also happens if a landmark is before it in
-  one recording and after it in another.
-- **Several peaks are crowded into few steps,** so that a rest between two of them gets none. The
-  alignment may then match one with its neighbor, or put a landmark that only some recordings mark
-  beside its top. Mark the tops in every recording, or give as many steps as there are samples.
-- **It's among others of just the same height,** of which the recordings have different numbers, and
-  it isn't sharp as described below. Mark its top.
-
-Real recordings seldom have just the same samples. Their peak is looked after too if it's sharp: its
-top is the highest within two steps, and stands out there by more than the noise and 2% of the range.
-Its height is then the mean of what's matched with its step, but no less than every recording reaches
-there. Any other peak is a plain mean, and few steps can round it off.
-
-A narrow peak keeps a step for each of its samples. With far fewer steps than samples it therefore
-looks wider than it is, and near an end or another peak it may be up to 5 steps from its typical time.
-A wide one shares its top step with its flanks, so the spread there may not be 0.
-
-## What to expect
-- The rounds find a good curve, which may not be the best possible.
-- Time warping can pass off some of a difference in height as one in timing. A low, broad peak may be
-  reported as late going up and early coming down. If the recordings rest at different levels, the
-  curve may rest near the highest or the lowest, with too thin a band. Turn on `even_out` for that.
-  Landmarks, `max_shift`, or giving the weight to a steadier channel all limit it too.
-- A feature of under about 8 times the noise isn't timed unless you mark it. A slow drift in a rest can
-  now and then be taken for a feature, and give a false slip. Where nothing else stands out, so can any
-  noise that's been smoothed a lot, or that's in recordings of under 20 samples. A slip that starts or
-  ends in a rest has only a rough sample there.
-- A flickering last digit counts as noise, in any units. The digit is the smallest change from one
-  sample to the next. It flickers if, in at least half of the recordings, a steady reading goes up or down
-  by one digit for up to 3 samples and comes straight back. A feature of under about 4 digits then isn't
-  timed unless you mark it, even if it's real. The exception is where the whole range is under 10 digits
-  and most of the recordings turn round equally often, as a lone one always does. Their blips are taken
-  for the movement, so a flicker can give false slips there. With `even_out` on, a flicker also moves a
-  recording's lowest sample, and a few in 100 may slip.
-- One odd recording doesn't cost the curve a clear peak or dip that the other nine have, whatever it's
-  called. The exception is one that rests above that peak's top, or below that dip. It can spread the
-  peak over the whole rest, unless `even_out` is on.
-- With few steps, the rounds take some from the rests and give them to the slopes. A peak that's 3 or 4
-  steps wide at half its height can come out over half as wide again. At 15 steps it keeps its width.
-- There's one band for all, and each recording that's averaged counts toward it. With five or fewer, even
-  an odd one seldom leaves a band of 2 spreads. Judge it against a norm of the others, look at
-  `relative_sizes`, or set `band_width: 0.0` and a `min_tolerance` of your own.
-- An alignment takes time, and a byte of memory, for every pair of a sample and a step, and one runs
-  on each core. For recordings of over 10,000 samples, mark landmarks or set `max_shift`.
-
+## Speed
 On four cores, each of these from test/large.stet takes under a second: 1,000 recordings of 200
 samples, 50 of 1,000 in three channels, 4 of 5,000, and 4 of 100,000 with 1,000 landmarks. Ten of
 10,000 with no landmarks take 10 seconds and 500 MB. Judging one more against any of the first four takes
@@ -266,18 +334,6 @@ under 50 ms, and judging 1,000,000 samples against 200 steps takes under half a 
 ## What's proved
 The proofs are about calls that return, or fail with a `Problem`. That a call never
 panics or runs forever is only tested.
-
-**With `skip_bad`**
-- A recording is kept just when it has no flaw of its own, it has the right number of channels as given
-  above, and no earlier one with its name is kept.
-- If any recording could be averaged alone with your options, only a conflict among landmarks gets the
-  call refused.
-- In a shape, each recording has a report or is listed, and never both. The list is in order, and each
-  position, name and reason is true. With the option off, it's empty.
-- Apart from the list, the shape is exactly the one that the kept recordings give with the option off.
-  The other groups below are then about the kept recordings.
-- If none is left, the call is refused for a true reason. That it's the same reason as with the option off
-  is only tested.
 
 **What's accepted**
 - `average` fails just when the input is bad or its landmarks conflict. Good input is one or more
@@ -325,6 +381,18 @@ panics or runs forever is only tested.
   with the norm's curve, weights and band. These two points hold for a norm that was loaded, too.
 - A norm that loads has a curve and a band with a row for each channel, and a value for each of its times.
 
+**With `skip_bad`**
+- A recording is kept just when it has no flaw of its own, it has the right number of channels as given
+  above, and no earlier one with its name is kept.
+- If any recording could be averaged alone with your options, only a conflict among landmarks gets the
+  call refused.
+- In a shape, each recording has a report or is listed, and never both. The list is in order, and each
+  position, name and reason is true. With the option off, it's empty.
+- Apart from the list, the shape is exactly the one that the kept recordings give with the option off.
+  The other groups here are then about the kept recordings.
+- If none is left, the call is refused for a true reason. That it's the same reason as with the option off
+  is only tested.
+
 **Peaks.** That a shared peak keeps its height in the returned curve is only tested. Three stages on the
 way are proved, each by itself. It isn't proved that a peak gets from one stage to the next, that there's
 room for it, or that the alignment matches it rightly. The stages are about the aligned samples, and hold
@@ -339,31 +407,29 @@ for dips too.
   peak below that height. If it's shared, and those samples are all tops of just the curve's height, it
   doesn't move at all. Both hold through all the rounds if those samples are landmarks at that step.
 
-**Only tested**
+## What's only tested
 - An alignment is the cheapest one allowed, compared with the textbook algorithm, and keeps within
   `max_shift`.
 - A round moves the curve to the mean of what's matched with each step, and is rejected only if it would
   raise the cost. The recordings are then aligned again, so the returned curve is only near the mean of
   the returned alignments.
-- A few odd recordings don't cost the curve a feature that nine in ten have, with the exception given
-  above. The drawn features are as small as 1/60 of the range, and 25 times the noise.
+- A few odd recordings don't cost the curve a feature that nine in ten have, with the exception under
+  Limits. The drawn features are as small as 1/60 of the range, and 25 times the noise.
 - The curve keeps the height of a shared peak or dip, and has the typical timing. The drawn recordings
   have up to five peaks and dips in two channels, and up to eleven landmarks. With several peaks in the
-  fewest steps allowed, they're drawn only with every top marked, because of the limit given above.
+  fewest steps allowed, they're drawn only with every top marked, because of the limit on crowded peaks.
 - Each of several nearby peaks is averaged by itself, even if one has another's height in some recording.
-- The values of the evened samples, of the scores and of `relative_sizes`, and that the numbers returned
-  are finite.
+- The evened samples, the scores and `relative_sizes` have the values given above, and every number
+  that's returned is finite.
 - With `even_out` on, recordings that differ only in level and in a positive factor have no slips, and at
   the default length their curve is their point-by-point mean. Both are up to rounding, which can change
   the shape of a recording whose range is under about a billionth of its level.
-- The spread and where the band's edges are. For an excursion, its `excess`, its steps, its place in the
-  list, and that it's the whole run.
-- All that's said about timing: that a landmark's step is at its typical time, the values in `times` and
-  `offsets`, `slips` and `relative_duration`. Of drawn recordings that are on time, with weak movements,
-  rounded readings or a norm of one, at most 1 in 50 may slip. False slips are known for recordings of
-  about 12 samples, for many noisy channels, and for a landmark in a rest that few recordings mark.
-  REVIEWS.md has those inputs.
-- That a conflict leaves out the landmarks which only lie in between, and the wording of a `Problem`
-  or a `Flaw`.
-- That a norm's text loads as the same norm, has no recording's name and doesn't grow with their number.
-  Also what else loading refuses, and that whatever loads judges with finite numbers and no panic.
+- The spread and the band's edges have the values given above. An excursion is a whole run, and has the
+  right `excess`, steps and place in the list.
+- A landmark's step is at its typical time, and `times`, `offsets`, `slips` and `relative_duration` have the
+  right values. Nothing about timing is proved. Of drawn recordings that are on time, with weak movements,
+  rounded readings or a norm of one, at most 1 in 50 may slip.
+- A conflict leaves out the landmarks which only lie in between, and a `Problem` or a `Flaw` keeps its
+  wording.
+- A norm's text loads as the same norm, has no recording's name and doesn't grow with their number.
+  Loading refuses the other faults given above, and whatever loads judges with finite numbers and no panic.
