@@ -81,6 +81,7 @@ pub proof fn stays_kept(
 
   claim is_kept(peak, tracks, anchors, first, next)
 
+  // Any height that the anchors reach, the alignments reach too.
   prove every height: F64 {
     if all_reach(height, peak, tracks, anchors) { all_reach(height, peak, tracks, fit.paths) }
   }
